@@ -1,0 +1,4 @@
+# trialgrid
+
+Plans the trial dispersion measures (DMs) for a pulsar search. examples/survey.json shows its
+settings.

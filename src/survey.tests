@@ -1,0 +1,45 @@
+const example: Str = embed "../examples/survey.json"
+
+// Returns the complaint about the example after one edit.
+fn complaint(before: Str, after: Str) -> Text {
+  expect example.contains(before)
+  _ = parse(example.replace(before, after)) catch e { return "{e}" }
+  "accepted"
+}
+
+test "the example is read exactly" {
+  survey = parse(example)
+  expect survey.bands.map(band => "{band.name}") == ["l-band", "uhf"]
+  expect survey.bands[1].sample_us == 81.92
+  expect survey.constants.dispersion == 4148.808
+  expect survey.memory.bytes_per_sample == 4
+}
+
+test "a number that's out of range is refused by name" {
+  expect complaint("4148.808", "4.148808") == `"constants.dispersion": must be 1000 to 9000`
+  expect complaint("81.92", "0") == `"bands[1].sample_us": must be 0.001 to 1000000000`
+  expect complaint("81.92", "81.9200001").ends_with("at most 6 digits after the point")
+  expect complaint(`"min_dm": 0`, `"min_dm": -1`) == `"range.min_dm": must be 0 to 1000000`
+  expect complaint("1.07", `"NaN"`) == `"constants.scattering.c": must be -100.0 to 100.0`
+}
+
+test "settings that contradict each other are refused" {
+  expect complaint("1582", "1182") == `"bands[0]": low_mhz must be below high_mhz`
+  expect complaint(`"min_dm": 0`, `"min_dm": 1001`) == `"range": min_dm is above max_dm`
+}
+
+test "a band's name has to make a folder of its own" {
+  expect complaint("uhf", "../uhf") == `"bands[1].name": must be made of letters, digits, - and _`
+  expect complaint("uhf", "L-BAND") == `"bands": needs one or more bands, named differently`
+}
+
+test "a misspelled setting is refused" {
+  expect complaint("spacing_blur_percent", "spacing_blur_pct").contains("isn't allowed here")
+}
+
+test "damaged settings are refused or read, and never crash" (position: u16, new_byte: u8?) {
+  var source = copy example.bytes
+  index = Int(position) % source.size
+  if new_byte is some(byte) { source[index] = byte } else { source.truncate(index) }
+  _ = parse(source) catch _ { return }
+}
