@@ -1,0 +1,116 @@
+// Places the trials, each as far from the one before as the allowance permits.
+import ./dispersion { Sweep, zeptoseconds }
+import ./survey { Band, BlurPercent, Channels, DispersionConstant, Dm, Goal, Microseconds, Range }
+
+// A trial is responsible for the pulsars whose DM lies between `from` and `to`.
+pub data Trial { from: Dm, dm: Dm, to: Dm }
+
+// The blur that spacing may add in one band: `fixed`, or `percent` of the smearing inside an
+// average channel, whichever is larger.
+pub data Allowance { fixed: Microseconds, percent: BlurPercent, sweep: Sweep, channels: Channels }
+
+// Even trials that are a millionth of a DM apart would add too much blur.
+pub data TooFine {}
+
+pub fn Allowance.new(goal: Goal, constant: DispersionConstant, band: Band) -> Allowance {
+  Allowance {
+    fixed: goal.spacing_blur_us,
+    percent: goal.spacing_blur_percent,
+    sweep: dispersion.sweep(constant, band),
+    channels: band.channels,
+  }
+}
+
+// Whether a trial at `trial` blurs a pulsar at `pulsar` by no more than the allowance. Both are in
+// millionths. The blur is error · sweep, and a channel's smearing is pulsar · sweep / channels.
+pub spec fn Allowance.permits(self, trial: Int, pulsar: Int) -> Bool {
+  error = max(trial - pulsar, pulsar - trial)
+  error * @sweep <= @fixed.units * 1_000_000_000
+    or error * @channels * 10_000 <= pulsar * @percent.units
+}
+
+pub spec fn Allowance.covers(self, trial: Trial) -> Bool {
+  trial.from <= trial.dm <= trial.to
+    and every pulsar in trial.from.units..=trial.to.units { @permits(trial.dm.units, pulsar) }
+}
+
+// Neither the trial nor the top of its stretch could be a millionth higher.
+spec fn Allowance.is_stretched(self, trial: Trial, range: Range) -> Bool {
+  is_pinned = trial.dm == range.min_dm or trial.dm == range.max_dm
+  (is_pinned or not @permits(trial.dm.units + 1, trial.from.units))
+    and (trial.to == range.max_dm or not @permits(trial.dm.units, trial.to.units + 1))
+}
+
+// Each trial takes over exactly where the one before it ends, from the range's bottom to its top.
+pub spec fn tile(trials: [Trial], range: Range) -> Bool {
+  trials.size > 0
+    and trials[0].from == range.min_dm
+    and trials[trials.size - 1].to == range.max_dm
+    and every i in 1..trials.size {
+      trials[i - 1].to == trials[i].from and trials[i - 1].dm < trials[i].dm
+    }
+}
+
+// The largest error in DM, in millionths, that the fixed part of the allowance permits.
+fn Allowance.fixed_reach(self) -> i128 { zeptoseconds(@fixed) / @sweep }
+
+// Returns the highest trial, up to `limit`, that still finds a pulsar at `from`.
+fn Allowance.highest_trial(self, from: Dm, limit: Dm) -> Dm {
+  require from <= limit
+
+  claim from <= result <= limit
+  claim every pulsar in from.units..=result.units { @permits(result.units, pulsar) }
+  claim result == limit or not @permits(result.units + 1, from.units)
+
+  share_reach = i128(from.units) * @percent.units / (@channels * 10_000)
+  highest = from.units + max(@fixed_reach(), share_reach)
+  Dm.units(Int(min(highest, limit.units)))
+}
+
+// Returns the highest pulsar, up to `limit`, that a trial at `dm` still finds.
+fn Allowance.highest_pulsar(self, dm: Dm, limit: Dm) -> Dm {
+  require dm <= limit
+
+  claim dm <= result <= limit
+  claim every pulsar in dm.units..=result.units { @permits(dm.units, pulsar) }
+  claim result == limit or not @permits(dm.units, result.units + 1)
+
+  // The share grows with the pulsar's DM. If it grows as fast as the blur, it's never used up.
+  whole = @channels * 10_000
+  if @percent.units >= whole { return limit }
+  by_share = i128(dm.units) * whole / (whole - @percent.units)
+  highest = max(dm.units + @fixed_reach(), by_share)
+  Dm.units(Int(min(highest, limit.units)))
+}
+
+// The first trial is at the bottom of the range, since searchers look at DM 0 for interference.
+pub fn place_trials(allowance: Allowance, range: Range) -> List<Trial> {
+  claim if succeeds { tile(result, range) }
+  claim if succeeds {
+    every trial in result { allowance.covers(trial) }
+  }
+
+  claim if succeeds {
+    every trial in result { allowance.is_stretched(trial, range) }
+  }
+
+  claim if succeeds {
+    every trial in result { trial.to <= range.max_dm }
+  }
+
+  claim if allowance.permits(1, 0) { succeeds }
+
+  var trials = List<Trial>(), from = range.min_dm, dm = range.min_dm
+  loop {
+    invariant every trial in trials { allowance.covers(trial) }
+    invariant every pulsar in from.units..=dm.units { allowance.permits(dm.units, pulsar) }
+
+    to = allowance.highest_pulsar(dm, range.max_dm)
+    trials.push(Trial { from, dm, to })
+    if to == range.max_dm { return trials }
+    if to == dm { fail TooFine {} }
+
+    from = to
+    dm = allowance.highest_trial(from, range.max_dm)
+  }
+}
