@@ -36,3 +36,19 @@ pub fn sweep(constant: DispersionConstant, band: Band) -> Sweep {
   slowest = Int((rate_scale * constant.units - 1) / (i128(low) * low)) + 1
   slowest - rate_at(constant, millihertz(band.high_mhz))
 }
+
+// Channel 0 is the highest.
+fn center(band: Band, channel: Int) -> Millihertz {
+  require 0 <= channel < band.channels
+
+  high = millihertz(band.high_mhz)
+  width = high - millihertz(band.low_mhz)
+  high - Int(i128(width) * (2 * channel + 1) / (2 * band.channels))
+}
+
+// How far a channel's center lags behind that of channel 0.
+pub fn channel_rate(constant: DispersionConstant, band: Band, channel: Int) -> Rate {
+  require 0 <= channel < band.channels
+
+  rate_at(constant, center(band, channel)) - rate_at(constant, center(band, 0))
+}
