@@ -1,0 +1,52 @@
+// How much a pulse is widened, and what that costs. Widths are in µs and add in quadrature, and the
+// signal-to-noise ratio falls as the square root of the width.
+import ./dispersion
+import ./survey { Band, DispersionConstant, Dm, Downsample, Goal }
+
+// The smearing of the goal's pulse in one band.
+pub type Smearing { pub readonly pulse: F64, sample: F64, sweep: F64, channels: F64 }
+
+pub fn Smearing.new(goal: Goal, constant: DispersionConstant, band: Band) -> Smearing {
+  Smearing {
+    pulse: F64(goal.pulse_width_us),
+    sample: F64(band.sample_us),
+    sweep: F64(dispersion.sweep(constant, band)) / 1e9,
+    channels: F64(band.channels),
+  }
+}
+
+// The delay across an average channel, which no shift can undo.
+pub fn Smearing.channel(self, dm: F64) -> F64 { dm * @sweep / @channels }
+
+// A sample counts twice: once for its width, and once because shifts are rounded to whole samples.
+pub fn Smearing.sampling(self, downsample: Downsample) -> F64 {
+  F64(2).sqrt() * @sample * F64(downsample)
+}
+
+// The blur from a trial that misses the pulsar's DM by `error`.
+pub fn Smearing.spacing(self, error: F64) -> F64 { error * @sweep }
+
+// The width that the telescope gives the pulse, before the plan adds anything.
+pub fn Smearing.recorded_width(self, dm: F64) -> F64 {
+  @pulse.hypot(@sampling(1)).hypot(@channel(dm))
+}
+
+// What coarsening adds to the recorded width, in quadrature.
+pub fn Smearing.coarsening(self, downsample: Downsample) -> F64 {
+  @sampling(1) * F64(downsample * downsample - 1).sqrt()
+}
+
+// Returns the largest power of two that loses no more than the goal allows, for pulsars at `dm`.
+// Those above it are already wider, and so lose less. So do those that anything else has blurred.
+pub fn choose_downsample(smearing: Smearing, goal: Goal, band: Band, dm: Dm) -> Downsample {
+  kept = 1.0 - F64(goal.sampling_loss_percent) / 100.0
+  tolerated = smearing.recorded_width(F64(dm)) * (kept.powi(-4) - 1.0).sqrt()
+  samples = i128(band.observation_s.units) * 1_000_000 / band.sample_us.units
+  var downsample: Downsample = 1
+  while 2 * downsample <= min(samples, goal.max_downsample)
+      and smearing.coarsening(2 * downsample) <= tolerated {
+    downsample *= 2
+  }
+
+  downsample
+}
