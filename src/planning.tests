@@ -1,0 +1,71 @@
+import ./helpers { octave, octave_survey, plain_goal }
+import ./survey { Goal, LossPercent, Range }
+
+// Each batch as its first trial, its number of trials and its downsampling.
+fn outline(settings: Survey) -> List<(Int, Int, Int)> {
+  batches = plan_band(settings, octave()).batches
+  batches.map(batch => (Int(batch.start), batch.end - batch.start, Int(batch.downsample)))
+}
+
+test "batches are as full as memory allows" {
+  // The trials are 0, 0.2 … 1.2, and each needs 3.8 MiB.
+  expect outline(octave_survey(plain_goal(), 1.2, 12)) == [(0, 3, 1), (3, 3, 1), (6, 1, 1)]
+  expect outline(octave_survey(plain_goal(), 1.2, 27)) == [(0, 7, 1)]
+}
+
+test "a batch ends where the sampling changes" {
+  // Doubling loses 1% from DM 0.892, and the first stretch above that starts at 0.9.
+  goal = Goal { ..plain_goal(), sampling_loss_percent: 1 }
+  expect outline(octave_survey(goal, 1.2, 100)) == [(0, 5, 1), (5, 2, 2)]
+}
+
+test "a refusal names memory that's enough for every trial" {
+  // With many channels the window dominates, so the last trial needs far more than the first.
+  band = Band { ..octave(), channels: 1000 }
+  expect plan_band(octave_survey(plain_goal(), 100, 1), band) fails :needs_memory(16)
+  expect plan_band(octave_survey(plain_goal(), 100, 15), band) fails :needs_memory(16)
+  expect plan_band(octave_survey(plain_goal(), 100, 16), band).trials.size == 501
+}
+
+test "a pulse has to cross the band within the observation" {
+  band = Band { ..octave(), observation_s: 0.003 }
+  expect plan_band(octave_survey(plain_goal(), 1, 1), band).batches.size == 1
+  expect plan_band(octave_survey(plain_goal(), 1.000001, 1), band) fails :observation_too_short
+}
+
+type SmallDm = Dm where it <= 30
+type SmallMemory = Int where 4 <= it <= 40
+
+test "every trial is in one batch, with its own sampling, and no batch has room for the next" (
+  a: SmallDm,
+  b: SmallDm,
+  sampling_loss_percent: LossPercent,
+  batch_mib: SmallMemory,
+) {
+  goal = Goal { ..plain_goal(), sampling_loss_percent }
+  range = Range { min_dm: min(a, b), max_dm: max(a, b) }
+  settings = Survey { ..octave_survey(goal, 0, batch_mib), range }
+  plan = plan_band(settings, octave())
+  expect plan.batches.flat_map(batch => copy plan.trials_of(batch)) == plan.trials
+
+  smearing = Smearing(goal, 4000, octave())
+  for index, batch in plan.batches {
+    expect batch.bytes <= batch_mib * 1024 * 1024
+    for trial in plan.trials_of(batch) {
+      expect batch.downsample == blur.choose_downsample(smearing, goal, octave(), trial.from)
+    }
+
+    if plan.batches.get(index + 1) is some(next) and next.downsample == batch.downsample {
+      count = batch.end - batch.start + 1
+      dm = plan.trials[next.start].dm
+      expect memory.bytes_needed(settings, octave(), count, dm, batch.downsample)
+        > batch_mib * 1024 * 1024
+    }
+  }
+}
+
+test "any one DM is planned or refused, in any band" (settings: Survey, band: Band, dm: Dm) {
+  range = Range { min_dm: dm, max_dm: dm }
+  plan = plan_band(Survey { ..settings, range }, band) catch _ { return }
+  expect plan.trials == [Trial { from: dm, dm, to: dm }]
+}
