@@ -13,6 +13,33 @@ pub type Plan {
   pub readonly trials: List<Trial>,
   pub readonly batches: List<Batch>,
 }
+  claim spacing.tile(@trials, @settings.range)
+  claim split(@batches, @trials.size)
+
+// The batches are neighboring, nonempty parts of 0..count.
+spec fn split(batches: [Batch], count: Int) -> Bool {
+  if batches.size == 0 { return count == 0 }
+  batches[0].start == 0
+    and batches[batches.size - 1].end == count
+    and (every batch in batches { batch.start < batch.end <= count })
+    and every i in 1..batches.size { batches[i - 1].end == batches[i].start }
+}
+
+spec fn fits(settings: Survey, band: Band, trials: [Trial], batch: Batch) -> Bool {
+  batch.start < batch.end <= trials.size
+    and batch.bytes == memory.bytes_needed(
+      settings,
+      band,
+      batch.end - batch.start,
+      trials[batch.end - 1].dm,
+      batch.downsample,
+    )
+    and batch.bytes <= settings.memory.batch_mib * 1024 * 1024
+}
+
+spec fn holders(batches: [Batch], trial: Int) -> Int {
+  batches.count(batch => batch.start <= trial < batch.end)
+}
 
 // Why a band can't be planned.
 pub type Refusal = observation_too_short | allowance_too_fine | needs_memory(mebibytes: i128)
@@ -26,6 +53,37 @@ pub fn Refusal.message(self) -> Text {
 }
 
 pub fn plan_band(settings: Survey, band: Band) -> Plan {
+  claim if succeeds { result.band == band and identical(result.settings, settings) }
+
+  // The batches run from the bottom of the range to its top, and each begins where the last ended.
+  claim if succeeds {
+    result.bottom_of(result.batches[0]) == settings.range.min_dm
+      and result.top_of(result.batches[result.batches.size - 1]) == settings.range.max_dm
+      and every i in 1..result.batches.size {
+        result.top_of(result.batches[i - 1]) == result.bottom_of(result.batches[i])
+      }
+  }
+
+  claim if succeeds {
+    every trial in 0..result.trials.size { holders(result.batches, trial) == 1 }
+  }
+
+  claim if succeeds {
+    every batch in result.batches { fits(settings, band, result.trials, batch) }
+  }
+
+  spec allowed = Allowance(settings.goal, settings.constants.dispersion, band)
+  claim if succeeds {
+    every trial in result.trials { allowed.covers(trial) }
+  }
+
+  // Whatever its DM, a pulsar in the range has a trial that finds it.
+  claim if succeeds {
+    every pulsar in settings.range.min_dm.units..=settings.range.max_dm.units {
+      any trial in result.trials { allowed.permits(trial.dm.units, pulsar) }
+    }
+  }
+
   allowance = Allowance(settings.goal, settings.constants.dispersion, band)
   crossing_time = i128(allowance.sweep) * settings.range.max_dm.units
   if crossing_time > i128(band.observation_s.units) * 1_000_000_000_000_000 {
@@ -34,6 +92,12 @@ pub fn plan_band(settings: Survey, band: Band) -> Plan {
 
   trials = spacing.place_trials(allowance, settings.range) catch _ {
     fail Refusal.allowance_too_fine
+  }
+
+  prove every pulsar in settings.range.min_dm.units..=settings.range.max_dm.units {
+    any trial in trials { allowance.permits(trial.dm.units, pulsar) }
+  } by {
+    spacing.some_trial_finds(allowance, trials, settings.range, pulsar)
   }
 
   batches = group(settings, band, trials)
@@ -48,8 +112,22 @@ pub fn Plan.bottom_of(self, batch: Batch) -> Dm { @trials[batch.start].from }
 pub fn Plan.top_of(self, batch: Batch) -> Dm { @trials[batch.end - 1].to }
 
 fn group(settings: Survey, band: Band, trials: [Trial]) -> List<Batch> {
+  claim if succeeds { split(result, trials.size) }
+  claim if succeeds {
+    every trial in 0..trials.size { holders(result, trial) == 1 }
+  }
+
+  claim if succeeds {
+    every batch in result { fits(settings, band, trials, batch) }
+  }
+
   var batches = List<Batch>(), start: Size = 0
   while start < trials.size {
+    invariant start <= trials.size and split(batches, start)
+    invariant every trial: Int {
+      holders(batches, trial) == if 0 <= trial < start { 1 } else { 0 }
+    }
+
     batch = longest_batch(settings, band, trials, start)
       else fail Refusal.needs_memory(least_mebibytes(settings, band, trials))
     batches.push(batch)
@@ -63,6 +141,8 @@ fn group(settings: Survey, band: Band, trials: [Trial]) -> List<Batch> {
 // first doesn't fit.
 fn longest_batch(settings: Survey, band: Band, trials: [Trial], start: Size) -> Batch? {
   require start < trials.size
+
+  claim if result is some(batch) { batch.start == start and fits(settings, band, trials, batch) }
 
   downsample = downsample_for(settings, band, trials[start])
   var longest: Batch? = none
