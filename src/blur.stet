@@ -50,3 +50,9 @@ pub fn choose_downsample(smearing: Smearing, goal: Goal, band: Band, dm: Dm) -> 
 
   downsample
 }
+
+// The share of the signal that the plan loses, for a pulsar whose trial misses it by `error`.
+pub fn Smearing.plan_loss(self, dm: F64, error: F64, downsample: Downsample) -> F64 {
+  recorded = @recorded_width(dm)
+  1.0 - (recorded / recorded.hypot(@coarsening(downsample)).hypot(@spacing(error))).sqrt()
+}

@@ -2,6 +2,8 @@
 import cli
 import io
 import system
+import ./planning { Plan }
+import ./summary
 import ./survey
 
 // Plans the trial dispersion measures for a pulsar search.
@@ -12,12 +14,19 @@ data Options {
 Options is cli.Cli { settings as "SETTINGS" }
 
 // Each case holds the message for the user.
-type Failure = bad_settings(Text)
+type Failure = cannot_plan(Text) | bad_settings(Text)
+
+fn plan_survey(file: Path) -> List<Plan> {
+  source = io.read(file) catch e { fail Failure.bad_settings("{e}") }
+  settings = survey.parse(source) catch e { fail Failure.bad_settings("{e}") }
+  settings.bands.map(band => planning.plan_band(settings, band) catch refusal {
+    fail Failure.cannot_plan("band {band.name}: {refusal.message()}")
+  })
+}
 
 fn run(options: Options) {
-  source = io.read(options.settings.path()) catch e { fail Failure.bad_settings("{e}") }
-  settings = survey.parse(source) catch e { fail Failure.bad_settings("{e}") }
-  for band in settings.bands { Console.print(band.name) }
+  plans = plan_survey(options.settings.path())
+  Console.print(summary.text(plans).trim_end())
 }
 
 fn report(exit_code: u8, message: Str) -> u8 {
@@ -28,6 +37,7 @@ fn main() -> u8 {
   options = cli.read<Options>("trialgrid") catch e { return cli.report(e) }
   run(options) catch failure {
     return match failure {
+      :cannot_plan(message) => report(1, message)
       :bad_settings(message) => report(2, message)
     }
   }

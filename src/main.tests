@@ -11,8 +11,38 @@ fn refusal(exit_code: u8, message: Str) -> CommandResult {
   CommandResult { exit_code, stderr: "trialgrid: {message}\n" }
 }
 
-test "the bands are listed" with scenarios {
-  with_settings(example, () => expect run_command("survey.json").stdout == "l-band\nuhf\n")
+// One unit of DM sweeps across this band in 3 ms, so the trials are 0.2 apart.
+const small: Str = """
+  \{
+    "range": \{ "min_dm": 0, "max_dm": 1.2 },
+    "goal": \{ "pulse_width_us": 1000, "spacing_blur_us": 300, "sampling_loss_percent": 1 },
+    "constants": \{ "dispersion": 4000 },
+    "memory": \{ "batch_mib": 12 },
+    "bands": [\{ "name": "octave", "low_mhz": 1000, "high_mhz": 2000, "channels": 4,
+      "sample_us": 100, "observation_s": 100 }]
+  }
+  """
+
+const small_summary: Str = """
+  octave: 7 trials in 3 batches, over 1000 to 2000 MHz
+  batch   from DM     to DM  trials  widest step  downsample  MiB  worst loss
+      1  0.000000  0.500000       3     0.200000           1   12        2.1%
+      2  0.500000  0.900000       2     0.200000           1    8        1.8%
+      3  0.900000  1.200000       2     0.200000           2    4        2.4%
+
+  """
+
+test "the plan is summarized" with scenarios {
+  with_settings(small, () => {
+    expect run_command("survey.json") == CommandResult { stdout: small_summary }
+  })
+}
+
+test "a band that can't be planned exits with 1" with scenarios {
+  with_settings(small.replace(`"batch_mib": 12`, `"batch_mib": 3`), () => {
+    expect run_command("survey.json")
+      == refusal(1, "band octave: batch_mib must be at least 4 to hold a single trial")
+  })
 }
 
 test "settings that are missing or wrong exit with 2" with scenarios {

@@ -111,6 +111,24 @@ pub fn Plan.bottom_of(self, batch: Batch) -> Dm { @trials[batch.start].from }
 
 pub fn Plan.top_of(self, batch: Batch) -> Dm { @trials[batch.end - 1].to }
 
+pub fn Plan.smearing(self) -> Smearing {
+  Smearing(@settings.goal, @settings.constants.dispersion, @band)
+}
+
+// The largest share of any pulsar's signal that a batch's spacing and coarsening lose together.
+// Within a trial's stretch, the loss is always greatest at one of the two ends.
+pub fn Plan.worst_loss(self, batch: Batch) -> F64 {
+  smearing = @smearing()
+  var worst = 0.0
+  for trial in @trials_of(batch) {
+    for end in [trial.from, trial.to] {
+      worst = max(worst, smearing.plan_loss(F64(end), F64(end - trial.dm).abs(), batch.downsample))
+    }
+  }
+
+  worst
+}
+
 fn group(settings: Survey, band: Band, trials: [Trial]) -> List<Batch> {
   claim if succeeds { split(result, trials.size) }
   claim if succeeds {

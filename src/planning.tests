@@ -1,5 +1,5 @@
 import ./helpers { octave, octave_survey, plain_goal }
-import ./survey { Goal, LossPercent, Range }
+import ./survey { BlurPercent, Goal, LossPercent, Range }
 
 // Each batch as its first trial, its number of trials and its downsampling.
 fn outline(settings: Survey) -> List<(Int, Int, Int)> {
@@ -68,4 +68,16 @@ test "any one DM is planned or refused, in any band" (settings: Survey, band: Ba
   range = Range { min_dm: dm, max_dm: dm }
   plan = plan_band(Survey { ..settings, range }, band) catch _ { return }
   expect plan.trials == [Trial { from: dm, dm, to: dm }]
+}
+
+test "no pulsar loses more than its batch's worst loss" (pulsar: SmallDm, percent: BlurPercent) {
+  goal = Goal { ..plain_goal(), sampling_loss_percent: 2, spacing_blur_percent: percent }
+  plan = plan_band(octave_survey(goal, 30, 20), octave())
+  for batch in plan.batches {
+    for trial in plan.trials_of(batch).filter(each => each.from <= pulsar <= each.to) {
+      error = F64(pulsar - trial.dm).abs()
+      expect plan.smearing().plan_loss(F64(pulsar), error, batch.downsample)
+        <= plan.worst_loss(batch) + 1e-12
+    }
+  }
 }

@@ -1,0 +1,48 @@
+// The table of batches that a person reads.
+import unicode
+import ./memory
+import ./planning { Batch, Plan }
+import ./survey { Dm }
+
+const headings: List<Text> = [
+  "batch", "from DM", "to DM", "trials", "widest step", "downsample", "MiB", "worst loss",
+]
+
+pub fn text(plans: [Plan]) -> Text { plans.map(plan => band_text(plan)).join("\n") }
+
+pub fn headline(plan: Plan) -> Text {
+  trials = plan.trials.size.with_noun("trial", "trials")
+  batches = plan.batches.size.with_noun("batch", "batches")
+  low = plan.band.low_mhz.text().without_trailing_zeros()
+  high = plan.band.high_mhz.text().without_trailing_zeros()
+  "{plan.band.name}: {trials} in {batches}, over {low} to {high} MHz"
+}
+
+fn band_text(plan: Plan) -> Text {
+  var rows: List<List<Text>> = [headings]
+  for index, batch in plan.batches {
+    rows.push([
+      "{index + 1}",
+      "{plan.bottom_of(batch)}",
+      "{plan.top_of(batch)}",
+      "{batch.end - batch.start}",
+      widest_step(plan, batch).map(step => "{step}") else "-",
+      "{batch.downsample}",
+      "{memory.whole_mebibytes(batch.bytes)}",
+      "{(100.0 * plan.worst_loss(batch)).to_fixed(1)}%",
+    ])
+  }
+
+  table_text = unicode.format_table(rows, List.filled(headings.size, unicode.Align.right))
+  "{headline(plan)}\n{table_text}"
+}
+
+// The longest step up to one of the batch's trials. The plan's first trial has none.
+fn widest_step(plan: Plan, batch: Batch) -> Dm? {
+  var widest: Dm? = none
+  for at in max(batch.start, 1)..batch.end {
+    widest = max(widest else 0, plan.trials[at].dm - plan.trials[at - 1].dm)
+  }
+
+  widest
+}
