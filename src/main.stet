@@ -1,7 +1,8 @@
-// trialgrid SETTINGS
+// trialgrid SETTINGS [--out FOLDER]
 import cli
 import io
 import system
+import ./output
 import ./planning { Plan }
 import ./summary
 import ./survey
@@ -9,12 +10,13 @@ import ./survey
 // Plans the trial dispersion measures for a pulsar search.
 data Options {
   settings: cli.File,  // the survey's settings, as JSON
+  out: cli.File?,      // write the plan's files to this new folder
 }
 
-Options is cli.Cli { settings as "SETTINGS" }
+Options is cli.Cli { settings as "SETTINGS", out as "-o --out FOLDER" }
 
 // Each case holds the message for the user.
-type Failure = cannot_plan(Text) | bad_settings(Text)
+type Failure = cannot_plan(Text) | bad_settings(Text) | cannot_save(Text)
 
 fn plan_survey(file: Path) -> List<Plan> {
   source = io.read(file) catch e { fail Failure.bad_settings("{e}") }
@@ -26,6 +28,12 @@ fn plan_survey(file: Path) -> List<Plan> {
 
 fn run(options: Options) {
   plans = plan_survey(options.settings.path())
+  if options.out is some(folder) {
+    output.save(folder.path(), plans) catch e {
+      fail Failure.cannot_save("can't create the folder {folder.path()}: {e}")
+    }
+  }
+
   Console.print(summary.text(plans).trim_end())
 }
 
@@ -39,6 +47,7 @@ fn main() -> u8 {
     return match failure {
       :cannot_plan(message) => report(1, message)
       :bad_settings(message) => report(2, message)
+      :cannot_save(message) => report(3, message)
     }
   }
 

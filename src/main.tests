@@ -1,5 +1,7 @@
 // These tests run the real main on a simulated machine.
-import server/scenarios { CommandResult, run_command }
+import server/scenarios {
+  CommandResult, check_all_or_nothing, check_concurrent, read_file, run_command, write_file,
+}
 
 const example: Str = embed "../examples/survey.json"
 
@@ -49,5 +51,64 @@ test "settings that are missing or wrong exit with 2" with scenarios {
   with_settings(example.replace("1024", "0"), () => {
     expect run_command("x") == refusal(2, `"x": no such file or folder`)
     expect run_command("survey.json") == refusal(2, `"bands[0].channels": must be 1 to 1000000000`)
+  })
+}
+
+const last_job: Str = """
+  \{
+    "band": \{
+      "name": "octave",
+      "low_mhz": 1000.000000,
+      "high_mhz": 2000.000000,
+      "channels": 4,
+      "sample_us": 100.000000,
+      "observation_s": 100.000000
+    },
+    "dispersion_constant": 4000.000000,
+    "batch": 3,
+    "batch_count": 3,
+    "from_dm": 0.900000,
+    "to_dm": 1.200000,
+    "downsample": 2,
+    "series_samples": 500000,
+    "memory_bytes": 4000272,
+    "shift_table": "batch-003.shifts.csv",
+    "trial_dms": [
+      1.000000,
+      1.200000
+    ]
+  }
+
+  """
+
+test "each batch gets a job and a table of shifts" with scenarios {
+  with_settings(small, () => {
+    expect run_command("survey.json --out plan") == CommandResult { stdout: small_summary }
+    expect read_file("plan/summary.txt") == small_summary
+    expect read_file("plan/octave/batch-003.job.json") == last_job
+    expect read_file("plan/octave/batch-003.shifts.csv")
+      == "dm,ch0,ch1,ch2,ch3\n1.000000,0,2,5,10\n1.200000,0,2,6,12\n"
+    expect read_file("plan/octave/batch-004.job.json") is none
+  })
+}
+
+test "a folder that has anything in it is left alone" with scenarios {
+  with_settings(small, () => {
+    write_file("plan/notes.txt", "mine")
+    expect run_command("survey.json --out plan")
+      == refusal(3, "can't create the folder plan: it already exists")
+    expect read_file("plan/notes.txt") == "mine"
+    expect read_file("plan/summary.txt") is none
+  })
+}
+
+test "whatever fails, the folder is whole or absent" with scenarios {
+  with_settings(small, () => check_all_or_nothing("survey.json --out plan"))
+}
+
+test "two runs never mix their plans in one folder" with scenarios {
+  with_settings(small, () => {
+    write_file("other.json", small.replace("1.2", "0.3"))
+    check_concurrent("survey.json --out plan", "other.json --out plan", busy: ["in progress"])
   })
 }

@@ -1,0 +1,71 @@
+// The two files that a search needs for each batch: its job, and its table of shifts.
+import json { Json }
+import ./memory
+import ./planning { Batch, Plan }
+import ./shifts { Shifter }
+import ./survey { Band, DispersionConstant, Dm, Downsample }
+
+data Job {
+  band: Band,
+  dispersion_constant: DispersionConstant,
+  batch: Int,
+  batch_count: Int,
+  from_dm: Dm,
+  to_dm: Dm,
+  downsample: Downsample,
+  series_samples: Int,
+  memory_bytes: Int,
+  shift_table: Text,
+  trial_dms: List<Dm>,
+}
+
+Job is Json
+
+// Numbers start at 1, and are padded so that the files sort in order.
+fn batch_name(plan: Plan, index: Int) -> Text {
+  digits = max("{plan.batches.size}".size, 3)
+  "batch-{(index + 1).zero_pad(digits)}"
+}
+
+pub fn job_name(plan: Plan, index: Int) -> Text { "{batch_name(plan, index)}.job.json" }
+
+pub fn table_name(plan: Plan, index: Int) -> Text { "{batch_name(plan, index)}.shifts.csv" }
+
+pub fn job_text(plan: Plan, index: Int) -> Text {
+  batch = plan.batches[index]
+  job = Job {
+    band: plan.band,
+    dispersion_constant: plan.settings.constants.dispersion,
+    batch: index + 1,
+    batch_count: plan.batches.size,
+    from_dm: plan.bottom_of(batch),
+    to_dm: plan.top_of(batch),
+    downsample: batch.downsample,
+    series_samples: memory.series_samples(plan.band, batch.downsample),
+    memory_bytes: Int(batch.bytes),
+    shift_table: table_name(plan, index),
+    trial_dms: plan.trials_of(batch).map(trial => trial.dm),
+  }
+
+  "{json.pretty(json.encode(job))}\n"
+}
+
+// Writes a row for each trial and a column for each channel, from the highest frequency down. A
+// table can be very large, so it goes to `add` a row at a time.
+pub fn write_table<E>(plan: Plan, shifter: Shifter, batch: Batch, add: fn([u8]) fails E) {
+  var row = "dm"
+  for channel in 0..plan.band.channels { row.add(",ch{channel}") }
+  row.push('\n')
+  add(row)
+
+  for trial in plan.trials_of(batch) {
+    row = trial.dm.text()
+    for shift in shifter.shifts(trial.dm, batch.downsample) {
+      row.push(',')
+      row.add_int(shift)
+    }
+
+    row.push('\n')
+    add(row)
+  }
+}

@@ -1,0 +1,34 @@
+// Saves the plans as a new folder, which appears whole or not at all.
+import file_trees { TreeWriter }
+import system
+import ./jobs
+import ./planning { Plan }
+import ./shifts { Shifter }
+import ./summary
+
+// The folder must be missing or empty, so that an older plan's jobs can't be run with these.
+pub fn save(folder: Path, plans: [Plan]) {
+  options = system.TreeOptions {
+    max_total_bytes: Size.largest(),
+    max_entries: Size.largest(),
+    mode: 0o666,
+    allow_empty_target: true,
+  }
+
+  file_trees.save_tree_with(folder, options, (edit tree) => {
+    tree.add_file("summary.txt", add => add(summary.text(plans)))
+    for plan in plans { add_band(edit tree, plan) }
+  })
+}
+
+fn add_band(edit tree: TreeWriter, plan: Plan) {
+  folder = plan.band.name
+  tree.add_folder(folder)
+  shifter = Shifter(plan.settings.constants.dispersion, plan.band)
+  for index, batch in plan.batches {
+    tree.add_file("{folder}/{jobs.job_name(plan, index)}", add => add(jobs.job_text(plan, index)))
+    tree.add_file("{folder}/{jobs.table_name(plan, index)}", add => {
+      jobs.write_table(plan, shifter, batch, add)
+    })
+  }
+}
