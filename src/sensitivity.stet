@@ -1,0 +1,87 @@
+// What a plan sacrifices across its range, as numbers for the chart.
+import ./planning { Plan }
+import ./survey { Band, Downsample, Scattering }
+
+// A pulsar at `dm`, whose trial misses it by `error`.
+data Pulsar { dm: F64, error: F64, downsample: Downsample, loss: F64 }
+
+// What each cause adds to a pulse's width, in µs. Sampling is as recorded, before any coarsening.
+pub data Widths {
+  pulse: F64,
+  sampling: F64,
+  channel: F64,
+  coarsening: F64,
+  spacing: F64,
+  scattering: F64,
+}
+
+// The share of a perfect telescope's signal that's left as each cause is added in turn.
+pub data Shares { recorded: F64, coarsened: F64, spaced: F64, scattered: F64 }
+
+pub fn Widths.shares(self) -> Shares {
+  recorded = @pulse.hypot(@sampling).hypot(@channel)
+  coarsened = recorded.hypot(@coarsening)
+  spaced = coarsened.hypot(@spacing)
+  Shares {
+    recorded: (@pulse / recorded).sqrt(),
+    coarsened: (@pulse / coarsened).sqrt(),
+    spaced: (@pulse / spaced).sqrt(),
+    scattered: (@pulse / spaced.hypot(@scattering)).sqrt(),
+  }
+}
+
+// Cuts the range into equal slices, and describes the pulsar in each that the plan serves worst.
+pub fn profile(plan: Plan, slices: Size) -> List<Widths> {
+  smearing = plan.smearing()
+  formula = plan.settings.constants.scattering
+  worst_pulsars(plan, slices).map(pulsar => Widths {
+    pulse: smearing.pulse,
+    sampling: smearing.sampling(1),
+    channel: smearing.channel(pulsar.dm),
+    coarsening: smearing.coarsening(pulsar.downsample),
+    spacing: smearing.spacing(pulsar.error),
+    scattering: formula.map(constants => scattering_us(constants, plan.band, pulsar.dm)) else 0.0,
+  })
+}
+
+fn worst_pulsars(plan: Plan, slices: Size) -> List<Pulsar> {
+  bottom = plan.settings.range.min_dm.units
+  span = plan.settings.range.max_dm.units - bottom
+  List.filled_by(slices, slice => {
+    worst_between(plan, bottom + span * slice / slices, bottom + span * (slice + 1) / slices)
+  })
+}
+
+// `low` and `high` are in millionths. The worst is at an end of the slice, or of a trial's stretch.
+fn worst_between(plan: Plan, low: Int, high: Int) -> Pulsar {
+  smearing = plan.smearing()
+  var candidates = List<Pulsar>()
+  for at in plan.trials.partition_point(trial => trial.to.units < low)..plan.trials.size {
+    trial = plan.trials[at]
+    if trial.from.units > high { break }
+    downsample = plan.batches[plan.batches.partition_point(batch => batch.end <= at)].downsample
+    for end in [max(low, trial.from.units), min(high, trial.to.units)] {
+      dm = F64(end) / 1e6
+      error = F64((end - trial.dm.units).abs()) / 1e6
+      loss = smearing.plan_loss(dm, error, downsample)
+      candidates.push(Pulsar { dm, error, downsample, loss })
+    }
+  }
+
+  candidates.max_by(pulsar => pulsar.loss) else panic("the trials cover the range")
+}
+
+// The scattering time at the band's center.
+fn scattering_us(formula: Scattering, band: Band, dm: F64) -> F64 {
+  if dm == 0.0 { return 0.0 }
+
+  // The fitted parabola turns up again toward DM 0, which real scattering doesn't.
+  var log_dm = dm.log10()
+  if formula.c > 0.0 { log_dm = max(log_dm, -formula.b / (2.0 * formula.c)) }
+
+  gigahertz = (F64(band.low_mhz) + F64(band.high_mhz)) / 2000.0
+  log_ms = formula.a
+    + log_dm * (formula.b + formula.c * log_dm)
+    - formula.frequency_index * gigahertz.log10()
+  1000.0 * F64(10).pow(log_ms)
+}

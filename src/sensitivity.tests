@@ -1,0 +1,44 @@
+import ./helpers { octave, octave_survey, plain_goal }
+import ./survey { BlurPercent, Dm, Goal, LossPercent }
+
+const bhat = Scattering { a: -6.46, b: 0.154, c: 1.07, frequency_index: 3.86 }
+
+test "scattering follows the formula, and never grows toward DM 0" {
+  // At DM 100 and 1.5 GHz, log τ is -6.46 + 0.308 + 4.28 - 0.680.
+  expect scattering_us(bhat, octave(), 100.0).is_near(2.807, 0.001)
+  expect scattering_us(bhat, octave(), 0.000001) <= scattering_us(bhat, octave(), 1.0)
+  expect scattering_us(bhat, octave(), 0.0) == 0.0
+}
+
+test "a pulse that's four times as wide gives half the signal" {
+  widths = Widths {
+    pulse: 1.0,
+    sampling: 0.0,
+    channel: F64(15).sqrt(),
+    coarsening: 3.0,
+    spacing: 12.0,
+    scattering: 0.0,
+  }
+
+  expect widths.shares().recorded.is_near(0.5, 1e-12)
+  expect widths.shares().spaced.is_near(F64(1.0 / 13.0).sqrt(), 1e-12)
+}
+
+test "each slice shows the pulsar that's furthest from its trial" {
+  plan = planning.plan_band(octave_survey(plain_goal(), 0.2, 100), octave())
+  expect profile(plan, 4).map(widths => widths.spacing.round()) == [150.0, 300.0, 300.0, 150.0]
+}
+
+type SmallDm = Dm where it <= 30
+
+test "the profile hides no batch's worst loss" (
+  max_dm: SmallDm,
+  spacing_blur_percent: BlurPercent,
+  sampling_loss_percent: LossPercent,
+) {
+  goal = Goal { ..plain_goal(), spacing_blur_percent, sampling_loss_percent }
+  plan = planning.plan_band(octave_survey(goal, max_dm, 20), octave())
+  charted = profile(plan, 7).map(widths => 1.0 - widths.shares().spaced / widths.shares().recorded)
+  worst = plan.batches.map(batch => plan.worst_loss(batch))
+  expect (charted.max() else panic("no slices")).is_near(worst.max() else panic("no batches"), 1e-9)
+}
