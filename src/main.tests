@@ -92,6 +92,13 @@ test "each batch gets a job and a table of shifts" with scenarios {
   })
 }
 
+test "each band gets a chart" with scenarios {
+  with_settings(small, () => {
+    expect run_command("survey.json --out plan").exit_code == 0
+    expect read_file("plan/octave/sensitivity.svg") is some(svg) and svg.contains("7 trials")
+  })
+}
+
 test "a folder that has anything in it is left alone" with scenarios {
   with_settings(small, () => {
     write_file("plan/notes.txt", "mine")

@@ -1,6 +1,7 @@
 // Saves the plans as a new folder, which appears whole or not at all.
 import file_trees { TreeWriter }
 import system
+import ./chart
 import ./jobs
 import ./planning { Plan }
 import ./shifts { Shifter }
@@ -24,6 +25,8 @@ pub fn save(folder: Path, plans: [Plan]) {
 fn add_band(edit tree: TreeWriter, plan: Plan) {
   folder = plan.band.name
   tree.add_folder(folder)
+  tree.add_file("{folder}/sensitivity.svg", add => add(chart.svg(plan)))
+
   shifter = Shifter(plan.settings.constants.dispersion, plan.band)
   for index, batch in plan.batches {
     tree.add_file("{folder}/{jobs.job_name(plan, index)}", add => add(jobs.job_text(plan, index)))

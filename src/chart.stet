@@ -1,0 +1,130 @@
+// The sensitivity chart for one band.
+import markup
+import ./planning { Plan }
+import ./plot { Panel, Series, Span }
+import ./sensitivity { Widths }
+import ./summary
+
+const slices = 320
+const first_panel_top = 100
+const panel_pitch = plot.panel_height + 66
+
+// Each cause has the same color in every panel.
+table Cause  | color: Str {
+  kept       | "#a9d3ee"
+  telescope  | "#d9d9d9"
+  channel    | "#777777"
+  sampling   | "#c2410c"
+  spacing    | "#f0b429"
+  scattering | "#7e3f98"
+  pulse      | "#1f77b4"
+}
+
+fn Cause.series(self, label: Str, style: plot.Style, take values: List<F64>) -> Series {
+  Series { label, color: @color, style, values }
+}
+
+fn signal_panel(profile: [Widths], has_scattering: Bool) -> Panel {
+  shares = profile.map(widths => widths.shares())
+  var series: List<Series> = [
+    Cause.telescope.series("lost in the telescope", :area, shares.map(_ => 100.0)),
+    Cause.sampling.series("lost to coarser sampling", :area, shares.map(s => 100.0 * s.recorded)),
+    Cause.spacing.series("lost to trial spacing", :area, shares.map(s => 100.0 * s.coarsened)),
+    Cause.kept.series("kept", :area, shares.map(s => 100.0 * s.spaced)),
+  ]
+  if has_scattering {
+    scattered = shares.map(s => 100.0 * s.scattered)
+    series.push(Cause.scattering.series("kept, if scattered", :dashed, scattered))
+  }
+
+  Panel {
+    title: "Signal-to-noise, as a share of a perfect telescope's",
+    axis: :percent(100.0),
+    series,
+  }
+}
+
+fn sacrifice_panel(profile: [Widths]) -> Panel {
+  shares = profile.map(widths => widths.shares())
+  both = shares.map(s => 100.0 * (1.0 - s.spaced / s.recorded))
+  coarsening = shares.map(s => 100.0 * (1.0 - s.coarsened / s.recorded))
+  Panel {
+    title: "What this plan sacrifices, of the signal that the telescope records",
+    axis: plot.percent_axis(both.max() else panic("a profile has slices")),
+    series: [
+      Cause.spacing.series("trial spacing", :area, both),
+      Cause.sampling.series("coarser sampling", :area, coarsening),
+    ],
+  }
+}
+
+fn blur_panel(profile: [Widths], fixed_allowance: F64, has_scattering: Bool) -> Panel {
+  sampling = profile.map(w => w.sampling.hypot(w.coarsening))
+  var series: List<Series> = [
+    Cause.pulse.series("the pulse's own width", :line, profile.map(w => w.pulse)),
+    Cause.channel.series("smearing in a channel", :line, profile.map(w => w.channel)),
+    Cause.sampling.series("sampling", :line, sampling),
+    Cause.spacing.series("trial spacing", :line, profile.map(w => w.spacing)),
+  ]
+
+  // Scattering spans too many decades to set the scale.
+  widest = series.flat_map(each => each.values).max() else panic("a profile has slices")
+  narrowest = min(min(profile[0].pulse, profile[0].sampling), fixed_allowance)
+  high = widest.log10().floor().to_int_clamped() + 1
+  low = narrowest.log10().ceil().to_int_clamped() - 1
+  if has_scattering {
+    series.push(Cause.scattering.series("scattering", :dashed, profile.map(w => w.scattering)))
+  }
+
+  Panel { title: "Where the blur comes from", axis: :logarithmic(low, high), series }
+}
+
+// A strip with a block for each batch, which is numbered if there's room.
+fn batch_strip(plan: Plan, span: Span, top: Int) -> Html {
+  var blocks = List<Html>()
+  for index, batch in plan.batches {
+    (from, to) = span.edges(F64(plan.bottom_of(batch)), F64(plan.top_of(batch)))
+    if from == to { continue }  // It's too thin to see.
+    color = if index % 2 == 0 { "#cfd8e3" } else { "#eef2f6" }
+    blocks.push("<path d='M{from} {top}H{to}v20H{from}z' fill='{color}'/>")
+
+    number = "{index + 1}"
+    if to - from > 8.0 * F64(number.size) + 2.0 {
+      middle = ((from + to) / 2.0).round_to(1)
+      blocks.push("<text x='{middle}' y='{top + 14}' text-anchor='middle'>{number}</text>")
+    }
+  }
+
+  "<text x='72' y='{top + 14}' text-anchor='end'>batch</text>{blocks}"
+}
+
+pub fn svg(plan: Plan) -> Text {
+  profile = sensitivity.profile(plan, slices)
+  has_scattering = plan.settings.constants.scattering is not none
+  span = Span { low: F64(plan.settings.range.min_dm), high: F64(plan.settings.range.max_dm) }
+  panels = [
+    signal_panel(profile, has_scattering),
+    sacrifice_panel(profile),
+    blur_panel(profile, F64(plan.settings.goal.spacing_blur_us), has_scattering),
+  ]
+  var drawn = List<Html>()
+  for i, panel in panels {
+    drawn.push(panel.draw(span, first_panel_top + i * panel_pitch))
+  }
+
+  strip_top = first_panel_top + panels.size * panel_pitch - 34
+  height = strip_top + 64
+  pulse = plan.settings.goal.pulse_width_us.text().without_trailing_zeros()
+  page: Html = """
+    <svg xmlns="http://www.w3.org/2000/svg" viewBox="0 0 {plot.page_width} {height}" width="{plot.page_width}" font-family="sans-serif" font-size="12" fill="#222">
+    <rect width="100%" height="100%" fill="#fff"/>
+    <text x="80" y="34" font-size="19" font-weight="bold">{summary.headline(plan)}</text>
+    <text x="80" y="55" font-size="13" fill="#555">For a {pulse} µs pulse, from the pulsar near each DM that the plan serves worst</text>
+    {drawn}
+    {batch_strip(plan, span, strip_top)}
+    <text x="400" y="{strip_top + 44}" font-size="13" text-anchor="middle">Dispersion measure (pc/cm³)</text>
+    </svg>
+
+    """
+  page.text()
+}
