@@ -23,6 +23,15 @@ expect_text() {
 expect_exit 0 "$PROGRAM" "$example"
 expect_text out l-band
 
+expect_exit 0 "$PROGRAM" "$example" --out plan
+cmp out plan/summary.txt
+expect_exit 3 "$PROGRAM" "$example" --out plan
+expect_text err 'already exists'
+
+mkdir empty
+expect_exit 0 "$PROGRAM" "$example" --out empty
+diff -r plan empty
+
 expect_exit 2 "$PROGRAM" missing
 expect_text err 'no such file or folder'
 

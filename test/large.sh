@@ -1,0 +1,19 @@
+#!/bin/sh
+# Plans a search with half a million trials, and writes every file for it.
+set -eu
+
+cat > large.json <<'END'
+{
+  "range": { "min_dm": 0, "max_dm": 10000 },
+  "goal": { "pulse_width_us": 100, "spacing_blur_us": 30, "sampling_loss_percent": 1 },
+  "constants": { "dispersion": 4000 },
+  "memory": { "batch_mib": 1024 },
+  "bands": [{ "name": "wide", "low_mhz": 1000, "high_mhz": 2000, "channels": 32,
+    "sample_us": 20, "observation_s": 600 }]
+}
+END
+
+"$PROGRAM" large.json --out plan > summary
+cmp summary plan/summary.txt
+grep -q '^wide: 500,001 trials' summary
+[ "$(cat plan/wide/*.shifts.csv | grep -vc '^dm')" = 500001 ]
