@@ -74,7 +74,9 @@ pub fn plan_band(settings: Survey, band: Band) -> Plan {
 
   spec allowed = Allowance(settings.goal, settings.constants.dispersion, band)
   claim if succeeds {
-    every trial in result.trials { allowed.covers(trial) }
+    every trial in result.trials {
+      allowed.covers(trial) and allowed.is_stretched(trial, settings.range)
+    }
   }
 
   // Whatever its DM, a pulsar in the range has a trial that finds it.

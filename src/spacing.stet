@@ -35,7 +35,7 @@ pub spec fn Allowance.covers(self, trial: Trial) -> Bool {
 }
 
 // Neither the trial nor the top of its stretch could be a millionth higher.
-spec fn Allowance.is_stretched(self, trial: Trial, range: Range) -> Bool {
+pub spec fn Allowance.is_stretched(self, trial: Trial, range: Range) -> Bool {
   is_pinned = trial.dm == range.min_dm or trial.dm == range.max_dm
   (is_pinned or not @permits(trial.dm.units + 1, trial.from.units))
     and (trial.to == range.max_dm or not @permits(trial.dm.units, trial.to.units + 1))

@@ -88,7 +88,7 @@ def audit(settings, folder):
 def random_survey(rng):
     low, min_dm = round(rng.uniform(300, 3000), 3), rng.choice([0, 26.7, 500])
     return {
-        "range": {"min_dm": min_dm, "max_dm": round(min_dm + rng.choice([0, 0.5, 40]), 6)},
+        "range": {"min_dm": min_dm, "max_dm": round(min_dm + rng.choice([0, 0.5, 40, 300, 300, 300]), 6)},
         "goal": {
             "pulse_width_us": rng.choice([50, 1000]),
             "spacing_blur_us": rng.choice([200, 1500.5]),
@@ -101,7 +101,7 @@ def random_survey(rng):
             "name": "band",
             "low_mhz": low,
             "high_mhz": round(low * rng.uniform(1.01, 2), 3),
-            "channels": rng.choice([1, 2, 7, 96]),
+            "channels": rng.choice([1, 2, 7, 96, 96]),
             "sample_us": rng.choice([40.96, 65.476, 250]),
             "observation_s": 120,
         }],
@@ -109,7 +109,7 @@ def random_survey(rng):
 
 
 audit(EXAMPLE, Path("example"))
-for seed in range(60):
+for seed in range(100):
     print("seed", seed)
     settings = Path(f"{seed}.json")
     settings.write_text(json.dumps(random_survey(random.Random(seed))))
