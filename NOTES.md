@@ -21,3 +21,18 @@ SPEC.md is a brief, so these were decided without the owner.
 5. Every batch fits in the memory that I stated.
 6. Coarser sampling never costs more sensitivity than I agreed to lose.
 7. A plan's folder is whole or absent, and never replaces or mixes with files that I already have.
+
+## Other rules
+- The first trial is at `min_dm` itself, since searchers look at DM 0 for interference. No trial is
+  above `max_dm`.
+- Steps within a batch are uneven once `spacing_blur_percent` applies, so a job lists every DM.
+- A batch has one downsampling factor. A coarsened sample is never longer than the observation.
+- A delay of exactly half a sample rounds up.
+- A band is refused if a pulse at `max_dm` takes longer than the observation to cross it, if an
+  error of 0.000001 in DM would exceed the allowance, or if one trial doesn't fit in memory. Then
+  nothing is written for any band.
+- An unknown setting, or a number with too many decimal places, is refused and never ignored or
+  rounded. src/survey.stet has each number's range.
+- Band names are letters, digits, `-` and `_`, and must differ by more than case.
+- The folder that's to hold `--out` must exist.
+- Below the DM where the scattering formula is least, the chart holds it at that least value.

@@ -1,4 +1,71 @@
 # trialgrid
 
-Plans the trial dispersion measures (DMs) for a pulsar search. examples/survey.json shows its
-settings.
+Plans the trial dispersion measures (DMs) for a pulsar search. From a telescope's settings and a
+sensitivity goal, it spaces trials as widely as the tolerated blur permits, coarsens the sampling
+where that loses little, and groups the trials into batches that fit in memory.
+
+    stet build                                  # writes tmp/main
+    tmp/main examples/survey.json               # prints the batches, and writes nothing
+    tmp/main examples/survey.json --out plan    # also writes the files
+
+The folder has to be new or empty, and appears whole or not at all. Each band is planned on its own.
+
+| File | What it holds |
+|-|-|
+| `summary.txt` | The printed table. "Worst loss" is what spacing and coarsening together cost the worst-placed pulsar. |
+| `BAND/batch-001.job.json` | A batch's part of the range, its trial DMs, its downsampling and its memory. |
+| `BAND/batch-001.shifts.csv` | A row for each trial, and a column for each channel. `ch0` is the highest frequency. A shift is how many downsampled samples that channel's center lags behind `ch0`'s. |
+| `BAND/sensitivity.svg` | A chart of the signal that's kept, what the plan sacrifices, and where the blur comes from. |
+
+The exit code is 1 if a band can't be planned, 2 for bad settings or options, and 3 if the folder
+can't be written.
+
+## Settings
+Start from [examples/survey.json](examples/survey.json). DMs, frequencies and times may have six
+decimal places, and percentages two.
+
+| Setting | Meaning |
+|-|-|
+| `range.min_dm`, `max_dm` | The DMs to search, in pc/cm³. |
+| `goal.pulse_width_us` | The narrowest pulse that you want to find. |
+| `goal.spacing_blur_us` | The allowance: how much a pulsar may be smeared across the band by lying between trials. |
+| `goal.spacing_blur_percent` | Optional. Raises the allowance to this share of a channel's smearing, where that's larger, so that trials spread out at high DMs. |
+| `goal.sampling_loss_percent` | How much signal-to-noise coarser sampling may cost. With 0, it's never coarsened. |
+| `goal.max_downsample` | Optional. The largest factor to coarsen by. Factors are powers of two. |
+| `constants.dispersion` | K, in s·MHz²·cm³/pc, such as 4148.808. |
+| `constants.scattering` | Optional, and only charted. log τ = `a` + `b` log DM + `c` (log DM)² − `frequency_index` log f, in ms and GHz. |
+| `memory.batch_mib` | The memory that one batch may use. |
+| `memory.bytes_per_sample` | Optional, and 4 if it's left out. |
+| `bands` | Each has a `name`, its outer edges `low_mhz` and `high_mhz`, its number of `channels`, its `sample_us` and its `observation_s`. |
+
+## Formulas
+    sweep          = K · (1/low² − 1/high²)
+    spacing blur   = sweep · |pulsar's DM − trial's DM|
+    channel smear  = sweep · DM / channels
+    width²         = pulse² + 2 · sample² + channel smear² + spacing blur²
+    signal / noise ∝ 1 / √width
+    batch memory   = trials · (samples · bytes_per_sample + channels · 8)
+                     + channels · (largest shift + 1) · bytes_per_sample
+
+A sample counts twice, for its own width and for rounding the shifts. Memory holds each trial's time
+series and shifts, and one window on the input.
+
+The number of trials has no limit. Planning takes about 25 bytes for each, and the tables about 5
+bytes of disk for each trial and channel, so try a very small allowance without `--out` first.
+
+## What's proved, and what's only tested
+Proved, of every plan that's made:
+- The batches run from `min_dm` to `max_dm`, and each begins exactly where the one before it ends.
+- Each trial is in exactly one batch, and no two trials have the same DM.
+- Every DM in the range, counted in millionths, has a trial that blurs it by no more than the
+  allowance. Rounding never understates the sweep.
+- No trial but the first, or one at `max_dm`, could be a millionth higher and still cover the bottom
+  of its part of the range, and each part reaches as high as the allowance permits.
+- No batch needs more than `batch_mib`, by the program's estimate. That estimate is only tested.
+- Shifts are whole samples, and never decrease toward lower frequencies. Each is the nearest to the
+  channel's computed delay. Computing that delay is only tested.
+
+Only tested: reading the settings, when a plan is refused, that coarsening keeps within its goal,
+that batches are as full as they can be, the chart, and that the files say what the plan does.
+test/audit.py checks written files against the formulas above, independently of the program. Kills,
+power cuts and two runs at once are simulated, to test that the folder is whole or absent.
