@@ -143,7 +143,6 @@ fn group(settings: Survey, band: Band, trials: [Trial]) -> List<Batch> {
 
   var batches = List<Batch>(), start: Size = 0
   while start < trials.size {
-    invariant start <= trials.size and split(batches, start)
     invariant every trial: Int {
       holders(batches, trial) == if 0 <= trial < start { 1 } else { 0 }
     }

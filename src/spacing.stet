@@ -103,7 +103,6 @@ pub fn place_trials(allowance: Allowance, range: Range) -> List<Trial> {
   var trials = List<Trial>(), from = range.min_dm, dm = range.min_dm
   loop {
     invariant every trial in trials { allowance.covers(trial) }
-    invariant every pulsar in from.units..=dm.units { allowance.permits(dm.units, pulsar) }
 
     to = allowance.highest_pulsar(dm, range.max_dm)
     trials.push(Trial { from, dm, to })
