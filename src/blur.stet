@@ -10,7 +10,7 @@ pub fn Smearing.new(goal: Goal, constant: DispersionConstant, band: Band) -> Sme
   Smearing {
     pulse: F64(goal.pulse_width_us),
     sample: F64(band.sample_us),
-    sweep: F64(dispersion.sweep(constant, band)) / 1e9,
+    sweep: dispersion.sweep(constant, band).microseconds(),
     channels: F64(band.channels),
   }
 }

@@ -3,14 +3,43 @@
 // This is worked out in whole numbers, so that the rules about it hold exactly. A rate is in
 // femtoseconds for each unit of DM. A Dm counts millionths, so a rate times a Dm's units is a time
 // in zeptoseconds (10⁻²¹ s).
+import big { Integer }
 import ./survey { Band, DispersionConstant, Megahertz, Microseconds }
 
 pub type Rate = Int where 0 <= it <= 9_000_000_000_000_000_000
 
-// The difference in rate between a band's two edges.
-pub type Sweep = Int where 1 <= it <= 9_000_000_000_000_000_000
+// A rate with no rounding at all, for claims.
+pub spec data Fraction { numerator: Int, denominator: Int }
+
+// K · (1/low² - 1/high²), for frequencies that are counted in 1/`parts` of a hertz.
+spec fn true_lag(constant: DispersionConstant, low: Int, high: Int, parts: Int) -> Fraction {
+  Fraction {
+    numerator: constant.units * 1_000_000_000_000_000_000_000 * (parts * parts)
+      * (high * high - low * low),
+    denominator: (low * low) * (high * high),
+  }
+}
+
+// How far a band's low edge lags behind its high edge.
+pub spec fn true_sweep(constant: DispersionConstant, band: Band) -> Fraction {
+  opaque
+
+  claim result.numerator > 0 and result.denominator > 0
+
+  true_lag(constant, band.low_mhz.units, band.high_mhz.units, 1)
+}
+
+// How far one frequency lags behind another, as an exact rate.
+pub data Lag { numerator: Integer, denominator: Integer }
+
+pub spec fn Lag.value(self) -> Fraction {
+  Fraction { numerator: @numerator.value(), denominator: @denominator.value() }
+}
 
 type Millihertz = Int where 1_000_000_000 <= it <= 1_000_000_000_000_000
+
+// One millionth more than the largest Dm.
+pub const beyond_any_dm = 1_000_000_000_001
 
 // Turns a constant's units, divided by millihertz squared, into a rate.
 const rate_scale: i128 = 1_000_000_000_000_000_000_000_000_000
@@ -19,22 +48,64 @@ pub fn zeptoseconds(time: Microseconds) -> i128 { i128(time.units) * 1_000_000_0
 
 fn millihertz(frequency: Megahertz) -> Millihertz { frequency.units * 1000 }
 
-spec fn squared(frequency: Megahertz) -> Int { frequency.units * frequency.units * 1_000_000 }
-
 // Rounds down.
 fn rate_at(constant: DispersionConstant, frequency: Millihertz) -> Rate {
   Int(rate_scale * constant.units / (i128(frequency) * frequency))
 }
 
-// Rounds up, so that the blur from a wrong DM is never understated.
-pub fn sweep(constant: DispersionConstant, band: Band) -> Sweep {
-  // The result is at least K/low² - K/high², with both sides multiplied by low² · high².
-  claim result * squared(band.low_mhz) * squared(band.high_mhz)
-    >= rate_scale * constant.units * (squared(band.high_mhz) - squared(band.low_mhz))
+pub fn squared(n: Integer) -> Integer {
+  claim result.value() == n.value() * n.value()
 
-  low = millihertz(band.low_mhz)
-  slowest = Int((rate_scale * constant.units - 1) / (i128(low) * low)) + 1
-  slowest - rate_at(constant, millihertz(band.high_mhz))
+  n.mul(n)
+}
+
+fn Lag.between(constant: DispersionConstant, low: i128, high: i128, parts: Int) -> Lag {
+  claim result.value() == true_lag(constant, low, high, parts)
+
+  scale = Integer.from_i128(i128(constant.units) * 1_000_000_000_000_000_000_000)
+  low_squared = squared(Integer.from_i128(low))
+  high_squared = squared(Integer.from_i128(high))
+  Lag {
+    numerator: scale.mul_int(parts * parts).mul(high_squared.sub(low_squared)),
+    denominator: low_squared.mul(high_squared),
+  }
+}
+
+pub fn sweep(constant: DispersionConstant, band: Band) -> Lag {
+  claim result.value() == true_sweep(constant, band)
+
+  Lag.between(constant, band.low_mhz.units, band.high_mhz.units, 1)
+}
+
+pub fn Lag.microseconds(self) -> F64 {
+  @numerator.divide_to_float(@denominator.mul_int(1_000_000_000)) else panic("a lag is finite")
+}
+
+// Whether a DM, in millionths, sweeps across the band within `time`, in zeptoseconds.
+pub spec fn sweeps_within(constant: DispersionConstant, band: Band, dm: Int, time: Int) -> Bool {
+  opaque
+  rate = true_sweep(constant, band)
+  dm * rate.numerator <= time * rate.denominator
+}
+
+// Returns the highest DM, in millionths, that sweeps across the band within `time`. It stops at
+// `beyond_any_dm`.
+pub fn highest_dm_within(constant: DispersionConstant, band: Band, time: i128) -> Int {
+  require time >= 0
+
+  claim result >= 0
+  claim every dm in 0..=beyond_any_dm { sweeps_within(constant, band, dm, time) == (dm <= result) }
+
+  rate = sweep(constant, band)
+  division = Integer.from_i128(time).mul(rate.denominator).div_rem_floor(rate.numerator)
+    else panic("a band's edges differ")
+  prove every dm in 0..=beyond_any_dm {
+    sweeps_within(constant, band, dm, time) == (dm <= division.quotient.value())
+  } by {
+    scaling_keeps_order(dm, division.quotient.value(), rate.numerator.value())
+  }
+
+  min(division.quotient.to_int() else beyond_any_dm, beyond_any_dm)
 }
 
 // Channel 0 is the highest.

@@ -12,6 +12,9 @@ pub fn octave() -> Band {
   }
 }
 
+// With the same constant, the sweep is 4/3 ms, which no decimal holds exactly.
+pub fn high_octave() -> Band { Band { ..octave(), low_mhz: 1500, high_mhz: 3000 } }
+
 pub fn plain_goal() -> Goal {
   Goal { pulse_width_us: 1000, spacing_blur_us: 300, sampling_loss_percent: 0 }
 }

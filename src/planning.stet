@@ -1,5 +1,6 @@
 // Plans one band: places its trials, and groups them into batches that fit in memory.
 import ./blur { Smearing }
+import ./dispersion
 import ./memory
 import ./spacing { Allowance, Trial }
 import ./survey { Band, Dm, Downsample, Survey }
@@ -86,12 +87,13 @@ pub fn plan_band(settings: Survey, band: Band) -> Plan {
     }
   }
 
-  allowance = Allowance(settings.goal, settings.constants.dispersion, band)
-  crossing_time = i128(allowance.sweep) * settings.range.max_dm.units
-  if crossing_time > i128(band.observation_s.units) * 1_000_000_000_000_000 {
+  constant = settings.constants.dispersion
+  observation = i128(band.observation_s.units) * 1_000_000_000_000_000
+  if settings.range.max_dm.units > dispersion.highest_dm_within(constant, band, observation) {
     fail Refusal.observation_too_short
   }
 
+  allowance = Allowance(settings.goal, constant, band)
   trials = spacing.place_trials(allowance, settings.range) catch _ {
     fail Refusal.allowance_too_fine
   }

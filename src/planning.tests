@@ -1,4 +1,4 @@
-import ./helpers { octave, octave_survey, plain_goal }
+import ./helpers { high_octave, octave, octave_survey, plain_goal }
 import ./survey { BlurPercent, Goal, LossPercent, Range }
 
 // Each batch as its first trial, its number of trials and its downsampling.
@@ -31,6 +31,12 @@ test "a pulse has to cross the band within the observation" {
   band = Band { ..octave(), observation_s: 0.003 }
   expect plan_band(octave_survey(plain_goal(), 1, 1), band).batches.size == 1
   expect plan_band(octave_survey(plain_goal(), 1.000001, 1), band) fails :observation_too_short
+}
+
+test "a pulse that takes exactly the observation to cross the band is accepted" {
+  band = Band { ..high_octave(), observation_s: 0.004 }
+  expect plan_band(octave_survey(plain_goal(), 3, 1), band).batches.size == 1
+  expect plan_band(octave_survey(plain_goal(), 3.000001, 1), band) fails :observation_too_short
 }
 
 type SmallDm = Dm where it <= 30

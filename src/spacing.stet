@@ -1,32 +1,47 @@
 // Places the trials, each as far from the one before as the allowance permits.
-import ./dispersion { Sweep, zeptoseconds }
-import ./survey { Band, BlurPercent, Channels, DispersionConstant, Dm, Goal, Microseconds, Range }
+import ./dispersion { beyond_any_dm, sweeps_within, zeptoseconds }
+import ./survey { Band, DispersionConstant, Dm, Goal, Range }
 
 // A trial is responsible for the pulsars whose DM lies between `from` and `to`.
 pub data Trial { from: Dm, dm: Dm, to: Dm }
 
-// The blur that spacing may add in one band: `fixed`, or `percent` of the smearing inside an
-// average channel, whichever is larger.
-pub data Allowance { fixed: Microseconds, percent: BlurPercent, sweep: Sweep, channels: Channels }
+// The blur that spacing may add in one band: the goal's fixed time, or its share of the smearing
+// inside an average channel, whichever is larger.
+pub type Allowance {
+  pub readonly goal: Goal,
+  pub readonly constant: DispersionConstant,
+  pub readonly band: Band,
+  fixed_reach: Size,  // The largest error in DM, in millionths, that the fixed time permits.
+}
+  claim every error in 0..=beyond_any_dm {
+    is_within_fixed_time(@goal, @constant, @band, error) == (error <= @fixed_reach)
+  }
+
+spec fn is_within_fixed_time(
+  goal: Goal,
+  constant: DispersionConstant,
+  band: Band,
+  error: Int,
+) -> Bool {
+  sweeps_within(constant, band, error, goal.spacing_blur_us.units * 1_000_000_000)
+}
 
 // Even trials that are a millionth of a DM apart would add too much blur.
 pub data TooFine {}
 
 pub fn Allowance.new(goal: Goal, constant: DispersionConstant, band: Band) -> Allowance {
-  Allowance {
-    fixed: goal.spacing_blur_us,
-    percent: goal.spacing_blur_percent,
-    sweep: dispersion.sweep(constant, band),
-    channels: band.channels,
-  }
+  claim result.goal == goal and result.constant == constant and result.band == band
+
+  fixed_reach = dispersion.highest_dm_within(constant, band, zeptoseconds(goal.spacing_blur_us))
+  Allowance { goal, constant, band, fixed_reach }
 }
 
 // Whether a trial at `trial` blurs a pulsar at `pulsar` by no more than the allowance. Both are in
 // millionths. The blur is error · sweep, and a channel's smearing is pulsar · sweep / channels.
 pub spec fn Allowance.permits(self, trial: Int, pulsar: Int) -> Bool {
   error = max(trial - pulsar, pulsar - trial)
-  error * @sweep <= @fixed.units * 1_000_000_000
-    or error * @channels * 10_000 <= pulsar * @percent.units
+  is_within_fixed_time(@goal, @constant, @band, error)
+    or error * @band.channels * 10_000 <= pulsar * @goal.spacing_blur_percent.units
 }
 
 pub spec fn Allowance.covers(self, trial: Trial) -> Bool {
@@ -51,9 +66,6 @@ pub spec fn tile(trials: [Trial], range: Range) -> Bool {
     }
 }
 
-// The largest error in DM, in millionths, that the fixed part of the allowance permits.
-fn Allowance.fixed_reach(self) -> i128 { zeptoseconds(@fixed) / @sweep }
-
 // Returns the highest trial, up to `limit`, that still finds a pulsar at `from`.
 fn Allowance.highest_trial(self, from: Dm, limit: Dm) -> Dm {
   require from <= limit
@@ -62,8 +74,8 @@ fn Allowance.highest_trial(self, from: Dm, limit: Dm) -> Dm {
   claim every pulsar in from.units..=result.units { @permits(result.units, pulsar) }
   claim result == limit or not @permits(result.units + 1, from.units)
 
-  share_reach = i128(from.units) * @percent.units / (@channels * 10_000)
-  highest = from.units + max(@fixed_reach(), share_reach)
+  share_reach = i128(from.units) * @goal.spacing_blur_percent.units / (@band.channels * 10_000)
+  highest = from.units + max(@fixed_reach, share_reach)
   Dm.units(Int(min(highest, limit.units)))
 }
 
@@ -76,10 +88,11 @@ fn Allowance.highest_pulsar(self, dm: Dm, limit: Dm) -> Dm {
   claim result == limit or not @permits(dm.units, result.units + 1)
 
   // The share grows with the pulsar's DM. If it grows as fast as the blur, it's never used up.
-  whole = @channels * 10_000
-  if @percent.units >= whole { return limit }
-  by_share = i128(dm.units) * whole / (whole - @percent.units)
-  highest = max(dm.units + @fixed_reach(), by_share)
+  whole = @band.channels * 10_000
+  share = @goal.spacing_blur_percent.units
+  if share >= whole { return limit }
+  by_share = i128(dm.units) * whole / (whole - share)
+  highest = max(dm.units + @fixed_reach, by_share)
   Dm.units(Int(min(highest, limit.units)))
 }
 

@@ -1,4 +1,5 @@
-import ./helpers { octave, plain_goal }
+import ./helpers { high_octave, octave, plain_goal }
+import ./survey { BlurPercent, Microseconds }
 
 fn trial_dms(goal: Goal, min_dm: Dm, max_dm: Dm) -> Text {
   trials = place_trials(Allowance(goal, 4000, octave()), Range { min_dm, max_dm })
@@ -9,6 +10,12 @@ test "a fixed allowance spaces trials evenly" {
   // 300 µs is the blur of an error of 0.1, on either side of a trial.
   expect trial_dms(plain_goal(), 0, 0.7) == "0 0.2 0.4 0.6"
   expect trial_dms(plain_goal(), 5, 5.3) == "5 5.2"
+}
+
+test "a sweep that isn't a round number doesn't narrow the spacing" {
+  allowance = Allowance(Goal { ..plain_goal(), spacing_blur_us: 400 }, 4000, high_octave())
+  expect place_trials(allowance, Range { min_dm: 0, max_dm: 0.9 })
+    == [Trial { from: 0, dm: 0, to: 0.3 }, Trial { from: 0.3, dm: 0.6, to: 0.9 }]
 }
 
 test "the last trial stays inside the range" {
