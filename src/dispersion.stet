@@ -3,13 +3,25 @@
 // This is worked out in whole numbers, so that the rules about it hold exactly. A rate is in
 // femtoseconds for each unit of DM. A Dm counts millionths, so a rate times a Dm's units is a time
 // in zeptoseconds (10⁻²¹ s).
+part proofs/dispersion
+
 import big { Integer }
-import ./survey { Band, DispersionConstant, Megahertz, Microseconds }
+import ./survey { Band, DispersionConstant, Microseconds }
 
 pub type Rate = Int where 0 <= it <= 9_000_000_000_000_000_000
 
 // A rate with no rounding at all, for claims.
 pub spec data Fraction { numerator: Int, denominator: Int }
+
+pub spec fn Fraction.rounded_up(self) -> Int {
+  opaque
+
+  claim if @numerator >= 0 and @denominator > 0 {
+    result >= 0 and (result - 1) * @denominator < @numerator <= result * @denominator
+  }
+
+  if @denominator > 0 { (@numerator + @denominator - 1) / @denominator } else { 0 }
+}
 
 // K · (1/low² - 1/high²), for frequencies that are counted in 1/`parts` of a hertz.
 spec fn true_lag(constant: DispersionConstant, low: Int, high: Int, parts: Int) -> Fraction {
@@ -29,6 +41,25 @@ pub spec fn true_sweep(constant: DispersionConstant, band: Band) -> Fraction {
   true_lag(constant, band.low_mhz.units, band.high_mhz.units, 1)
 }
 
+// Channel 0 is the highest. A center is counted in 1/(2 · channels) of a hertz, so that it's whole.
+spec fn true_center(band: Band, channel: Int) -> Int {
+  band.low_mhz.units * (2 * channel + 1) + band.high_mhz.units * (2 * (band.channels - channel) - 1)
+}
+
+// How far a channel's center lags behind that of channel 0.
+pub spec fn true_channel_lag(constant: DispersionConstant, band: Band, channel: Int) -> Fraction {
+  opaque
+
+  claim if 0 <= channel < band.channels { result.numerator >= 0 and result.denominator > 0 }
+
+  true_lag(constant, true_center(band, channel), true_center(band, 0), 2 * band.channels)
+}
+
+// The same, rounded up to a whole rate, so that a delay of exactly half a sample still rounds up.
+pub spec fn rounded_lag(constant: DispersionConstant, band: Band, channel: Int) -> Int {
+  true_channel_lag(constant, band, channel).rounded_up()
+}
+
 // How far one frequency lags behind another, as an exact rate.
 pub data Lag { numerator: Integer, denominator: Integer }
 
@@ -36,22 +67,10 @@ pub spec fn Lag.value(self) -> Fraction {
   Fraction { numerator: @numerator.value(), denominator: @denominator.value() }
 }
 
-type Millihertz = Int where 1_000_000_000 <= it <= 1_000_000_000_000_000
-
 // One millionth more than the largest Dm.
 pub const beyond_any_dm = 1_000_000_000_001
 
-// Turns a constant's units, divided by millihertz squared, into a rate.
-const rate_scale: i128 = 1_000_000_000_000_000_000_000_000_000
-
 pub fn zeptoseconds(time: Microseconds) -> i128 { i128(time.units) * 1_000_000_000 }
-
-fn millihertz(frequency: Megahertz) -> Millihertz { frequency.units * 1000 }
-
-// Rounds down.
-fn rate_at(constant: DispersionConstant, frequency: Millihertz) -> Rate {
-  Int(rate_scale * constant.units / (i128(frequency) * frequency))
-}
 
 pub fn squared(n: Integer) -> Integer {
   claim result.value() == n.value() * n.value()
@@ -108,18 +127,21 @@ pub fn highest_dm_within(constant: DispersionConstant, band: Band, time: i128) -
   min(division.quotient.to_int() else beyond_any_dm, beyond_any_dm)
 }
 
-// Channel 0 is the highest.
-fn center(band: Band, channel: Int) -> Millihertz {
+fn center(band: Band, channel: Int) -> i128 {
   require 0 <= channel < band.channels
 
-  high = millihertz(band.high_mhz)
-  width = high - millihertz(band.low_mhz)
-  high - Int(i128(width) * (2 * channel + 1) / (2 * band.channels))
+  claim result == true_center(band, channel)
+
+  width = i128(band.high_mhz.units - band.low_mhz.units)
+  i128(band.high_mhz.units) * 2 * band.channels - width * (2 * channel + 1)
 }
 
-// How far a channel's center lags behind that of channel 0.
 pub fn channel_rate(constant: DispersionConstant, band: Band, channel: Int) -> Rate {
   require 0 <= channel < band.channels
 
-  rate_at(constant, center(band, channel)) - rate_at(constant, center(band, 0))
+  claim result == rounded_lag(constant, band, channel)
+
+  lag = Lag.between(constant, center(band, channel), center(band, 0), 2 * band.channels)
+  rate = lag.numerator.div_rounded(lag.denominator, :ceiling) else panic("no center is at 0 MHz")
+  rate.to_int() else panic("no center is below 1 MHz")
 }

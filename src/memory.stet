@@ -1,4 +1,5 @@
 // The memory that a search needs to run one batch.
+import ./dispersion { Rate }
 import ./shifts
 import ./survey { Band, Dm, Downsample, Survey }
 
@@ -12,19 +13,31 @@ pub fn series_samples(band: Band, downsample: Downsample) -> Int {
   Int((observation + sample - 1) / sample)
 }
 
+// Sizes one band's batches. It keeps the lowest channel's rate, which is slow to work out.
+pub type Estimator { settings: Survey, band: Band, lowest_rate: Rate }
+
+pub fn Estimator.new(settings: Survey, band: Band) -> Estimator {
+  lowest_rate = dispersion.channel_rate(settings.constants.dispersion, band, band.channels - 1)
+  Estimator { settings, band, lowest_rate }
+}
+
+// Returns the shift of the lowest channel, without working out the others.
+fn Estimator.largest_shift(self, dm: Dm, downsample: Downsample) -> Int {
+  shifts.nearest_shift(@lowest_rate, dm, @band.sample_us, downsample)
+}
+
 // Each trial has a time series and a row of shifts. They share a window on the input, which is as
 // long as the largest shift of the highest trial.
-pub fn bytes_needed(
-  settings: Survey,
-  band: Band,
+pub fn Estimator.bytes_needed(
+  self,
   trial_count: Size,
   highest_dm: Dm,
   downsample: Downsample,
 ) -> i128 {
-  sample_bytes = i128(settings.memory.bytes_per_sample)
-  per_trial = series_samples(band, downsample) * sample_bytes + band.channels * bytes_per_shift
-  window = shifts.largest_shift(settings.constants.dispersion, band, highest_dm, downsample) + 1
-  per_trial * trial_count + window * sample_bytes * band.channels
+  sample_bytes = i128(@settings.memory.bytes_per_sample)
+  per_trial = series_samples(@band, downsample) * sample_bytes + @band.channels * bytes_per_shift
+  window = @largest_shift(highest_dm, downsample) + 1
+  per_trial * trial_count + window * sample_bytes * @band.channels
 }
 
 pub fn whole_mebibytes(bytes: i128) -> i128 { (bytes + mebibyte - 1) / mebibyte }

@@ -1,7 +1,7 @@
 // Plans one band: places its trials, and groups them into batches that fit in memory.
 import ./blur { Smearing }
 import ./dispersion
-import ./memory
+import ./memory { Estimator }
 import ./spacing { Allowance, Trial }
 import ./survey { Band, Dm, Downsample, Survey }
 
@@ -28,13 +28,8 @@ spec fn split(batches: [Batch], count: Int) -> Bool {
 
 spec fn fits(settings: Survey, band: Band, trials: [Trial], batch: Batch) -> Bool {
   batch.start < batch.end <= trials.size
-    and batch.bytes == memory.bytes_needed(
-      settings,
-      band,
-      batch.end - batch.start,
-      trials[batch.end - 1].dm,
-      batch.downsample,
-    )
+    and batch.bytes == Estimator(settings, band)
+      .bytes_needed(batch.end - batch.start, trials[batch.end - 1].dm, batch.downsample)
     and batch.bytes <= settings.memory.batch_mib * 1024 * 1024
 }
 
@@ -143,14 +138,15 @@ fn group(settings: Survey, band: Band, trials: [Trial]) -> List<Batch> {
     every batch in result { fits(settings, band, trials, batch) }
   }
 
+  estimator = Estimator(settings, band)
   var batches = List<Batch>(), start: Size = 0
   while start < trials.size {
     invariant every trial: Int {
       holders(batches, trial) == if 0 <= trial < start { 1 } else { 0 }
     }
 
-    batch = longest_batch(settings, band, trials, start)
-      else fail Refusal.needs_memory(least_mebibytes(settings, band, trials))
+    batch = longest_batch(settings, band, estimator, trials, start)
+      else fail Refusal.needs_memory(least_mebibytes(settings, band, estimator, trials))
     batches.push(batch)
     start = batch.end
   }
@@ -160,8 +156,15 @@ fn group(settings: Survey, band: Band, trials: [Trial]) -> List<Batch> {
 
 // Takes trials from `start` until the sampling changes or memory is full. Returns none if even the
 // first doesn't fit.
-fn longest_batch(settings: Survey, band: Band, trials: [Trial], start: Size) -> Batch? {
+fn longest_batch(
+  settings: Survey,
+  band: Band,
+  estimator: Estimator,
+  trials: [Trial],
+  start: Size,
+) -> Batch? {
   require start < trials.size
+  proved require identical(estimator, Estimator(settings, band))
 
   claim if result is some(batch) { batch.start == start and fits(settings, band, trials, batch) }
 
@@ -169,7 +172,7 @@ fn longest_batch(settings: Survey, band: Band, trials: [Trial], start: Size) -> 
   var longest: Batch? = none
   for last in start..trials.size {
     if downsample_for(settings, band, trials[last]) != downsample { break }
-    bytes = memory.bytes_needed(settings, band, last + 1 - start, trials[last].dm, downsample)
+    bytes = estimator.bytes_needed(last + 1 - start, trials[last].dm, downsample)
     if bytes > settings.memory.batch_mib * memory.mebibyte { break }
     longest = Batch { start, end: last + 1, downsample, bytes }
   }
@@ -184,11 +187,11 @@ fn downsample_for(settings: Survey, band: Band, trial: Trial) -> Downsample {
 }
 
 // The least memory with which each trial could at least run alone.
-fn least_mebibytes(settings: Survey, band: Band, trials: [Trial]) -> i128 {
+fn least_mebibytes(settings: Survey, band: Band, estimator: Estimator, trials: [Trial]) -> i128 {
   var most: i128 = 0
   for trial in trials {
     downsample = downsample_for(settings, band, trial)
-    most = max(most, memory.bytes_needed(settings, band, 1, trial.dm, downsample))
+    most = max(most, estimator.bytes_needed(1, trial.dm, downsample))
   }
 
   memory.whole_mebibytes(most)

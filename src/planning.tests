@@ -64,7 +64,7 @@ test "every trial is in one batch, with its own sampling, and no batch has room 
     if plan.batches.get(index + 1) is some(next) and next.downsample == batch.downsample {
       count = batch.end - batch.start + 1
       dm = plan.trials[next.start].dm
-      expect memory.bytes_needed(settings, octave(), count, dm, batch.downsample)
+      expect Estimator(settings, octave()).bytes_needed(count, dm, batch.downsample)
         > batch_mib * 1024 * 1024
     }
   }

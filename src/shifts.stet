@@ -1,44 +1,93 @@
 // The whole number of samples by which to shift each channel, to undo a trial's delay.
-import ./dispersion { Rate, channel_rate, zeptoseconds }
+part proofs/shifts
+
+import ./dispersion { Rate, channel_rate, rounded_lag, true_channel_lag, zeptoseconds }
 import ./survey { Band, DispersionConstant, Dm, Downsample, Microseconds }
 
+// The number that a table has for one trial and one channel.
+pub spec fn table_shift(
+  constant: DispersionConstant,
+  band: Band,
+  channel: Int,
+  dm: Dm,
+  downsample: Downsample,
+) -> Int {
+  step = band.sample_us.units * 1_000_000_000 * downsample
+  (2 * rounded_lag(constant, band, channel) * dm.units + step) / (2 * step)
+}
+
+// Whether a shift is the nearest to K · DM · (1/f² - 1/f₀²) at the channels' exact centers. A half
+// rounds up, and so may a delay that's short of one by up to a femtosecond for each unit of DM.
+spec fn undoes_delay(
+  constant: DispersionConstant,
+  band: Band,
+  channel: Int,
+  dm: Dm,
+  downsample: Downsample,
+  shift: Int,
+) -> Bool {
+  lag = true_channel_lag(constant, band, channel)
+  step = band.sample_us.units * 1_000_000_000 * downsample
+  excess = shift * step * lag.denominator - dm.units * lag.numerator
+  -step * lag.denominator < 2 * excess <= (step + 2 * dm.units) * lag.denominator
+}
+
 // Every channel's rate, from the highest frequency to the lowest.
-pub type Shifter { rates: List<Rate>, sample: Microseconds }
-  claim every i in 1..@rates.size { @rates[i - 1] <= @rates[i] }
+pub type Shifter {
+  pub readonly constant: DispersionConstant,
+  pub readonly band: Band,
+  rates: List<Rate>,
+}
+  claim @rates.size == @band.channels
+  claim every channel, rate in @rates { rate == rounded_lag(@constant, @band, channel) }
 
 pub fn Shifter.new(constant: DispersionConstant, band: Band) -> Shifter {
-  claim result.rates.size == band.channels and result.sample == band.sample_us
-  claim every i, rate in result.rates { rate == channel_rate(constant, band, i) }
+  claim result.constant == constant and result.band == band
 
   var rates = List<Rate>()
   for channel in 0..band.channels { rates.push(channel_rate(constant, band, channel)) }
-  Shifter { rates, sample: band.sample_us }
+  Shifter { constant, band, rates }
 }
 
 // Returns a shift for each channel, from the highest frequency to the lowest.
 pub fn Shifter.shifts(self, dm: Dm, downsample: Downsample) -> List<Int> {
-  claim result.size == @rates.size
-  claim every i, shift in result { shift == nearest_shift(@rates[i], dm, @sample, downsample) }
+  claim result.size == @band.channels
+  claim every channel, shift in result {
+    shift == table_shift(@constant, @band, channel, dm, downsample)
+  }
+
+  claim every channel, shift in result {
+    undoes_delay(@constant, @band, channel, dm, downsample, shift)
+  }
+
   claim every i in 1..result.size { 0 <= result[i - 1] <= result[i] }
 
-  @rates.map(rate => nearest_shift(rate, dm, @sample, downsample))
-}
+  prove every channel in 0..@band.channels {
+    undoes_delay(
+      @constant,
+      @band,
+      channel,
+      dm,
+      downsample,
+      table_shift(@constant, @band, channel, dm, downsample),
+    )
+  } by {
+    table_undoes_delay(@constant, @band, channel, dm, downsample)
+  }
 
-// Returns the shift of the lowest channel, without working out the others.
-pub fn largest_shift(
-  constant: DispersionConstant,
-  band: Band,
-  dm: Dm,
-  downsample: Downsample,
-) -> Int {
-  nearest_shift(channel_rate(constant, band, band.channels - 1), dm, band.sample_us, downsample)
+  prove every i in 1..@rates.size { @rates[i - 1] <= @rates[i] } by {
+    dispersion.lower_channels_lag_more(@constant, @band, i - 1, i)
+  }
+
+  @rates.map(rate => nearest_shift(rate, dm, @band.sample_us, downsample))
 }
 
 // A delay of exactly half a sample rounds up.
-fn nearest_shift(rate: Rate, dm: Dm, sample: Microseconds, downsample: Downsample) -> Int {
+pub fn nearest_shift(rate: Rate, dm: Dm, sample: Microseconds, downsample: Downsample) -> Int {
   // The shift is never more than half a sample from the delay.
   spec step = sample.units * 1_000_000_000 * downsample
   claim -step < 2 * (result * step - rate * dm.units) <= step
+  claim result == (2 * rate * dm.units + step) / (2 * step)
 
   coarse_sample = zeptoseconds(sample) * downsample
   Int((i128(rate) * dm.units + coarse_sample / 2) / coarse_sample)

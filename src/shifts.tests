@@ -7,7 +7,6 @@ test "shifts worked out by hand" {
   expect shifter.shifts(0, 1) == [0, 0, 0, 0]
   expect shifter.shifts(10, 1) == [0, 38, 98, 202]
   expect shifter.shifts(10, 4) == [0, 9, 24, 51]
-  expect largest_shift(4000, octave(), 10, 4) == 51
 }
 
 test "half a sample rounds up" {
@@ -19,9 +18,17 @@ test "a single channel is never shifted" {
   expect Shifter(4000, Band { ..octave(), channels: 1 }).shifts(1000, 1) == [0]
 }
 
-test "the largest shift that the settings allow fits" {
-  band = Band { ..octave(), low_mhz: 1, high_mhz: 1000, channels: 1_000_000_000, sample_us: 0.001 }
-  expect largest_shift(9000, band, 1_000_000, 1) / 1_000_000_000_000_000 == 8999
+test "half a sample rounds up, even if no decimal holds the channels' delays" {
+  // The centers are 3000 and 1500 MHz, so DM 0.3 is a delay of 400 µs.
+  band = Band { ..octave(), low_mhz: 750, high_mhz: 3750, channels: 2, sample_us: 800 }
+  expect Shifter(4000, band).shifts(0.3, 1) == [0, 1]
+  expect Shifter(4000, band).shifts(0.299999, 1) == [0, 0]
+}
+
+test "the centers aren't rounded, even where that would move a shift" {
+  // The centers are 11/6, 9/6 and 7/6 MHz.
+  band = Band { ..octave(), low_mhz: 1, high_mhz: 2, channels: 3, sample_us: 10 }
+  expect Shifter(4000, band).shifts(100, 1) == [0, 5_876_951_331, 17_486_928_656]
 }
 
 type FewChannels = Int where 1 <= it <= 40
@@ -36,7 +43,7 @@ test "matches the textbook formula" (a: Megahertz, b: Megahertz, channels: FewCh
     arrival = 4148.808 * F64(dm) / (frequency * frequency) / 200e-6
     delay = arrival - 4148.808 * F64(dm) / (top * top) / 200e-6
 
-    // A center is rounded to a millihertz, and a rate to a femtosecond.
-    expect (F64(shift) - delay).abs() <= 0.5 + arrival * 4e-9 + 1e-5
+    // A rate is rounded to a femtosecond, and this test's own floats round too.
+    expect (F64(shift) - delay).abs() <= 0.5 + arrival * 1e-13 + 1e-5
   }
 }
