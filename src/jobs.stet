@@ -53,6 +53,9 @@ pub fn job_text(plan: Plan, index: Int) -> Text {
 // Writes a row for each trial and a column for each channel, from the highest frequency down. A
 // table can be very large, so it goes to `add` a row at a time.
 pub fn write_table<E>(plan: Plan, shifter: Shifter, batch: Batch, add: fn([u8]) fails E) {
+  proved require shifter.constant == plan.settings.constants.dispersion
+    and shifter.band == plan.band
+
   var row = "dm"
   for channel in 0..plan.band.channels { row.add(",ch{channel}") }
   row.push('\n')

@@ -1,28 +1,50 @@
 // The memory that a search needs to run one batch.
-import ./dispersion { Rate }
-import ./shifts
+import ./dispersion { Rate, rounded_lag }
+import ./shifts { largest_table_shift }
 import ./survey { Band, Dm, Downsample, Survey }
 
 pub const mebibyte = 1 << 20
 const bytes_per_shift = 8
 
+// README.md's formula for a batch, whose highest trial is at `dm`.
+pub spec fn batch_bytes(
+  settings: Survey,
+  band: Band,
+  trial_count: Int,
+  dm: Dm,
+  downsample: Downsample,
+) -> Int {
+  opaque
+  samples = (band.observation_s.units * 1_000_000).ceil_div(band.sample_us.units * downsample)
+  largest_shift = largest_table_shift(settings.constants.dispersion, band, dm, downsample)
+  trial_count * (samples * settings.memory.bytes_per_sample + band.channels * 8)
+    + band.channels * (largest_shift + 1) * settings.memory.bytes_per_sample
+}
+
 // The length of one trial's time series. A last sample that's only partly filled counts.
 pub fn series_samples(band: Band, downsample: Downsample) -> Int {
+  claim result == (band.observation_s.units * 1_000_000).ceil_div(band.sample_us.units * downsample)
+
   observation = i128(band.observation_s.units) * 1_000_000
   sample = i128(band.sample_us.units) * downsample
   Int((observation + sample - 1) / sample)
 }
 
 // Sizes one band's batches. It keeps the lowest channel's rate, which is slow to work out.
-pub type Estimator { settings: Survey, band: Band, lowest_rate: Rate }
+pub type Estimator { pub readonly settings: Survey, pub readonly band: Band, lowest_rate: Rate }
+  claim @lowest_rate == rounded_lag(@settings.constants.dispersion, @band, @band.channels - 1)
 
 pub fn Estimator.new(settings: Survey, band: Band) -> Estimator {
+  claim identical(result.settings, settings) and result.band == band
+
   lowest_rate = dispersion.channel_rate(settings.constants.dispersion, band, band.channels - 1)
   Estimator { settings, band, lowest_rate }
 }
 
 // Returns the shift of the lowest channel, without working out the others.
 fn Estimator.largest_shift(self, dm: Dm, downsample: Downsample) -> Int {
+  claim result == largest_table_shift(@settings.constants.dispersion, @band, dm, downsample)
+
   shifts.nearest_shift(@lowest_rate, dm, @band.sample_us, downsample)
 }
 
@@ -34,6 +56,8 @@ pub fn Estimator.bytes_needed(
   highest_dm: Dm,
   downsample: Downsample,
 ) -> i128 {
+  claim result == batch_bytes(@settings, @band, trial_count, highest_dm, downsample)
+
   sample_bytes = i128(@settings.memory.bytes_per_sample)
   per_trial = series_samples(@band, downsample) * sample_bytes + @band.channels * bytes_per_shift
   window = @largest_shift(highest_dm, downsample) + 1

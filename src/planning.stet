@@ -1,7 +1,10 @@
 // Plans one band: places its trials, and groups them into batches that fit in memory.
+part proofs/planning
+
 import ./blur { Smearing }
 import ./dispersion
-import ./memory { Estimator }
+import ./memory { Estimator, batch_bytes }
+import ./shifts { largest_table_shift, table_shift }
 import ./spacing { Allowance, Trial }
 import ./survey { Band, Dm, Downsample, Survey }
 
@@ -28,9 +31,25 @@ spec fn split(batches: [Batch], count: Int) -> Bool {
 
 spec fn fits(settings: Survey, band: Band, trials: [Trial], batch: Batch) -> Bool {
   batch.start < batch.end <= trials.size
-    and batch.bytes == Estimator(settings, band)
-      .bytes_needed(batch.end - batch.start, trials[batch.end - 1].dm, batch.downsample)
+    and batch.bytes == batch_bytes(
+      settings,
+      band,
+      batch.end - batch.start,
+      trials[batch.end - 1].dm,
+      batch.downsample,
+    )
     and batch.bytes <= settings.memory.batch_mib * 1024 * 1024
+}
+
+// The shift that a batch's memory is sized for is at least every shift in its table.
+spec fn has_room_for_shifts(settings: Survey, band: Band, trials: [Trial], batch: Batch) -> Bool {
+  constant = settings.constants.dispersion
+  batch.start < batch.end <= trials.size and every at in batch.start..batch.end {
+    every channel in 0..band.channels {
+      table_shift(constant, band, channel, trials[at].dm, batch.downsample)
+        <= largest_table_shift(constant, band, trials[batch.end - 1].dm, batch.downsample)
+    }
+  }
 }
 
 spec fn holders(batches: [Batch], trial: Int) -> Int {
@@ -68,6 +87,10 @@ pub fn plan_band(settings: Survey, band: Band) -> Plan {
     every batch in result.batches { fits(settings, band, result.trials, batch) }
   }
 
+  claim if succeeds {
+    every batch in result.batches { has_room_for_shifts(settings, band, result.trials, batch) }
+  }
+
   spec allowed = Allowance(settings.goal, settings.constants.dispersion, band)
   claim if succeeds {
     every trial in result.trials {
@@ -100,6 +123,10 @@ pub fn plan_band(settings: Survey, band: Band) -> Plan {
   }
 
   batches = group(settings, band, trials)
+  prove every batch in batches { has_room_for_shifts(settings, band, trials, batch) } by {
+    last_trial_shifts_most(settings, band, trials, batch)
+  }
+
   Plan { settings, band, trials, batches }
 }
 
@@ -164,7 +191,7 @@ fn longest_batch(
   start: Size,
 ) -> Batch? {
   require start < trials.size
-  proved require identical(estimator, Estimator(settings, band))
+  proved require identical(estimator.settings, settings) and estimator.band == band
 
   claim if result is some(batch) { batch.start == start and fits(settings, band, trials, batch) }
 

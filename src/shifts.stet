@@ -16,6 +16,17 @@ pub spec fn table_shift(
   (2 * rounded_lag(constant, band, channel) * dm.units + step) / (2 * step)
 }
 
+// The lowest channel's shift. No channel has a larger one at this DM or below it, as
+// `no_shift_is_larger` shows.
+pub spec fn largest_table_shift(
+  constant: DispersionConstant,
+  band: Band,
+  dm: Dm,
+  downsample: Downsample,
+) -> Int {
+  table_shift(constant, band, band.channels - 1, dm, downsample)
+}
+
 // Whether a shift is the nearest to K · DM · (1/f² - 1/f₀²) at the channels' exact centers. A half
 // rounds up, and so may a delay that's short of one by up to a femtosecond for each unit of DM.
 spec fn undoes_delay(

@@ -1,0 +1,27 @@
+part of planning
+
+proof fn trials_rise(trials: [Trial], range: survey.Range, low: Int, high: Int) {
+  require spacing.tile(trials, range), 0 <= low <= high < trials.size
+
+  claim trials[low].dm <= trials[high].dm
+
+  if low < high { trials_rise(trials, range, low, high - 1) }
+}
+
+proof fn last_trial_shifts_most(settings: Survey, band: Band, trials: [Trial], batch: Batch) {
+  require spacing.tile(trials, settings.range), batch.start < batch.end <= trials.size
+
+  claim has_room_for_shifts(settings, band, trials, batch)
+
+  constant = settings.constants.dispersion
+  highest_dm = trials[batch.end - 1].dm
+  prove every at in batch.start..batch.end {
+    every channel in 0..band.channels {
+      table_shift(constant, band, channel, trials[at].dm, batch.downsample)
+        <= largest_table_shift(constant, band, highest_dm, batch.downsample)
+    }
+  } by {
+    trials_rise(trials, settings.range, at, batch.end - 1)
+    shifts.no_shift_is_larger(constant, band, trials[at].dm, highest_dm, batch.downsample)
+  }
+}
