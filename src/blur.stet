@@ -1,7 +1,7 @@
 // How much a pulse is widened, and what that costs. Widths are in µs and add in quadrature, and the
 // signal-to-noise ratio falls as the square root of the width.
 import ./dispersion
-import ./survey { Band, DispersionConstant, Dm, Downsample, Goal }
+import ./survey { Band, DispersionConstant, Downsample, Goal }
 
 // The smearing of the goal's pulse in one band.
 pub type Smearing { pub readonly pulse: F64, sample: F64, sweep: F64, channels: F64 }
@@ -34,21 +34,6 @@ pub fn Smearing.recorded_width(self, dm: F64) -> F64 {
 // What coarsening adds to the recorded width, in quadrature.
 pub fn Smearing.coarsening(self, downsample: Downsample) -> F64 {
   @sampling(1) * F64(downsample * downsample - 1).sqrt()
-}
-
-// Returns the largest power of two that loses no more than the goal allows, for pulsars at `dm`.
-// Those above it are already wider, and so lose less. So do those that anything else has blurred.
-pub fn choose_downsample(smearing: Smearing, goal: Goal, band: Band, dm: Dm) -> Downsample {
-  kept = 1.0 - F64(goal.sampling_loss_percent) / 100.0
-  tolerated = smearing.recorded_width(F64(dm)) * (kept.powi(-4) - 1.0).sqrt()
-  samples = i128(band.observation_s.units) * 1_000_000 / band.sample_us.units
-  var downsample: Downsample = 1
-  while 2 * downsample <= min(samples, goal.max_downsample)
-      and smearing.coarsening(2 * downsample) <= tolerated {
-    downsample *= 2
-  }
-
-  downsample
 }
 
 // The share of the signal that the plan loses, for a pulsar whose trial misses it by `error`.

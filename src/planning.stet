@@ -4,6 +4,7 @@ part proofs/planning
 import ./blur { Smearing }
 import ./dispersion
 import ./memory { Estimator, batch_bytes }
+import ./sampling { Coarsener, coarsest, keeps_signal }
 import ./shifts { largest_table_shift, table_shift }
 import ./spacing { Allowance, Trial }
 import ./survey { Band, Dm, Downsample, Survey }
@@ -52,6 +53,17 @@ spec fn has_room_for_shifts(settings: Survey, band: Band, trials: [Trial], batch
   }
 }
 
+// Coarsening costs most at the bottom of a trial's stretch, where pulses are sharpest.
+spec fn downsample_for(settings: Survey, band: Band, trial: Trial) -> Downsample {
+  coarsest(settings.goal, settings.constants.dispersion, band, trial.from, 1)
+}
+
+spec fn is_coarsest(settings: Survey, band: Band, trials: [Trial], batch: Batch) -> Bool {
+  batch.end <= trials.size and every at in batch.start..batch.end {
+    batch.downsample == downsample_for(settings, band, trials[at])
+  }
+}
+
 spec fn holders(batches: [Batch], trial: Int) -> Int {
   batches.count(batch => batch.start <= trial < batch.end)
 }
@@ -91,6 +103,19 @@ pub fn plan_band(settings: Survey, band: Band) -> Plan {
     every batch in result.batches { has_room_for_shifts(settings, band, result.trials, batch) }
   }
 
+  claim if succeeds {
+    every batch in result.batches { is_coarsest(settings, band, result.trials, batch) }
+  }
+
+  // No pulsar loses more to its batch's coarsening than the goal allows.
+  claim if succeeds {
+    every batch in result.batches {
+      every pulsar in result.bottom_of(batch).units..=result.top_of(batch).units {
+        keeps_signal(settings.goal, settings.constants.dispersion, band, pulsar, batch.downsample)
+      }
+    }
+  }
+
   spec allowed = Allowance(settings.goal, settings.constants.dispersion, band)
   claim if succeeds {
     every trial in result.trials {
@@ -125,6 +150,20 @@ pub fn plan_band(settings: Survey, band: Band) -> Plan {
   batches = group(settings, band, trials)
   prove every batch in batches { has_room_for_shifts(settings, band, trials, batch) } by {
     last_trial_shifts_most(settings, band, trials, batch)
+  }
+
+  prove every batch in batches {
+    every pulsar in trials[batch.start].from.units..=trials[batch.end - 1].to.units {
+      keeps_signal(settings.goal, constant, band, pulsar, batch.downsample)
+    }
+  } by {
+    sampling.higher_pulsars_keep_signal(
+      settings.goal,
+      constant,
+      band,
+      trials[batch.start].from,
+      pulsar,
+    )
   }
 
   Plan { settings, band, trials, batches }
@@ -162,18 +201,21 @@ fn group(settings: Survey, band: Band, trials: [Trial]) -> List<Batch> {
   }
 
   claim if succeeds {
-    every batch in result { fits(settings, band, trials, batch) }
+    every batch in result {
+      fits(settings, band, trials, batch) and is_coarsest(settings, band, trials, batch)
+    }
   }
 
   estimator = Estimator(settings, band)
+  coarsener = Coarsener(settings.goal, settings.constants.dispersion, band)
   var batches = List<Batch>(), start: Size = 0
   while start < trials.size {
     invariant every trial: Int {
       holders(batches, trial) == if 0 <= trial < start { 1 } else { 0 }
     }
 
-    batch = longest_batch(settings, band, estimator, trials, start)
-      else fail Refusal.needs_memory(least_mebibytes(settings, band, estimator, trials))
+    batch = longest_batch(estimator, coarsener, trials, start)
+      else fail Refusal.needs_memory(least_mebibytes(estimator, coarsener, trials))
     batches.push(batch)
     start = batch.end
   }
@@ -184,41 +226,37 @@ fn group(settings: Survey, band: Band, trials: [Trial]) -> List<Batch> {
 // Takes trials from `start` until the sampling changes or memory is full. Returns none if even the
 // first doesn't fit.
 fn longest_batch(
-  settings: Survey,
-  band: Band,
   estimator: Estimator,
+  coarsener: Coarsener,
   trials: [Trial],
   start: Size,
 ) -> Batch? {
   require start < trials.size
-  proved require identical(estimator.settings, settings) and estimator.band == band
+  proved require are_matched(estimator, coarsener)
 
-  claim if result is some(batch) { batch.start == start and fits(settings, band, trials, batch) }
+  claim if result is some(batch) {
+    batch.start == start
+      and fits(estimator.settings, estimator.band, trials, batch)
+      and is_coarsest(estimator.settings, estimator.band, trials, batch)
+  }
 
-  downsample = downsample_for(settings, band, trials[start])
+  downsample = coarsener.downsample_at(trials[start].from)
   var longest: Batch? = none
   for last in start..trials.size {
-    if downsample_for(settings, band, trials[last]) != downsample { break }
+    if coarsener.downsample_at(trials[last].from) != downsample { break }
     bytes = estimator.bytes_needed(last + 1 - start, trials[last].dm, downsample)
-    if bytes > settings.memory.batch_mib * memory.mebibyte { break }
+    if bytes > estimator.settings.memory.batch_mib * memory.mebibyte { break }
     longest = Batch { start, end: last + 1, downsample, bytes }
   }
 
   longest
 }
 
-// Coarsening costs most at the bottom of a trial's stretch, where pulses are sharpest.
-fn downsample_for(settings: Survey, band: Band, trial: Trial) -> Downsample {
-  smearing = Smearing(settings.goal, settings.constants.dispersion, band)
-  blur.choose_downsample(smearing, settings.goal, band, trial.from)
-}
-
 // The least memory with which each trial could at least run alone.
-fn least_mebibytes(settings: Survey, band: Band, estimator: Estimator, trials: [Trial]) -> i128 {
+fn least_mebibytes(estimator: Estimator, coarsener: Coarsener, trials: [Trial]) -> i128 {
   var most: i128 = 0
   for trial in trials {
-    downsample = downsample_for(settings, band, trial)
-    most = max(most, estimator.bytes_needed(1, trial.dm, downsample))
+    most = max(most, estimator.bytes_needed(1, trial.dm, coarsener.downsample_at(trial.from)))
   }
 
   memory.whole_mebibytes(most)

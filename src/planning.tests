@@ -54,11 +54,11 @@ test "every trial is in one batch, with its own sampling, and no batch has room 
   plan = plan_band(settings, octave())
   expect plan.batches.flat_map(batch => copy plan.trials_of(batch)) == plan.trials
 
-  smearing = Smearing(goal, 4000, octave())
+  coarsener = Coarsener(goal, 4000, octave())
   for index, batch in plan.batches {
     expect batch.bytes <= batch_mib * 1024 * 1024
     for trial in plan.trials_of(batch) {
-      expect batch.downsample == blur.choose_downsample(smearing, goal, octave(), trial.from)
+      expect batch.downsample == coarsener.downsample_at(trial.from)
     }
 
     if plan.batches.get(index + 1) is some(next) and next.downsample == batch.downsample {

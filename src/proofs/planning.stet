@@ -25,3 +25,10 @@ proof fn last_trial_shifts_most(settings: Survey, band: Band, trials: [Trial], b
     shifts.no_shift_is_larger(constant, band, trials[at].dm, highest_dm, batch.downsample)
   }
 }
+
+// Both were made for the same settings and band.
+spec fn are_matched(estimator: Estimator, coarsener: Coarsener) -> Bool {
+  coarsener.goal == estimator.settings.goal
+    and coarsener.constant == estimator.settings.constants.dispersion
+    and coarsener.band == estimator.band
+}

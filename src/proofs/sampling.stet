@@ -1,0 +1,137 @@
+part of sampling
+
+spec fn reaches(factor: Int, dm: Int, target: Int) -> Bool {
+  opaque
+  factor * dm * dm >= target
+}
+
+proof fn higher_dms_reach(factor: Int, low: Int, high: Int, target: Int) {
+  require factor >= 0
+
+  claim if 0 <= low <= high and reaches(factor, low, target) { reaches(factor, high, target) }
+
+  product_grows(low, low, high, high)
+  scaling_keeps_order(low * low, high * high, factor)
+}
+
+spec fn fourth(share: Int) -> Int {
+  opaque
+
+  claim if 0 <= share <= 10_000 { 0 <= result <= 10_000_000_000_000_000 }
+
+  share * share * share * share
+}
+
+// The part of `width_squared` that's the same at every DM.
+spec fn unsmeared(goal: Goal, band: Band, downsample: Int, scale: Int) -> Int {
+  opaque
+  pulse = goal.pulse_width_us.units * 1_000_000_000
+  sample = band.sample_us.units * 1_000_000_000 * downsample
+  (pulse * pulse + 2 * (sample * sample)) * (scale * scale)
+}
+
+// The terms of `keeps_signal` that have dm² in them, once they're gathered on one side.
+spec fn gathered_factor(goal: Goal, constant: DispersionConstant, band: Band) -> Int {
+  claim result >= 0
+
+  smear = true_sweep(constant, band).numerator * true_sweep(constant, band).numerator
+  smear * (fourth(10_000) - fourth(10_000 - goal.sampling_loss_percent.units))
+}
+
+spec fn gathered_target(
+  goal: Goal,
+  constant: DispersionConstant,
+  band: Band,
+  downsample: Int,
+) -> Int {
+  scale = true_sweep(constant, band).denominator * band.channels
+  unsmeared(goal, band, downsample, scale) * fourth(10_000 - goal.sampling_loss_percent.units)
+    - unsmeared(goal, band, 1, scale) * fourth(10_000)
+}
+
+proof fn rule_rearranged(
+  goal: Goal,
+  constant: DispersionConstant,
+  band: Band,
+  dm: Int,
+  downsample: Int,
+) {
+  claim keeps_signal(goal, constant, band, dm, downsample) == reaches(
+    gathered_factor(goal, constant, band),
+    dm,
+    gathered_target(goal, constant, band, downsample),
+  )
+
+  sweep = true_sweep(constant, band)
+  scale = sweep.denominator * band.channels
+  width_in_parts(goal, constant, band, dm, downsample)
+  width_in_parts(goal, constant, band, dm, 1)
+  kept = fourth(10_000 - goal.sampling_loss_percent.units)
+  prove fourth(10_000) == 10_000_000_000_000_000
+  prove keeps_signal(goal, constant, band, dm, downsample)
+    == (width_squared(goal, constant, band, dm, downsample) * kept
+      <= width_squared(goal, constant, band, dm, 1) * fourth(10_000))
+  multiply_both_sides(
+    width_squared(goal, constant, band, dm, downsample),
+    unsmeared(goal, band, downsample, scale) + sweep.numerator * sweep.numerator * (dm * dm),
+    kept,
+  )
+  terms_gathered(
+    unsmeared(goal, band, downsample, scale),
+    unsmeared(goal, band, 1, scale),
+    sweep.numerator * sweep.numerator,
+    dm,
+    kept,
+    fourth(10_000),
+  )
+}
+
+proof fn width_in_parts(
+  goal: Goal,
+  constant: DispersionConstant,
+  band: Band,
+  dm: Int,
+  downsample: Int,
+) {
+  spec sweep = true_sweep(constant, band)
+  claim width_squared(goal, constant, band, dm, downsample)
+    == unsmeared(goal, band, downsample, sweep.denominator * band.channels)
+      + sweep.numerator * sweep.numerator * (dm * dm)
+}
+
+proof fn terms_gathered(coarse: Int, fine: Int, smear: Int, dm: Int, kept: Int, whole: Int) {
+  claim ((coarse + smear * (dm * dm)) * kept <= (fine + smear * (dm * dm)) * whole)
+    == reaches(smear * (whole - kept), dm, coarse * kept - fine * whole)
+}
+
+// The factor that's chosen for one DM keeps the signal of every pulsar at or above it.
+pub proof fn higher_pulsars_keep_signal(
+  goal: Goal,
+  constant: DispersionConstant,
+  band: Band,
+  dm: Dm,
+  pulsar: Int,
+) {
+  require dm.units <= pulsar
+
+  claim keeps_signal(goal, constant, band, pulsar, coarsest(goal, constant, band, dm, 1))
+
+  downsample = coarsest(goal, constant, band, dm, 1)
+  factor = gathered_factor(goal, constant, band)
+  target = gathered_target(goal, constant, band, downsample)
+  rule_rearranged(goal, constant, band, dm.units, downsample)
+  rule_rearranged(goal, constant, band, pulsar, downsample)
+  if downsample == 1 {
+    scale = true_sweep(constant, band).denominator * band.channels
+    prove unsmeared(goal, band, 1, scale) >= 0
+    mul_monotonic(
+      fourth(10_000 - goal.sampling_loss_percent.units),
+      fourth(10_000),
+      unsmeared(goal, band, 1, scale),
+    )
+    prove reaches(factor, 0, target)
+    higher_dms_reach(factor, 0, pulsar, target)
+  } else {
+    higher_dms_reach(factor, dm.units, pulsar, target)
+  }
+}
