@@ -28,9 +28,10 @@ SPEC.md is a brief, so these were decided without the owner.
 - Steps within a batch are uneven once `spacing_blur_percent` applies, so a job lists every DM.
 - A batch has one downsampling factor. A coarsened sample is never longer than the observation.
 - A delay of exactly half a sample rounds up.
-- A band is refused if a pulse at `max_dm` takes longer than the observation to cross it, if an
-  error of 0.000001 in DM would exceed the allowance, or if one trial doesn't fit in memory. Then
-  nothing is written for any band.
+- A band is refused if a pulse at `max_dm` takes longer than the observation to cross it, if the
+  range goes above `min_dm` and an error of 0.000001 there would exceed the allowance, or if one
+  trial doesn't fit in memory. The first of those that applies is reported, and nothing is written
+  for any band.
 - An unknown setting, or a number with too many decimal places, is refused and never ignored or
   rounded. src/survey.stet has each number's range.
 - Band names are letters, digits, `-` and `_`, and must differ by more than case.

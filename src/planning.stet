@@ -2,7 +2,7 @@
 part proofs/planning
 
 import ./blur { Smearing }
-import ./dispersion
+import ./dispersion { sweeps_within }
 import ./memory { Estimator, batch_bytes }
 import ./sampling { Coarsener, coarsest, keeps_signal }
 import ./shifts { largest_table_shift, table_shift }
@@ -62,6 +62,25 @@ spec fn is_coarsest(settings: Survey, band: Band, trials: [Trial], batch: Batch)
   batch.end <= trials.size and every at in batch.start..batch.end {
     batch.downsample == downsample_for(settings, band, trials[at])
   }
+}
+
+spec fn is_observation_too_short(settings: Survey, band: Band) -> Bool {
+  observation = band.observation_s.units * 1_000_000_000_000_000
+  not sweeps_within(settings.constants.dispersion, band, settings.range.max_dm.units, observation)
+}
+
+spec fn each_fits_alone(settings: Survey, band: Band, trials: [Trial], mebibytes: Int) -> Bool {
+  every trial in trials {
+    batch_bytes(settings, band, 1, trial.dm, downsample_for(settings, band, trial))
+      <= mebibytes * 1024 * 1024
+  }
+}
+
+// The stated memory is too little, and `needed` is the least that would do.
+spec fn lacks_memory(settings: Survey, band: Band, trials: [Trial], needed: Int) -> Bool {
+  not each_fits_alone(settings, band, trials, settings.memory.batch_mib)
+    and not each_fits_alone(settings, band, trials, needed - 1)
+    and each_fits_alone(settings, band, trials, needed)
 }
 
 spec fn holders(batches: [Batch], trial: Int) -> Int {
@@ -129,6 +148,24 @@ pub fn plan_band(settings: Survey, band: Band) -> Plan {
       any trial in result.trials { allowed.permits(trial.dm.units, pulsar) }
     }
   }
+
+  // A band is refused for these three reasons alone, and the refusal names the first that applies.
+  spec is_too_short = is_observation_too_short(settings, band)
+  spec is_too_fine = allowed.is_too_fine(settings.range)
+  claim if is_too_short {
+    fails :observation_too_short
+  } else if is_too_fine {
+    fails :allowance_too_fine
+  } else {
+    spacing.place_trials(allowed, settings.range) returns placed
+      and (succeeds or fails :needs_memory(needed) and lacks_memory(settings, band, placed, needed))
+  }
+
+  claim if succeeds {
+    each_fits_alone(settings, band, result.trials, settings.memory.batch_mib)
+  }
+
+  claim terminates
 
   constant = settings.constants.dispersion
   observation = i128(band.observation_s.units) * 1_000_000_000_000_000
@@ -206,6 +243,9 @@ fn group(settings: Survey, band: Band, trials: [Trial]) -> List<Batch> {
     }
   }
 
+  claim succeeds == each_fits_alone(settings, band, trials, settings.memory.batch_mib)
+  claim succeeds or fails :needs_memory(needed) and lacks_memory(settings, band, trials, needed)
+
   estimator = Estimator(settings, band)
   coarsener = Coarsener(settings.goal, settings.constants.dispersion, band)
   var batches = List<Batch>(), start: Size = 0
@@ -213,6 +253,8 @@ fn group(settings: Survey, band: Band, trials: [Trial]) -> List<Batch> {
     invariant every trial: Int {
       holders(batches, trial) == if 0 <= trial < start { 1 } else { 0 }
     }
+
+    invariant each_fits_alone(settings, band, trials[..start], settings.memory.batch_mib)
 
     batch = longest_batch(estimator, coarsener, trials, start)
       else fail Refusal.needs_memory(least_mebibytes(estimator, coarsener, trials))
@@ -234,10 +276,15 @@ fn longest_batch(
   require start < trials.size
   proved require are_matched(estimator, coarsener)
 
+  spec settings = estimator.settings
+  spec band = estimator.band
   claim if result is some(batch) {
     batch.start == start
-      and fits(estimator.settings, estimator.band, trials, batch)
-      and is_coarsest(estimator.settings, estimator.band, trials, batch)
+      and fits(settings, band, trials, batch)
+      and is_coarsest(settings, band, trials, batch)
+      and each_fits_alone(settings, band, trials[start..batch.end], settings.memory.batch_mib)
+  } else {
+    not each_fits_alone(settings, band, trials, settings.memory.batch_mib)
   }
 
   downsample = coarsener.downsample_at(trials[start].from)
@@ -254,6 +301,11 @@ fn longest_batch(
 
 // The least memory with which each trial could at least run alone.
 fn least_mebibytes(estimator: Estimator, coarsener: Coarsener, trials: [Trial]) -> i128 {
+  proved require are_matched(estimator, coarsener)
+
+  claim each_fits_alone(estimator.settings, estimator.band, trials, result)
+  claim result == 0 or not each_fits_alone(estimator.settings, estimator.band, trials, result - 1)
+
   var most: i128 = 0
   for trial in trials {
     most = max(most, estimator.bytes_needed(1, trial.dm, coarsener.downsample_at(trial.from)))

@@ -39,6 +39,12 @@ test "a pulse that takes exactly the observation to cross the band is accepted" 
   expect plan_band(octave_survey(plain_goal(), 3.000001, 1), band) fails :observation_too_short
 }
 
+test "an allowance that's too fine is refused, unless the range is a single DM" {
+  goal = Goal { ..plain_goal(), spacing_blur_us: 0.002 }
+  expect plan_band(octave_survey(goal, 0.000001, 4), octave()) fails :allowance_too_fine
+  expect plan_band(octave_survey(goal, 0, 4), octave()).trials.size == 1
+}
+
 type SmallDm = Dm where it <= 30
 type SmallMemory = Int where 4 <= it <= 40
 

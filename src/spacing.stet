@@ -56,6 +56,11 @@ pub spec fn Allowance.is_stretched(self, trial: Trial, range: Range) -> Bool {
     and (trial.to == range.max_dm or not @permits(trial.dm.units, trial.to.units + 1))
 }
 
+// The allowance never shrinks as the DM grows, so the range's first millionth is the hardest.
+pub spec fn Allowance.is_too_fine(self, range: Range) -> Bool {
+  range.min_dm < range.max_dm and not @permits(range.min_dm.units, range.min_dm.units + 1)
+}
+
 // Each trial takes over exactly where the one before it ends, from the range's bottom to its top.
 pub spec fn tile(trials: [Trial], range: Range) -> Bool {
   trials.size > 0
@@ -111,11 +116,15 @@ pub fn place_trials(allowance: Allowance, range: Range) -> List<Trial> {
     every trial in result { trial.to <= range.max_dm }
   }
 
-  claim if allowance.permits(1, 0) { succeeds }
+  claim fails == allowance.is_too_fine(range)
+  claim terminates
 
   var trials = List<Trial>(), from = range.min_dm, dm = range.min_dm
   loop {
     invariant every trial in trials { allowance.covers(trial) }
+    invariant range.min_dm <= dm <= range.max_dm
+    invariant dm == range.min_dm or not allowance.is_too_fine(range)
+    decreases range.max_dm.units - dm.units
 
     to = allowance.highest_pulsar(dm, range.max_dm)
     trials.push(Trial { from, dm, to })
