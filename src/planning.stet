@@ -1,5 +1,5 @@
 // Plans one band: places its trials, and groups them into batches that fit in memory.
-part proofs/planning
+part batching, proofs/planning
 
 import ./blur { Smearing }
 import ./dispersion { sweeps_within }
@@ -21,70 +21,9 @@ pub type Plan {
   claim spacing.tile(@trials, @settings.range)
   claim split(@batches, @trials.size)
 
-// The batches are neighboring, nonempty parts of 0..count.
-spec fn split(batches: [Batch], count: Int) -> Bool {
-  if batches.size == 0 { return count == 0 }
-  batches[0].start == 0
-    and batches[batches.size - 1].end == count
-    and (every batch in batches { batch.start < batch.end <= count })
-    and every i in 1..batches.size { batches[i - 1].end == batches[i].start }
-}
-
-spec fn fits(settings: Survey, band: Band, trials: [Trial], batch: Batch) -> Bool {
-  batch.start < batch.end <= trials.size
-    and batch.bytes == batch_bytes(
-      settings,
-      band,
-      batch.end - batch.start,
-      trials[batch.end - 1].dm,
-      batch.downsample,
-    )
-    and batch.bytes <= settings.memory.batch_mib * 1024 * 1024
-}
-
-// The shift that a batch's memory is sized for is at least every shift in its table.
-spec fn has_room_for_shifts(settings: Survey, band: Band, trials: [Trial], batch: Batch) -> Bool {
-  constant = settings.constants.dispersion
-  batch.start < batch.end <= trials.size and every at in batch.start..batch.end {
-    every channel in 0..band.channels {
-      table_shift(constant, band, channel, trials[at].dm, batch.downsample)
-        <= largest_table_shift(constant, band, trials[batch.end - 1].dm, batch.downsample)
-    }
-  }
-}
-
-// Coarsening costs most at the bottom of a trial's stretch, where pulses are sharpest.
-spec fn downsample_for(settings: Survey, band: Band, trial: Trial) -> Downsample {
-  coarsest(settings.goal, settings.constants.dispersion, band, trial.from, 1)
-}
-
-spec fn is_coarsest(settings: Survey, band: Band, trials: [Trial], batch: Batch) -> Bool {
-  batch.end <= trials.size and every at in batch.start..batch.end {
-    batch.downsample == downsample_for(settings, band, trials[at])
-  }
-}
-
 spec fn is_observation_too_short(settings: Survey, band: Band) -> Bool {
   observation = band.observation_s.units * 1_000_000_000_000_000
   not sweeps_within(settings.constants.dispersion, band, settings.range.max_dm.units, observation)
-}
-
-spec fn each_fits_alone(settings: Survey, band: Band, trials: [Trial], mebibytes: Int) -> Bool {
-  every trial in trials {
-    batch_bytes(settings, band, 1, trial.dm, downsample_for(settings, band, trial))
-      <= mebibytes * 1024 * 1024
-  }
-}
-
-// The stated memory is too little, and `needed` is the least that would do.
-spec fn lacks_memory(settings: Survey, band: Band, trials: [Trial], needed: Int) -> Bool {
-  not each_fits_alone(settings, band, trials, settings.memory.batch_mib)
-    and not each_fits_alone(settings, band, trials, needed - 1)
-    and each_fits_alone(settings, band, trials, needed)
-}
-
-spec fn holders(batches: [Batch], trial: Int) -> Int {
-  batches.count(batch => batch.start <= trial < batch.end)
 }
 
 // Why a band can't be planned.
@@ -229,87 +168,4 @@ pub fn Plan.worst_loss(self, batch: Batch) -> F64 {
   }
 
   worst
-}
-
-fn group(settings: Survey, band: Band, trials: [Trial]) -> List<Batch> {
-  claim if succeeds { split(result, trials.size) }
-  claim if succeeds {
-    every trial in 0..trials.size { holders(result, trial) == 1 }
-  }
-
-  claim if succeeds {
-    every batch in result {
-      fits(settings, band, trials, batch) and is_coarsest(settings, band, trials, batch)
-    }
-  }
-
-  claim succeeds == each_fits_alone(settings, band, trials, settings.memory.batch_mib)
-  claim succeeds or fails :needs_memory(needed) and lacks_memory(settings, band, trials, needed)
-
-  estimator = Estimator(settings, band)
-  coarsener = Coarsener(settings.goal, settings.constants.dispersion, band)
-  var batches = List<Batch>(), start: Size = 0
-  while start < trials.size {
-    invariant every trial: Int {
-      holders(batches, trial) == if 0 <= trial < start { 1 } else { 0 }
-    }
-
-    invariant each_fits_alone(settings, band, trials[..start], settings.memory.batch_mib)
-
-    batch = longest_batch(estimator, coarsener, trials, start)
-      else fail Refusal.needs_memory(least_mebibytes(estimator, coarsener, trials))
-    batches.push(batch)
-    start = batch.end
-  }
-
-  batches
-}
-
-// Takes trials from `start` until the sampling changes or memory is full. Returns none if even the
-// first doesn't fit.
-fn longest_batch(
-  estimator: Estimator,
-  coarsener: Coarsener,
-  trials: [Trial],
-  start: Size,
-) -> Batch? {
-  require start < trials.size
-  proved require are_matched(estimator, coarsener)
-
-  spec settings = estimator.settings
-  spec band = estimator.band
-  claim if result is some(batch) {
-    batch.start == start
-      and fits(settings, band, trials, batch)
-      and is_coarsest(settings, band, trials, batch)
-      and each_fits_alone(settings, band, trials[start..batch.end], settings.memory.batch_mib)
-  } else {
-    not each_fits_alone(settings, band, trials, settings.memory.batch_mib)
-  }
-
-  downsample = coarsener.downsample_at(trials[start].from)
-  var longest: Batch? = none
-  for last in start..trials.size {
-    if coarsener.downsample_at(trials[last].from) != downsample { break }
-    bytes = estimator.bytes_needed(last + 1 - start, trials[last].dm, downsample)
-    if bytes > estimator.settings.memory.batch_mib * memory.mebibyte { break }
-    longest = Batch { start, end: last + 1, downsample, bytes }
-  }
-
-  longest
-}
-
-// The least memory with which each trial could at least run alone.
-fn least_mebibytes(estimator: Estimator, coarsener: Coarsener, trials: [Trial]) -> i128 {
-  proved require are_matched(estimator, coarsener)
-
-  claim each_fits_alone(estimator.settings, estimator.band, trials, result)
-  claim result == 0 or not each_fits_alone(estimator.settings, estimator.band, trials, result - 1)
-
-  var most: i128 = 0
-  for trial in trials {
-    most = max(most, estimator.bytes_needed(1, trial.dm, coarsener.downsample_at(trial.from)))
-  }
-
-  memory.whole_mebibytes(most)
 }
