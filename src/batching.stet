@@ -44,6 +44,14 @@ spec fn is_coarsest(settings: Survey, band: Band, trials: [Trial], batch: Batch)
   }
 }
 
+// There's no next trial, or it has another sampling, or it wouldn't fit.
+spec fn is_full(settings: Survey, band: Band, trials: [Trial], batch: Batch) -> Bool {
+  next = trials.get(batch.end) else return true
+  downsample_for(settings, band, next) != batch.downsample
+    or batch_bytes(settings, band, batch.end + 1 - batch.start, next.dm, batch.downsample)
+      > settings.memory.batch_mib * 1024 * 1024
+}
+
 spec fn each_fits_alone(settings: Survey, band: Band, trials: [Trial], mebibytes: Int) -> Bool {
   every trial in trials {
     batch_bytes(settings, band, 1, trial.dm, downsample_for(settings, band, trial))
@@ -70,7 +78,9 @@ fn group(settings: Survey, band: Band, trials: [Trial]) -> List<Batch> {
 
   claim if succeeds {
     every batch in result {
-      fits(settings, band, trials, batch) and is_coarsest(settings, band, trials, batch)
+      fits(settings, band, trials, batch)
+        and is_coarsest(settings, band, trials, batch)
+        and is_full(settings, band, trials, batch)
     }
   }
 
@@ -113,6 +123,7 @@ fn longest_batch(
     batch.start == start
       and fits(settings, band, trials, batch)
       and is_coarsest(settings, band, trials, batch)
+      and is_full(settings, band, trials, batch)
       and each_fits_alone(settings, band, trials[start..batch.end], settings.memory.batch_mib)
   } else {
     not each_fits_alone(settings, band, trials, settings.memory.batch_mib)
@@ -124,6 +135,9 @@ fn longest_batch(
     if coarsener.downsample_at(trials[last].from) != downsample { break }
     bytes = estimator.bytes_needed(last + 1 - start, trials[last].dm, downsample)
     if bytes > estimator.settings.memory.batch_mib * memory.mebibyte { break }
+
+    // The trial fits in this batch, so it would fit alone.
+    proof one_trial_needs_least(estimator, last + 1 - start, trials[last].dm, downsample)
     longest = Batch { start, end: last + 1, downsample, bytes }
   }
 

@@ -14,6 +14,7 @@ pub spec fn batch_bytes(
   dm: Dm,
   downsample: Downsample,
 ) -> Int {
+  opaque
   samples = (band.observation_s.units * 1_000_000).ceil_div(band.sample_us.units * downsample)
   largest_shift = largest_table_shift(settings.constants.dispersion, band, dm, downsample)
   trial_count * (samples * settings.memory.bytes_per_sample + band.channels * 8)

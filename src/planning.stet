@@ -62,7 +62,10 @@ pub fn plan_band(settings: Survey, band: Band) -> Plan {
   }
 
   claim if succeeds {
-    every batch in result.batches { is_coarsest(settings, band, result.trials, batch) }
+    every batch in result.batches {
+      is_coarsest(settings, band, result.trials, batch)
+        and is_full(settings, band, result.trials, batch)
+    }
   }
 
   // No pulsar loses more to its batch's coarsening than the goal allows.
@@ -72,6 +75,11 @@ pub fn plan_band(settings: Survey, band: Band) -> Plan {
         keeps_signal(settings.goal, settings.constants.dispersion, band, pulsar, batch.downsample)
       }
     }
+  }
+
+  claim if succeeds {
+    result.trials[0].dm == settings.range.min_dm
+      and every trial in result.trials { trial.dm <= settings.range.max_dm }
   }
 
   spec allowed = Allowance(settings.goal, settings.constants.dispersion, band)

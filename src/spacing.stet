@@ -103,7 +103,7 @@ fn Allowance.highest_pulsar(self, dm: Dm, limit: Dm) -> Dm {
 
 // The first trial is at the bottom of the range, since searchers look at DM 0 for interference.
 pub fn place_trials(allowance: Allowance, range: Range) -> List<Trial> {
-  claim if succeeds { tile(result, range) }
+  claim if succeeds { tile(result, range) and result[0].dm == range.min_dm }
   claim if succeeds {
     every trial in result { allowance.covers(trial) }
   }

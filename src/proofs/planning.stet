@@ -32,3 +32,10 @@ spec fn are_matched(estimator: Estimator, coarsener: Coarsener) -> Bool {
     and coarsener.constant == estimator.settings.constants.dispersion
     and coarsener.band == estimator.band
 }
+
+proof fn one_trial_needs_least(estimator: Estimator, count: Int, dm: Dm, downsample: Downsample) {
+  require count >= 1
+
+  claim batch_bytes(estimator.settings, estimator.band, 1, dm, downsample)
+    <= batch_bytes(estimator.settings, estimator.band, count, dm, downsample)
+}
