@@ -1,11 +1,25 @@
 // trialgrid SETTINGS [--out FOLDER]
 import cli
+import file_trees { TreeWriter }
 import io
 import system
 import ./output
 import ./planning { Plan }
 import ./summary
 import ./survey
+
+// Files are only written as one new tree, which appears whole or not at all and replaces nothing.
+claim never uses files except [
+  io.read,
+  file_trees.save_tree_with,
+  TreeWriter.add_file,
+  TreeWriter.add_folder,
+]
+
+claim before file_trees.save_tree_with(_, options, _) { not options.replace_target }
+
+// If any band is refused, nothing is written.
+claim before file_trees.save_tree_with(_, _, _) { planning.plan_band never failed }
 
 // Plans the trial dispersion measures for a pulsar search.
 data Options {

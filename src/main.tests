@@ -47,6 +47,16 @@ test "a band that can't be planned exits with 1" with scenarios {
   })
 }
 
+test "if a later band is refused, nothing is printed or written for the others" with scenarios {
+  with_settings(example.replace(`"observation_s": 300`, `"observation_s": 3`), () => {
+    expect run_command("survey.json --out plan") == refusal(
+      1,
+      "band uhf: at max_dm, a pulse takes longer than observation_s to cross the band",
+    )
+    expect read_file("plan/summary.txt") is none
+  })
+}
+
 test "settings that are missing or wrong exit with 2" with scenarios {
   with_settings(example.replace("1024", "0"), () => {
     expect run_command("x") == refusal(2, `"x": no such file or folder`)
