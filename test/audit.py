@@ -1,17 +1,16 @@
 #!/usr/bin/env python3
-"""Checks the files that $PROGRAM writes against the rules, in exact fractions.
-
-It works from the physics and the settings, and shares nothing with the program.
-"""
+"""Checks what $PROGRAM writes against the rules, and against the plan that model.py makes."""
 import csv
 import json
-import math
 import os
 import random
 import subprocess
 import xml.etree.ElementTree
+from collections import Counter
 from fractions import Fraction
 from pathlib import Path
+
+from model import Model
 
 EXAMPLE = Path(__file__).parent.parent / "examples" / "survey.json"
 
@@ -20,28 +19,30 @@ def read_exactly(path):
     return json.loads(path.read_text(), parse_float=Fraction)
 
 
-def audit_band(survey, band, folder):
-    goal, channels = survey["goal"], band["channels"]
-    low, high = Fraction(band["low_mhz"]), Fraction(band["high_mhz"])
+def audit_table(model, job, path):
+    """Returns the table's largest shift."""
+    dms, downsample = job["trial_dms"], job["downsample"]
+    with open(path, newline="") as table:
+        heading, *rows = csv.reader(table)
+    assert heading == ["dm"] + [f"ch{channel}" for channel in range(model.channels)]
+    assert [Fraction(row[0]) for row in rows] == dms
 
-    def delay_us(frequency):  # For each unit of DM.
-        return survey["constants"]["dispersion"] * 10**6 / frequency**2
+    lags = [float(lag / (model.band["sample_us"] * downsample)) for lag in model.lags]
+    largest = 0
+    for dm, row in zip(dms, rows):
+        shifts, scale = [int(cell) for cell in row[1:]], float(dm)
+        assert len(shifts) == model.channels and shifts[0] == 0 and shifts == sorted(shifts)
+        for channel, (shift, lag) in enumerate(zip(shifts, lags)):
+            # Floats are quicker, and settle all but the shifts that are close to a half.
+            assert abs(shift - lag * scale) < 0.499 or shift == model.shift(channel, dm, downsample)
+        largest = max(largest, shifts[-1])
+    return largest
 
-    sweep = delay_us(low) - delay_us(high)
-    centers = [high - (high - low) * Fraction(2 * c + 1, 2 * channels) for c in range(channels)]
-    lags = [float(delay_us(center) - delay_us(centers[0])) for center in centers]
 
-    def allowance(dm):
-        share = Fraction(goal["spacing_blur_percent"]) / 100
-        return max(goal["spacing_blur_us"], share * dm * sweep / channels)
-
-    def width_squared(dm, downsample):
-        sample = band["sample_us"] * downsample
-        return goal["pulse_width_us"] ** 2 + 2 * sample**2 + (dm * sweep / channels) ** 2
-
-    reached, all_dms = survey["range"]["min_dm"], []
-    for path in sorted(folder.glob("*.job.json")):
-        job = read_exactly(path)
+def audit_rules(model, jobs, folder):
+    """Checks NOTES.md's rules on the files alone, without the model's plan."""
+    reached, all_dms = model.min_dm, []
+    for job in jobs:
         dms, downsample = job["trial_dms"], job["downsample"]
         assert job["from_dm"] == reached, "the batches leave a gap, or overlap"
         assert job["from_dm"] <= dms[0] and dms[-1] <= job["to_dm"]
@@ -49,68 +50,137 @@ def audit_band(survey, band, folder):
         all_dms += dms
 
         # The batch's own trials must find every pulsar in its part of the range.
-        assert (dms[0] - job["from_dm"]) * sweep <= allowance(job["from_dm"])
-        assert (job["to_dm"] - dms[-1]) * sweep <= allowance(job["to_dm"])
+        assert model.finds(dms[0], job["from_dm"]) and model.finds(dms[-1], job["to_dm"])
         for below, above in zip(dms, dms[1:]):
-            middle = (below + above) / 2
-            assert (middle - below) * sweep <= allowance(middle), "the spacing blurs too much"
+            assert model.finds(below, (below + above) / 2), "the spacing blurs too much"
 
-        kept = 1 - Fraction(goal["sampling_loss_percent"]) / 100
-        coarse, fine = width_squared(job["from_dm"], downsample), width_squared(job["from_dm"], 1)
-        assert coarse * kept**4 <= fine, "coarsening loses too much"
+        assert downsample == 1 or model.may_coarsen(job["from_dm"], downsample), "too coarse"
 
-        sample = band["sample_us"] * downsample
-        with open(folder / job["shift_table"], newline="") as table:
-            heading, *rows = csv.reader(table)
-        assert len(heading) == channels + 1 and [Fraction(row[0]) for row in rows] == dms
-        for dm, row in zip(dms, rows):
-            shifts, scale = [int(cell) for cell in row[1:]], float(dm / sample)
-            assert len(shifts) == channels and shifts[0] == 0 and shifts == sorted(shifts)
-            assert all(abs(shift - lag * scale) <= 0.5001 for shift, lag in zip(shifts, lags))
+        window = audit_table(model, job, folder / job["shift_table"]) + 1
+        per_trial = model.series_samples(downsample) * model.sample_bytes + 8 * model.channels
+        needed = len(dms) * per_trial + model.channels * window * model.sample_bytes
+        assert job["memory_bytes"] == needed <= model.batch_bytes
 
-        samples = math.ceil(Fraction(band["observation_s"]) * 10**6 / sample)
-        needed = len(dms) * (4 * samples + 8 * channels) + 4 * channels * (shifts[-1] + 1)
-        assert job["memory_bytes"] == needed <= survey["memory"]["batch_mib"] * 2**20
-
-    assert reached == survey["range"]["max_dm"], "the batches stop short"
+    assert reached == model.max_dm, "the batches stop short"
     assert all_dms == sorted(set(all_dms)), "a trial is in two batches"
+
+
+def audit_band(model, folder):
+    paths = sorted(folder.glob("*.job.json"))
+    jobs = [read_exactly(path) for path in paths]
+    audit_rules(model, jobs, folder)
+
+    # The model's spacing is the widest, its sampling the coarsest, and its batches the fullest.
+    assert len(jobs) == len(model.batches)
+    for number, (path, job, batch) in enumerate(zip(paths, jobs, model.batches), 1):
+        assert job == {
+            "band": model.band,
+            "dispersion_constant": model.constants["dispersion"],
+            "batch": number,
+            "batch_count": len(jobs),
+            "from_dm": batch[0].bottom,
+            "to_dm": batch[-1].top,
+            "downsample": batch[0].downsample,
+            "series_samples": model.series_samples(batch[0].downsample),
+            "memory_bytes": model.memory(len(batch), batch[-1]),
+            "shift_table": path.name.replace(".job.json", ".shifts.csv"),
+            "trial_dms": [trial.dm for trial in batch],
+        }, f"{path} isn't the model's batch"
+
+    assert len(list(folder.iterdir())) == 2 * len(jobs) + 1, "there's a stray file"
     xml.etree.ElementTree.parse(folder / "sensitivity.svg")
 
 
 def audit(settings, folder):
+    """Returns "planned", or the first word of the refusal."""
     command = [os.environ["PROGRAM"], settings, "--out", folder]
-    subprocess.run(command, check=True, stdout=subprocess.DEVNULL)
+    run = subprocess.run(command, capture_output=True, encoding="utf-8")
     survey = read_exactly(settings)
-    for band in survey["bands"]:
-        audit_band(survey, band, folder / band["name"])
+    models = [Model(survey, band) for band in survey["bands"]]
+    for model in models:
+        if refusal := model.plan():
+            message = f"trialgrid: band {model.band['name']}: {refusal}\n"
+            assert (run.returncode, run.stdout, run.stderr) == (1, "", message), (run, message)
+            assert not folder.exists(), "a refused survey left files"
+            return refusal.split()[0]
+
+    assert (run.returncode, run.stderr) == (0, ""), run
+    for model in models:
+        audit_band(model, folder / model.band["name"])
+    return "planned"
 
 
-def random_survey(rng):
-    low, min_dm = round(rng.uniform(300, 3000), 3), rng.choice([0, 26.7, 500])
+def random_band(rng, name):
+    low = round(rng.uniform(300, 3000), 3)
     return {
+        "name": name,
+        "low_mhz": low,
+        "high_mhz": round(low * rng.uniform(1.01, 2), 3),
+        "channels": rng.choice([1, 2, 7, 96, 96]),
+        "sample_us": rng.choice([40.96, 65.476, 250]),
+        "observation_s": 120,
+    }
+
+
+def ordinary_survey(rng):
+    min_dm = rng.choice([0, 26.7, 500])
+    survey = {
         "range": {"min_dm": min_dm, "max_dm": round(min_dm + rng.choice([0, 0.5, 40, 300, 300, 300]), 6)},
         "goal": {
             "pulse_width_us": rng.choice([50, 1000]),
             "spacing_blur_us": rng.choice([200, 1500.5]),
-            "spacing_blur_percent": rng.choice([0, 33.33, 250]),
             "sampling_loss_percent": rng.choice([0, 2.5, 30]),
         },
         "constants": {"dispersion": rng.choice([4148.808, 4149.377593])},
         "memory": {"batch_mib": rng.choice([256, 1000])},
-        "bands": [{
-            "name": "band",
-            "low_mhz": low,
-            "high_mhz": round(low * rng.uniform(1.01, 2), 3),
-            "channels": rng.choice([1, 2, 7, 96, 96]),
-            "sample_us": rng.choice([40.96, 65.476, 250]),
-            "observation_s": 120,
-        }],
+        "bands": [random_band(rng, name) for name in rng.choice([["band"], ["band"], ["b", "a"]])],
     }
+    for section, name, values in [
+        ("goal", "spacing_blur_percent", [None, 0, 33.33, 33.33, 250, 250]),
+        ("goal", "max_downsample", [None, None, 1, 2, 12]),
+        ("memory", "bytes_per_sample", [None, 1, 3, 16]),
+    ]:
+        if (value := rng.choice(values)) is not None:
+            survey[section][name] = value
+    return survey
 
 
-audit(EXAMPLE, Path("example"))
-for seed in range(100):
+def tight_survey(rng):
+    """A survey that's close to being refused, on one side or the other.
+
+    Its sweep of 4/3 ms, and its other round numbers, put many of its decisions exactly on a limit.
+    """
+    survey = ordinary_survey(rng)
+    survey["constants"]["dispersion"] = 4000
+    band = survey["bands"][-1]
+    band.update(low_mhz=1500, high_mhz=3000)
+    limit = rng.choice(["observation", "allowance", "memory", "halves"])
+    if limit == "observation":
+        survey["range"] = {"min_dm": 0, "max_dm": rng.choice([2.999999, 3, 3.000001])}
+        band["observation_s"] = 0.004
+    elif limit == "allowance":
+        min_dm = rng.choice([0, 0.00002, 1])
+        survey["range"] = {"min_dm": min_dm, "max_dm": round(min_dm + rng.choice([0, 0.0001, 0.0001]), 6)}
+        survey["goal"]["spacing_blur_us"] = rng.choice([0.001333, 0.001333, 0.001334, 0.004])
+    elif limit == "memory":
+        survey["memory"]["batch_mib"] = rng.choice([1, 2, 8, 12])
+    else:
+        # The channels' centers are at 3000 and 1500 MHz, so the first delay is half a sample.
+        band.update(low_mhz=750, high_mhz=3750, channels=2, sample_us=800)
+        survey["range"] = {"min_dm": 0.3, "max_dm": 5}
+    return survey
+
+
+assert audit(EXAMPLE, Path("example")) == "planned"
+outcomes = Counter()
+for seed in range(220):
     print("seed", seed)
+    draw = ordinary_survey if seed < 100 else tight_survey
     settings = Path(f"{seed}.json")
-    settings.write_text(json.dumps(random_survey(random.Random(seed))))
-    audit(settings, Path(f"plan-{seed}"))
+    settings.write_text(json.dumps(draw(random.Random(seed))))
+    outcome = audit(settings, Path(f"plan-{seed}"))
+    assert outcome == "planned" or draw is tight_survey
+    outcomes[outcome] += 1
+
+print(outcomes)
+assert len(outcomes) == 4 and min(outcomes.values()) >= 5, "too few surveys end in one of the ways"

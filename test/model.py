@@ -1,0 +1,117 @@
+"""A slow model of a band's plan, for audit.py.
+
+It works from README.md's formulas, in exact fractions, and shares nothing with the program. It finds
+trials by searching, where the program solves for them. Times are in µs.
+"""
+import math
+from collections import namedtuple
+from fractions import Fraction
+
+MILLIONTH = Fraction(1, 10**6)
+MEBIBYTE = 2**20
+
+# A trial at `dm` is responsible for the pulsars from `bottom` to `top`.
+Trial = namedtuple("Trial", "bottom dm top downsample")
+
+
+def highest(start, limit, holds):
+    """The highest DM from start to limit for which `holds` is true, as it is at start."""
+    step = MILLIONTH
+    while start + step <= limit and holds(start + step):
+        step *= 2
+    while step >= MILLIONTH:
+        if start + step <= limit and holds(start + step):
+            start += step
+        step /= 2
+    return start
+
+
+class Model:
+    def __init__(self, survey, band):
+        self.band, self.goal, self.constants = band, survey["goal"], survey["constants"]
+        self.min_dm, self.max_dm = survey["range"]["min_dm"], survey["range"]["max_dm"]
+        self.batch_bytes = survey["memory"]["batch_mib"] * MEBIBYTE
+        self.sample_bytes = survey["memory"].get("bytes_per_sample", 4)
+        self.channels = channels = band["channels"]
+
+        def delay(frequency):  # For each unit of DM.
+            return self.constants["dispersion"] * 10**6 / frequency**2
+
+        low, high = Fraction(band["low_mhz"]), Fraction(band["high_mhz"])
+        centers = [high - (high - low) * Fraction(2 * c + 1, 2 * channels) for c in range(channels)]
+        self.sweep = delay(low) - delay(high)
+        self.lags = [delay(center) - delay(centers[0]) for center in centers]
+
+    def channel_smear(self, dm):
+        return dm * self.sweep / self.channels
+
+    def finds(self, trial_dm, pulsar):
+        blur = abs(pulsar - trial_dm) * self.sweep
+        percent = self.goal.get("spacing_blur_percent", 0)
+        return blur <= self.goal["spacing_blur_us"] or 100 * blur <= percent * self.channel_smear(pulsar)
+
+    def width_squared(self, dm, downsample):
+        sample = self.band["sample_us"] * downsample
+        return self.goal["pulse_width_us"] ** 2 + 2 * sample**2 + self.channel_smear(dm) ** 2
+
+    def may_coarsen(self, dm, downsample):
+        kept = 1 - Fraction(self.goal["sampling_loss_percent"]) / 100
+        return (
+            downsample <= self.goal.get("max_downsample", 10**9)
+            and self.band["sample_us"] * downsample <= self.band["observation_s"] * 10**6
+            and self.width_squared(dm, downsample) * kept**4 <= self.width_squared(dm, 1)
+        )
+
+    def coarsest(self, dm):
+        downsample = 1
+        while self.may_coarsen(dm, 2 * downsample):
+            downsample *= 2
+        return downsample
+
+    def shift(self, channel, dm, downsample):
+        delay = self.lags[channel] * dm
+        return math.floor(delay / (self.band["sample_us"] * downsample) + Fraction(1, 2))
+
+    def series_samples(self, downsample):
+        observation = Fraction(self.band["observation_s"]) * 10**6
+        return math.ceil(observation / (self.band["sample_us"] * downsample))
+
+    def memory(self, count, last):
+        """The bytes for `count` trials, of which `last` is the highest."""
+        per_trial = self.series_samples(last.downsample) * self.sample_bytes + 8 * self.channels
+        window = self.shift(-1, last.dm, last.downsample) + 1
+        return count * per_trial + self.channels * window * self.sample_bytes
+
+    def place_trials(self):
+        self.trials, bottom, dm = [], self.min_dm, self.min_dm
+        while True:
+            top = highest(dm, self.max_dm, lambda pulsar: self.finds(dm, pulsar))
+            self.trials.append(Trial(bottom, dm, top, self.coarsest(bottom)))
+            if top == self.max_dm:
+                return
+            bottom = top
+            dm = highest(bottom, self.max_dm, lambda trial_dm: self.finds(trial_dm, bottom))
+
+    def group(self):
+        self.batches = [[self.trials[0]]]
+        for trial in self.trials[1:]:
+            batch = self.batches[-1]
+            has_room = self.memory(len(batch) + 1, trial) <= self.batch_bytes
+            if has_room and trial.downsample == batch[0].downsample:
+                batch.append(trial)
+            else:
+                self.batches.append([trial])
+
+    def plan(self):
+        """Sets `trials` and `batches`, or returns why the band is refused."""
+        if self.max_dm * self.sweep > self.band["observation_s"] * 10**6:
+            return "at max_dm, a pulse takes longer than observation_s to cross the band"
+        if self.min_dm < self.max_dm and not self.finds(self.min_dm, self.min_dm + MILLIONTH):
+            return "spacing_blur_us is too small, even for trials 0.000001 apart"
+        self.place_trials()
+        least = max(self.memory(1, trial) for trial in self.trials)
+        if least > self.batch_bytes:
+            mebibytes = math.ceil(Fraction(least, MEBIBYTE))
+            return f"batch_mib must be at least {mebibytes} to hold a single trial"
+        self.group()
+        return None
