@@ -5,12 +5,13 @@ import json
 import os
 import random
 import subprocess
-import xml.etree.ElementTree
 from collections import Counter
+from concurrent.futures import ProcessPoolExecutor
 from fractions import Fraction
 from pathlib import Path
 
 from model import Model
+from reports import audit_chart, audit_summary
 
 EXAMPLE = Path(__file__).parent.parent / "examples" / "survey.json"
 
@@ -88,7 +89,7 @@ def audit_band(model, folder):
         }, f"{path} isn't the model's batch"
 
     assert len(list(folder.iterdir())) == 2 * len(jobs) + 1, "there's a stray file"
-    xml.etree.ElementTree.parse(folder / "sensitivity.svg")
+    audit_chart(model, folder / "sensitivity.svg")
 
 
 def audit(settings, folder):
@@ -105,7 +106,9 @@ def audit(settings, folder):
             return refusal.split()[0]
 
     assert (run.returncode, run.stderr) == (0, ""), run
-    for model in models:
+    assert run.stdout == (folder / "summary.txt").read_text()
+    for model, summary in zip(models, run.stdout.split("\n\n"), strict=True):
+        audit_summary(model, summary)
         audit_band(model, folder / model.band["name"])
     return "planned"
 
@@ -139,6 +142,7 @@ def ordinary_survey(rng):
         ("goal", "spacing_blur_percent", [None, 0, 33.33, 33.33, 250, 250]),
         ("goal", "max_downsample", [None, None, 1, 2, 12]),
         ("memory", "bytes_per_sample", [None, 1, 3, 16]),
+        ("constants", "scattering", [None, {"a": -6.46, "b": 0.154, "c": 1.07, "frequency_index": 3.86}]),
     ]:
         if (value := rng.choice(values)) is not None:
             survey[section][name] = value
@@ -171,16 +175,21 @@ def tight_survey(rng):
     return survey
 
 
-assert audit(EXAMPLE, Path("example")) == "planned"
-outcomes = Counter()
-for seed in range(220):
-    print("seed", seed)
+def audit_seed(seed):
     draw = ordinary_survey if seed < 100 else tight_survey
     settings = Path(f"{seed}.json")
     settings.write_text(json.dumps(draw(random.Random(seed))))
-    outcome = audit(settings, Path(f"plan-{seed}"))
-    assert outcome == "planned" or draw is tight_survey
-    outcomes[outcome] += 1
+    try:
+        outcome = audit(settings, Path(f"plan-{seed}"))
+        assert outcome == "planned" or draw is tight_survey
+    except Exception as error:
+        raise AssertionError(f"seed {seed}: {settings.read_text()}") from error
+    return outcome
 
-print(outcomes)
-assert len(outcomes) == 4 and min(outcomes.values()) >= 5, "too few surveys end in one of the ways"
+
+if __name__ == "__main__":
+    with ProcessPoolExecutor(max_workers=4) as pool:
+        example = pool.submit(audit, EXAMPLE, Path("example"))
+        outcomes = Counter(pool.map(audit_seed, range(220)))
+    assert example.result() == "planned"
+    assert len(outcomes) == 4 and min(outcomes.values()) >= 5, f"an ending is too rare: {outcomes}"

@@ -82,6 +82,21 @@ class Model:
         window = self.shift(-1, last.dm, last.downsample) + 1
         return count * per_trial + self.channels * window * self.sample_bytes
 
+    def loss(self, pulsar, trial):
+        """The share of the recorded signal that spacing and coarsening lose together."""
+        blur = (pulsar - trial.dm) * self.sweep
+        planned = self.width_squared(pulsar, trial.downsample) + blur**2
+        return 1 - float(self.width_squared(pulsar, 1) / planned) ** 0.25
+
+    def scattering(self, dm):
+        formula = {name: float(value) for name, value in self.constants["scattering"].items()}
+        if dm == 0:
+            return 0
+        log_dm = max(math.log10(dm), -formula["b"] / (2 * formula["c"]))
+        log_ghz = math.log10((self.band["low_mhz"] + self.band["high_mhz"]) / 2000)
+        log_ms = formula["a"] + formula["b"] * log_dm + formula["c"] * log_dm**2
+        return 1000 * 10 ** (log_ms - formula["frequency_index"] * log_ghz)
+
     def place_trials(self):
         self.trials, bottom, dm = [], self.min_dm, self.min_dm
         while True:

@@ -1,0 +1,157 @@
+"""Checks the numbers that a person reads, in the summary and the chart, for audit.py."""
+import bisect
+import math
+import re
+import xml.etree.ElementTree
+from fractions import Fraction
+
+from model import MEBIBYTE, MILLIONTH
+
+SVG = "{http://www.w3.org/2000/svg}"
+UNITS = {"": 1, "%": 1, "µs": 1, "ms": 10**3, "s": 10**6}
+
+# A point is rounded to a tenth of a pixel, and so are the ticks that it's read against.
+PIXELS = 0.2
+
+
+def headline(model):
+    trials, batches = len(model.trials), len(model.batches)
+    return (
+        f"{model.band['name']}: {trials:,} {'trial' if trials == 1 else 'trials'}"
+        f" in {batches:,} {'batch' if batches == 1 else 'batches'},"
+        f" over {float(model.band['low_mhz']):.13g} to {float(model.band['high_mhz']):.13g} MHz"
+    )
+
+
+def audit_summary(model, text):
+    title, _, *rows = text.splitlines()
+    assert title == headline(model) and len(rows) == len(model.batches)
+    last_dm = []
+    for number, (row, batch) in enumerate(zip(rows, model.batches), 1):
+        *cells, loss = row.split()
+        dms = last_dm + [trial.dm for trial in batch]
+        last_dm = dms[-1:]
+        assert [None if cell == "-" else Fraction(cell) for cell in cells] == [
+            number,
+            batch[0].bottom,
+            batch[-1].top,
+            len(batch),
+            max((above - below for below, above in zip(dms, dms[1:])), default=None),
+            batch[0].downsample,
+            math.ceil(Fraction(model.memory(len(batch), batch[-1]), MEBIBYTE)),
+        ], row
+        worst = max(model.loss(end, trial) for trial in batch for end in (trial.bottom, trial.top))
+        assert abs(float(loss.removesuffix("%")) - 100 * worst) <= 0.05 + 1e-9, row
+
+
+def curves_at(model, pulsar, trial):
+    """What each panel should show for a pulsar, by the labels in its legend."""
+    pulse, smear = float(model.goal["pulse_width_us"]), float(model.channel_smear(pulsar))
+    sample, blur = float(model.band["sample_us"]), float(abs(pulsar - trial.dm) * model.sweep)
+    sampling = math.sqrt(2) * sample * trial.downsample
+
+    def signal(*blurs):
+        return 100 * math.sqrt(pulse / math.hypot(pulse, smear, *blurs))
+
+    recorded, coarsened, kept = signal(sample, sample), signal(sampling), signal(sampling, blur)
+    shares = {
+        "lost in the telescope": 100,
+        "lost to coarser sampling": recorded,
+        "lost to trial spacing": coarsened,
+        "kept": kept,
+    }
+    losses = {
+        "trial spacing": 100 * (1 - kept / recorded),
+        "coarser sampling": 100 * (1 - coarsened / recorded),
+    }
+    widths = {
+        "the pulse's own width": pulse,
+        "smearing in a channel": smear,
+        "sampling": sampling,
+        "trial spacing": blur,
+    }
+    if "scattering" in model.constants:
+        widths["scattering"] = model.scattering(pulsar)
+        shares["kept, if scattered"] = signal(sampling, blur, widths["scattering"])
+    return shares, losses, widths
+
+
+def worst_pulsars(model, slice_index, slices):
+    """The pulsars that lose most in one slice of the range, with their trials. They may tie."""
+    low, high = (
+        model.min_dm + (model.max_dm - model.min_dm) * edge // (slices * MILLIONTH) * MILLIONTH
+        for edge in (slice_index, slice_index + 1)
+    )
+    first = bisect.bisect_left(model.trials, low, key=lambda trial: trial.top)
+    end = bisect.bisect_right(model.trials, high, key=lambda trial: trial.bottom)
+    losses = {
+        (pulsar, trial): model.loss(pulsar, trial)
+        for trial in model.trials[first:end]
+        for pulsar in (max(low, trial.bottom), min(high, trial.top))
+    }
+    return [place for place, loss in losses.items() if loss >= max(losses.values()) - 1e-12]
+
+
+class Panel:
+    """One of the chart's panels, as a person would read it from its ticks and its legend."""
+
+    def __init__(self, group):
+        texts = group.findall(SVG + "text")[1:]
+        self.dm_ticks = [
+            (float(text.text), float(text.get("x"))) for text in texts if text.get("text-anchor") == "middle"
+        ]
+        ticks = [text for text in texts if text.get("text-anchor") == "end"]
+        self.is_logarithmic = ticks[0].text.endswith("s")
+        self.ticks = [(self.read_tick(tick.text), float(tick.get("y")) - 4) for tick in ticks]
+        labels = [text.text for text in texts if text.get("text-anchor") is None]
+        self.curves = {}
+        for label, shape in zip(labels, group.find(SVG + "svg"), strict=True):
+            points = [tuple(map(float, point.split(","))) for point in shape.get("points").split()]
+            self.curves[label] = points[:-2] if shape.tag == SVG + "polygon" else points
+
+    def read_tick(self, label):
+        number, unit = re.fullmatch(r"([\d.]+) ?(.*)", label).groups()
+        return self.scaled(float(number) * UNITS[unit])
+
+    def scaled(self, value):
+        return math.log10(max(value, 1e-99)) if self.is_logarithmic else value
+
+    def shows(self, index, values):
+        (low, floor), (high, ceiling) = self.ticks[0], self.ticks[-1]
+        assert self.curves.keys() == values.keys()
+        for label, value in values.items():
+            height = (self.scaled(value) - low) / (high - low)
+            assert height <= 1.001 or label == "scattering", f"{label} is off the scale"
+            y = floor + (ceiling - floor) * min(max(height, -0.05), 1.05)
+            if abs(self.curves[label][index][1] - y) > PIXELS:
+                return False
+        return True
+
+
+def audit_chart(model, path):
+    root = xml.etree.ElementTree.parse(path).getroot()
+    assert root.find(SVG + "text").text == headline(model)
+    panels = [Panel(group) for group in root.findall(SVG + "g")]
+    points = panels[0].curves["kept"]
+    for index in range(len(points)):
+        assert any(
+            all(panel.shows(index, values) for panel, values in zip(panels, curves, strict=True))
+            for curves in (curves_at(model, *place) for place in worst_pulsars(model, index, len(points)))
+        ), f"point {index} of {path} isn't the worst pulsar in its slice"
+
+    if model.min_dm == model.max_dm:
+        return
+    (left, _), (right, _) = points[0], points[-1]
+
+    def across(dm):
+        return left + (right - left) * float((dm - model.min_dm) / (model.max_dm - model.min_dm))
+
+    assert all(abs(x - across(dm)) <= PIXELS for panel in panels for dm, x in panel.dm_ticks)
+
+    # The strip has a block for each batch that's wide enough to see.
+    spans = [(across(batch[0].bottom), across(batch[-1].top)) for batch in model.batches]
+    blocks = [re.match(r"M(\S+) \d+H([\d.]+)", block.get("d")) for block in root.findall(SVG + "path")]
+    blocks = [(float(block[1]), float(block[2])) for block in blocks]
+    assert all(any(math.dist(block, span) <= PIXELS for span in spans) for block in blocks)
+    for span in spans:
+        assert span[1] - span[0] <= PIXELS or any(math.dist(block, span) <= PIXELS for block in blocks)
