@@ -3,6 +3,8 @@
 // This is worked out in whole numbers, so that the rules about it hold exactly. A rate is in
 // femtoseconds for each unit of DM. A Dm counts millionths, so a rate times a Dm's units is a time
 // in zeptoseconds (10⁻²¹ s).
+must only panic explicitly
+
 part proofs/dispersion
 
 import big { Integer }
@@ -85,7 +87,7 @@ fn Lag.between(constant: DispersionConstant, low: i128, high: i128, parts: Int) 
   low_squared = squared(Integer.from_i128(low))
   high_squared = squared(Integer.from_i128(high))
   Lag {
-    numerator: scale.mul_int(parts * parts).mul(high_squared.sub(low_squared)),
+    numerator: scale.mul_int(parts).mul_int(parts).mul(high_squared.sub(low_squared)),
     denominator: low_squared.mul(high_squared),
   }
 }
@@ -143,5 +145,6 @@ pub fn channel_rate(constant: DispersionConstant, band: Band, channel: Int) -> R
 
   lag = Lag.between(constant, center(band, channel), center(band, 0), 2 * band.channels)
   rate = lag.numerator.div_rounded(lag.denominator, :ceiling) else panic("no center is at 0 MHz")
-  rate.to_int() else panic("no center is below 1 MHz")
+  if rate.to_int() is some(whole) and Rate.of(whole) is some(in_range) { return in_range }
+  panic("no center is below 1 MHz")
 }

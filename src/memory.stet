@@ -1,4 +1,6 @@
 // The memory that a search needs to run one batch.
+must only panic explicitly
+
 import ./dispersion { Rate, rounded_lag }
 import ./shifts { largest_table_shift }
 import ./survey { Band, Dm, Downsample, Survey }

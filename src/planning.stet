@@ -1,4 +1,6 @@
 // Plans one band: places its trials, and groups them into batches that fit in memory.
+must only panic explicitly
+
 part batching, proofs/planning
 
 import ./blur { Smearing }
@@ -153,12 +155,24 @@ pub fn plan_band(settings: Survey, band: Band) -> Plan {
   Plan { settings, band, trials, batches }
 }
 
-pub fn Plan.trials_of(self, batch: Batch) -> [Trial] { @trials[batch.start..batch.end] }
+pub fn Plan.trials_of(self, batch: Batch) -> [Trial] {
+  require batch.start < batch.end <= @trials.size
+
+  @trials[batch.start..batch.end]
+}
 
 // The lowest DM that a batch is responsible for.
-pub fn Plan.bottom_of(self, batch: Batch) -> Dm { @trials[batch.start].from }
+pub fn Plan.bottom_of(self, batch: Batch) -> Dm {
+  require batch.start < batch.end <= @trials.size
 
-pub fn Plan.top_of(self, batch: Batch) -> Dm { @trials[batch.end - 1].to }
+  @trials[batch.start].from
+}
+
+pub fn Plan.top_of(self, batch: Batch) -> Dm {
+  require batch.start < batch.end <= @trials.size
+
+  @trials[batch.end - 1].to
+}
 
 pub fn Plan.smearing(self) -> Smearing {
   Smearing(@settings.goal, @settings.constants.dispersion, @band)
@@ -167,6 +181,8 @@ pub fn Plan.smearing(self) -> Smearing {
 // The largest share of any pulsar's signal that a batch's spacing and coarsening lose together.
 // Within a trial's stretch, the loss is always greatest at one of the two ends.
 pub fn Plan.worst_loss(self, batch: Batch) -> F64 {
+  require batch.start < batch.end <= @trials.size
+
   smearing = @smearing()
   var worst = 0.0
   for trial in @trials_of(batch) {

@@ -1,4 +1,6 @@
 // Chooses how far to coarsen the sampling. It's exact, so that no rounding can overspend the goal.
+must only panic explicitly
+
 part proofs/sampling
 
 import big { Integer }

@@ -1,4 +1,6 @@
 // The whole number of samples by which to shift each channel, to undo a trial's delay.
+must only panic explicitly
+
 part proofs/shifts
 
 import ./dispersion { Rate, channel_rate, rounded_lag, true_channel_lag, zeptoseconds }

@@ -1,4 +1,6 @@
 // Places the trials, each as far from the one before as the allowance permits.
+must only panic explicitly
+
 import ./dispersion { beyond_any_dm, sweeps_within, zeptoseconds }
 import ./survey { Band, DispersionConstant, Dm, Goal, Range }
 
