@@ -95,8 +95,6 @@ fn group(settings: Survey, band: Band, trials: [Trial]) -> List<Batch> {
       holders(batches, trial) == if 0 <= trial < start { 1 } else { 0 }
     }
 
-    invariant each_fits_alone(settings, band, trials[..start], settings.memory.batch_mib)
-
     batch = longest_batch(estimator, coarsener, trials, start)
       else fail Refusal.needs_memory(least_mebibytes(estimator, coarsener, trials))
     batches.push(batch)

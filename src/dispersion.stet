@@ -122,8 +122,6 @@ pub fn highest_dm_within(constant: DispersionConstant, band: Band, time: i128) -
     else panic("a band's edges differ")
   prove every dm in 0..=beyond_any_dm {
     sweeps_within(constant, band, dm, time) == (dm <= division.quotient.value())
-  } by {
-    scaling_keeps_order(dm, division.quotient.value(), rate.numerator.value())
   }
 
   min(division.quotient.to_int() else beyond_any_dm, beyond_any_dm)

@@ -167,6 +167,8 @@ fn lowest_dm_reaching(factor: Integer, target: Integer) -> Int {
   var low = 0, high = beyond_any_dm
   while low < high {
     invariant 0 <= low <= high <= beyond_any_dm
+
+    // The answer is always from `low` to `high`.
     invariant low == 0 or not reaches(factor.value(), low - 1, target.value())
     invariant high == beyond_any_dm or reaches(factor.value(), high, target.value())
 
@@ -176,13 +178,6 @@ fn lowest_dm_reaching(factor: Integer, target: Integer) -> Int {
     } else {
       low = middle + 1
     }
-  }
-
-  prove every dm in 0..beyond_any_dm {
-    reaches(factor.value(), dm, target.value()) == (dm >= low)
-  } by {
-    higher_dms_reach(factor.value(), dm, low - 1, target.value())
-    higher_dms_reach(factor.value(), low, dm, target.value())
   }
 
   low

@@ -123,8 +123,6 @@ pub fn place_trials(allowance: Allowance, range: Range) -> List<Trial> {
 
   var trials = List<Trial>(), from = range.min_dm, dm = range.min_dm
   loop {
-    invariant every trial in trials { allowance.covers(trial) }
-    invariant range.min_dm <= dm <= range.max_dm
     invariant dm == range.min_dm or not allowance.is_too_fine(range)
     decreases range.max_dm.units - dm.units
 

@@ -10,8 +10,6 @@ pub proof fn lower_channels_lag_more(
 
   claim rounded_lag(constant, band, upper) <= rounded_lag(constant, band, lower)
 
-  centers_descend(band, 0, upper)
-  centers_descend(band, upper, lower)
   lower_frequencies_lag_more(
     constant,
     true_center(band, lower),
@@ -29,12 +27,6 @@ spec fn is_at_most(a: Fraction, b: Fraction) -> Bool {
   a.numerator * b.denominator <= b.numerator * a.denominator
 }
 
-proof fn centers_descend(band: Band, upper: Int, lower: Int) {
-  require 0 <= upper <= lower < band.channels
-
-  claim 0 < true_center(band, lower) <= true_center(band, upper)
-}
-
 proof fn lower_frequencies_lag_more(
   constant: DispersionConstant,
   low: Int,
@@ -46,7 +38,6 @@ proof fn lower_frequencies_lag_more(
 
   claim is_at_most(true_lag(constant, middle, high, parts), true_lag(constant, low, high, parts))
 
-  product_grows(low, low, middle, middle)
   inverse_falls(
     constant.units * 1_000_000_000_000_000_000_000 * (parts * parts),
     low * low,
@@ -59,8 +50,6 @@ proof fn inverse_falls(scale: Int, low: Int, middle: Int, high: Int) {
   require 0 <= scale, low <= middle
 
   claim scale * (high - middle) * (low * high) <= scale * (high - low) * (middle * high)
-
-  mul_monotonic(low, middle, scale * (high * high))
 }
 
 proof fn rounding_keeps_order(a: Fraction, b: Fraction) {
@@ -68,8 +57,4 @@ proof fn rounding_keeps_order(a: Fraction, b: Fraction) {
   require is_at_most(a, b)
 
   claim a.rounded_up() <= b.rounded_up()
-
-  mul_monotonic(b.numerator, b.rounded_up() * b.denominator, a.denominator)
-  scaling_keeps_order(a.numerator, b.rounded_up() * a.denominator, b.denominator)
-  scaling_keeps_order(a.rounded_up() - 1, b.rounded_up(), a.denominator)
 }

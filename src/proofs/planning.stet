@@ -1,13 +1,5 @@
 part of planning
 
-proof fn trials_rise(trials: [Trial], range: survey.Range, low: Int, high: Int) {
-  require spacing.tile(trials, range), 0 <= low <= high < trials.size
-
-  claim trials[low].dm <= trials[high].dm
-
-  if low < high { trials_rise(trials, range, low, high - 1) }
-}
-
 proof fn last_trial_shifts_most(settings: Survey, band: Band, trials: [Trial], batch: Batch) {
   require spacing.tile(trials, settings.range), batch.start < batch.end <= trials.size
 
@@ -21,7 +13,6 @@ proof fn last_trial_shifts_most(settings: Survey, band: Band, trials: [Trial], b
         <= largest_table_shift(constant, band, highest_dm, batch.downsample)
     }
   } by {
-    trials_rise(trials, settings.range, at, batch.end - 1)
     shifts.no_shift_is_larger(constant, band, trials[at].dm, highest_dm, batch.downsample)
   }
 }

@@ -9,9 +9,6 @@ proof fn higher_dms_reach(factor: Int, low: Int, high: Int, target: Int) {
   require factor >= 0
 
   claim if 0 <= low <= high and reaches(factor, low, target) { reaches(factor, high, target) }
-
-  product_grows(low, low, high, high)
-  scaling_keeps_order(low * low, high * high, factor)
 }
 
 spec fn fourth(share: Int) -> Int {

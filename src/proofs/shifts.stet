@@ -27,11 +27,5 @@ pub proof fn no_shift_is_larger(
     table_shift(constant, band, channel, dm, downsample) <= largest
   } by {
     dispersion.lower_channels_lag_more(constant, band, channel, band.channels - 1)
-    product_grows(
-      rounded_lag(constant, band, channel),
-      dm.units,
-      rounded_lag(constant, band, band.channels - 1),
-      highest_dm.units,
-    )
   }
 }
