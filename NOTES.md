@@ -27,7 +27,8 @@ SPEC.md is a brief, so these were decided without the owner.
   above `max_dm`.
 - Steps within a batch are uneven once `spacing_blur_percent` applies, so a job lists every DM.
 - A batch has one downsampling factor. A coarsened sample is never longer than the observation.
-- A delay of exactly half a sample rounds up.
+- A delay of exactly half a sample rounds up. So may one that's short of that by up to a femtosecond
+  for each unit of DM.
 - A band is refused if a pulse at `max_dm` takes longer than the observation to cross it, if the
   range goes above `min_dm` and an error of 0.000001 there would exceed the allowance, or if one
   trial doesn't fit in memory. The first of those that applies is reported, and nothing is written

@@ -54,18 +54,42 @@ The number of trials has no limit. Planning takes about 25 bytes for each, and t
 bytes of disk for each trial and channel, so try a very small allowance without `--out` first.
 
 ## What's proved, and what's only tested
+The claims are about your settings and the formulas above, in exact fractions, with DMs counted in
+millionths. Most are on `plan_band`, in src/planning.stet.
+
 Proved, of every plan that's made:
 - The batches run from `min_dm` to `max_dm`, and each begins exactly where the one before it ends.
-- Each trial is in exactly one batch, and no two trials have the same DM.
-- Every DM in the range, counted in millionths, has a trial that blurs it by no more than the
-  allowance. Rounding never understates the sweep.
+- Each trial is in exactly one batch, and no two trials have the same DM. The first is at `min_dm`,
+  and none is above `max_dm`.
+- Every DM in the range has a trial that blurs it by no more than the allowance.
 - No trial but the first, or one at `max_dm`, could be a millionth higher and still cover the bottom
   of its part of the range, and each part reaches as high as the allowance permits.
-- No batch needs more than `batch_mib`, by the program's estimate. That estimate is only tested.
-- Shifts are whole samples, and never decrease toward lower frequencies. Each is the nearest to the
-  channel's computed delay. Computing that delay is only tested.
+- Coarsening costs no pulsar in a batch's part of the range more than `sampling_loss_percent`. A
+  trial's factor is doubled until one more doubling would cost its lowest pulsar too much, pass
+  `max_downsample`, or make a sample longer than the observation.
+- A batch's memory is what the formula gives for the largest shift in its table, and is no more than
+  `batch_mib`. No batch has room for the next trial, if that has the same sampling.
+- Shifts are whole samples, and never decrease toward lower frequencies. Each is the nearest to
+  K · DM · (1/f² − 1/f₀²), at the exact centers of its channel and of `ch0`. The one exception is a
+  delay that's short of a half sample by up to a femtosecond for each unit of DM, which may round up.
 
-Only tested: reading the settings, when a plan is refused, that coarsening keeps within its goal,
-that batches are as full as they can be, the chart, and that the files say what the plan does.
-test/audit.py checks written files against the formulas above, independently of the program. Kills,
-power cuts and two runs at once are simulated, to test that the folder is whole or absent.
+Also proved:
+- A band is refused exactly when one of the three reasons in NOTES.md holds. The memory that a
+  refusal names is the least that would do.
+- Planning ends, and its own arithmetic never overflows. There's no limit on its time or memory.
+- Files are only written through the library's call that saves a whole folder, never with its option
+  to replace one, and never after a band has been refused.
+
+Where the proofs stop:
+- They end at the plan and its rows of shifts. That the files and the summary say the same is only
+  tested, and so is reading the settings.
+- "Worst loss" and the chart are worked out in floats, and are only tested. They decide nothing.
+- That the folder is whole or absent, and leaves your files alone, is tested with simulated kills,
+  power cuts and two runs at once.
+- Whether the formulas describe your telescope and your search program isn't checked at all.
+- src/dispersion.stet checks at run time that it never divides by zero and that each channel's lag is
+  in range. That those checks, and the big-integer library, never stop the program is only tested.
+
+test/audit.py runs the built program on the example and 220 generated surveys, some on either side
+of each refusal. It compares the refusals, jobs, shifts, summary and every point of the charts with
+test/model.py, which shares no code with the program.
