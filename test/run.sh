@@ -28,9 +28,15 @@ cmp out plan/summary.txt
 expect_exit 3 "$PROGRAM" "$example" --out plan
 expect_text err 'already exists'
 
-mkdir empty
-expect_exit 0 "$PROGRAM" "$example" --out empty
-diff -r plan empty
+expect_exit 0 "$PROGRAM" "$example" --out again
+diff -r plan again
+
+# A folder that was set up for a group stays the same folder, with the same owners and rights.
+mkdir -m 770 prepared
+before=$(ls -ldi prepared)
+expect_exit 3 "$PROGRAM" "$example" --out prepared
+expect_text err 'already exists'
+[ "$(ls -ldi prepared)" = "$before" ]
 
 expect_exit 2 "$PROGRAM" missing
 expect_text err 'no such file or folder'
