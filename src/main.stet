@@ -16,7 +16,9 @@ claim never uses files except [
   TreeWriter.add_folder,
 ]
 
-claim before file_trees.save_tree_with(_, options, _) { not options.replace_target }
+claim before file_trees.save_tree_with(_, options, _) {
+  not options.replace_target and not options.allow_empty_target
+}
 
 // If any band is refused, nothing is written.
 claim before file_trees.save_tree_with(_, _, _) { planning.plan_band never failed }
