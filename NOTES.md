@@ -20,7 +20,8 @@ SPEC.md is a brief, so these were decided without the owner.
 4. Channel shifts are whole samples, and never decrease toward lower frequencies.
 5. Every batch fits in the memory that I stated.
 6. Coarser sampling never costs more sensitivity than I agreed to lose.
-7. A plan's folder is whole or absent, and never replaces or mixes with files that I already have.
+7. A plan's folder is whole or absent, and never replaces or mixes with files or folders that I
+   already have.
 
 ## Other rules
 - The first trial is at `min_dm` itself, since searchers look at DM 0 for interference. No trial is
@@ -36,5 +37,6 @@ SPEC.md is a brief, so these were decided without the owner.
 - An unknown setting, or a number with too many decimal places, is refused and never ignored or
   rounded. src/survey.stet has each number's range.
 - Band names are letters, digits, `-` and `_`, and must differ by more than case.
-- The folder that's to hold `--out` must exist.
+- The folder that's to hold `--out` must exist. `--out` itself is refused if it does, even if it's
+  empty, since the plan could only appear there whole by replacing it.
 - Below the DM where the scattering formula is least, the chart holds it at that least value.

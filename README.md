@@ -8,7 +8,8 @@ where that loses little, and groups the trials into batches that fit in memory.
     tmp/main examples/survey.json               # prints the batches, and writes nothing
     tmp/main examples/survey.json --out plan    # also writes the files
 
-The folder has to be new or empty, and appears whole or not at all. Each band is planned on its own.
+The folder mustn't exist yet, and appears whole or not at all. To use a folder that you've set up,
+name a new one inside it. Each band is planned on its own.
 
 | File | What it holds |
 |-|-|
@@ -77,7 +78,7 @@ Also proved:
 - A band is refused exactly when one of the three reasons in NOTES.md holds. The memory that a
   refusal names is the least that would do.
 - Planning ends, and its own arithmetic never overflows. There's no limit on its time or memory.
-- Files are only written through the library's call that saves a whole folder, never with its option
+- Files are only written through the library's call that saves a whole folder, never with an option
   to replace one, and never after a band has been refused.
 
 Where the proofs stop:

@@ -7,13 +7,13 @@ import ./planning { Plan }
 import ./shifts { Shifter }
 import ./summary
 
-// The folder must be missing or empty, so that an older plan's jobs can't be run with these.
+// The folder mustn't exist, so that an older plan's jobs can't be run with these. Even an empty one
+// would have to be replaced, and would lose its group and its access list.
 pub fn save(folder: Path, plans: [Plan]) {
   options = system.TreeOptions {
     max_total_bytes: Size.largest(),
     max_entries: Size.largest(),
     mode: 0o666,
-    allow_empty_target: true,
   }
 
   file_trees.save_tree_with(folder, options, (edit tree) => {
