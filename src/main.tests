@@ -1,7 +1,9 @@
 // These tests run the real main on a simulated machine.
 import server/scenarios {
-  CommandResult, check_all_or_nothing, check_concurrent, read_file, run_command, write_file,
+  CommandResult, check_all_or_nothing, check_concurrent, main_host, read_file, run_command,
+  set_disk_fault, start_command, wait, write_file,
 }
+import unix { SignalKind }
 
 const example: Str = embed "../examples/survey.json"
 
@@ -121,6 +123,29 @@ test "a folder that has anything in it is left alone" with scenarios {
 
 test "whatever fails, the folder is whole or absent" with scenarios {
   with_settings(small, () => check_all_or_nothing("survey.json --out plan"))
+}
+
+// Every file and folder on the machine, including hidden ones.
+fn disk_contents() -> (Map<Text, List<u8>>, Map<Text, Bool>) {
+  main_host().edit_disk(disk => (disk.files, disk.folders))
+}
+
+test "whenever a run is asked to stop, it leaves a whole plan or nothing at all" with scenarios {
+  with_settings(small, () => {
+    signal = each(SignalKind.int, SignalKind.term, SignalKind.hup)
+    before = disk_contents()
+    set_disk_fault(:slow(100ms), optional: true)
+    stopped = start_command("survey.json --out plan")
+    wait(50ms + 100ms * each(0..15))
+    exit_code = stopped.exit_code() else (128 + signal.number)
+    stopped.signal(signal)
+    expect stopped.wait_for_exit(1m) == exit_code
+    left = disk_contents()
+
+    // If it left nothing, a second run writes the plan. If it left the plan, that changes nothing.
+    _ = run_command("survey.json --out plan")
+    expect left == before or left == disk_contents()
+  })
 }
 
 test "two runs never mix their plans in one folder" with scenarios {
