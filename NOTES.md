@@ -39,4 +39,6 @@ SPEC.md is a brief, so these were decided without the owner.
 - Band names are letters, digits, `-` and `_`, and must differ by more than case.
 - The folder that's to hold `--out` must exist. `--out` itself is refused if it does, even if it's
   empty, since the plan could only appear there whole by replacing it.
+- Ctrl-C, SIGTERM or a closed terminal removes an unfinished plan. A kill or a power cut leaves it
+  beside `--out`, in the hidden folder `.partial-tree-of-NAME`, until the next run to the same place.
 - Below the DM where the scattering formula is least, the chart holds it at that least value.

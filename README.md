@@ -85,8 +85,8 @@ Where the proofs stop:
 - They end at the plan and its rows of shifts. That the files and the summary say the same is only
   tested, and so is reading the settings.
 - "Worst loss" and the chart are worked out in floats, and are only tested. They decide nothing.
-- That the folder is whole or absent, and leaves your files alone, is tested with simulated kills,
-  power cuts and two runs at once.
+- That the folder is whole or absent, and leaves your files alone, is tested with Ctrl-C, simulated
+  kills, power cuts and two runs at once.
 - Whether the formulas describe your telescope and your search program isn't checked at all.
 - src/dispersion.stet checks at run time that it never divides by zero and that each channel's lag is
   in range. That those checks, and the big-integer library, never stop the program is only tested.

@@ -2,7 +2,9 @@
 import cli
 import file_trees { TreeWriter }
 import io
+import sockets { Signals }
 import system
+import tasks
 import ./output
 import ./planning { Plan }
 import ./summary
@@ -23,6 +25,9 @@ claim before file_trees.save_tree_with(_, options, _) {
 // If any band is refused, nothing is written.
 claim before file_trees.save_tree_with(_, _, _) { planning.plan_band never failed }
 
+// Removing many files from a network disk is slow. A second Ctrl-C doesn't wait for this.
+const cleanup_time = 1m
+
 // Plans the trial dispersion measures for a pulsar search.
 data Options {
   settings: cli.File,  // the survey's settings, as JSON
@@ -42,14 +47,26 @@ fn plan_survey(file: Path) -> List<Plan> {
   })
 }
 
-fn run(options: Options) {
-  plans = plan_survey(options.settings.path())
-  if options.out is some(folder) {
-    output.save(folder.path(), plans) catch e {
-      fail Failure.cannot_save("can't create the folder {folder.path()}: {e}")
-    }
+// A signal cancels the save, which then removes what it has written, before the program ends.
+fn save_until_signal(folder: Path, plans: [Plan]) {
+  (failure, received) = sockets.until_signal([:int, :term, :hup], cleanup_time, () => {
+    output.save(folder, plans) catch e { return some(e) }
+    none
+  })
+
+  if received is some(signal) {
+    Signals.exit_with_signal(signal)
+    tasks.quit(signal.exit_code())
   }
 
+  if failure is some(e) {
+    fail Failure.cannot_save("can't create the folder {folder}: {e}")
+  }
+}
+
+fn run(options: Options) {
+  plans = plan_survey(options.settings.path())
+  if options.out is some(folder) { save_until_signal(folder.path(), plans) }
   Console.print(summary.text(plans).trim_end())
 }
 

@@ -137,7 +137,7 @@ test "whenever a run is asked to stop, it leaves a whole plan or nothing at all"
     set_disk_fault(:slow(100ms), optional: true)
     stopped = start_command("survey.json --out plan")
     wait(50ms + 100ms * each(0..15))
-    exit_code = stopped.exit_code() else (128 + signal.number)
+    exit_code = stopped.exit_code() else signal.exit_code()
     stopped.signal(signal)
     expect stopped.wait_for_exit(1m) == exit_code
     left = disk_contents()
