@@ -3,6 +3,7 @@ import server/scenarios {
   CommandResult, check_all_or_nothing, check_concurrent, main_host, read_file, run_command,
   set_disk_fault, start_command, wait, write_file,
 }
+import system { FakeDisk }
 import unix { SignalKind }
 
 const example: Str = embed "../examples/survey.json"
@@ -57,6 +58,14 @@ test "if a later band is refused, nothing is printed or written for the others" 
     )
     expect read_file("plan/summary.txt") is none
   })
+}
+
+// If it did, memory would grow as the square of the number of bands.
+test "a band's plan holds nothing of the other bands"
+    with Fs, Disk, FileInfo, FileControl = FakeDisk.new() {
+  io.save("one.json", example)
+  io.save("other.json", example.replace("uhf", "vhf"))
+  expect plan_survey("one.json")[0] == plan_survey("other.json")[0]
 }
 
 test "settings that are missing or wrong exit with 2" with scenarios {
