@@ -9,13 +9,13 @@ import ./memory { Estimator, batch_bytes }
 import ./sampling { Coarsener, coarsest, keeps_signal }
 import ./shifts { largest_table_shift, table_shift }
 import ./spacing { Allowance, Trial }
-import ./survey { Band, Dm, Downsample, Survey }
+import ./survey { Band, Dm, Downsample, Settings, Survey }
 
 // The trials at start..end in the plan's list, which all have the same sampling.
 pub data Batch { start: Size, end: Size, downsample: Downsample, bytes: i128 }
 
 pub type Plan {
-  pub readonly settings: Survey,
+  pub readonly settings: Settings,
   pub readonly band: Band,
   pub readonly trials: List<Trial>,
   pub readonly batches: List<Batch>,

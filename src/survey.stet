@@ -66,5 +66,15 @@ pub data Survey { range: Range, goal: Goal, constants: Constants, memory: Memory
 
 Survey is Json
 
+// What all the bands share.
+pub data Settings { range: Range, goal: Goal, constants: Constants, memory: Memory }
+
+pub fn Survey.settings(self) -> Settings {
+  // Each band's plan keeps a copy, which mustn't grow with the survey.
+  claim never allocates
+
+  Settings { range: @range, goal: @goal, constants: @constants, memory: @memory }
+}
+
 // A misspelled setting is an error, since its default would silently change the plan.
 pub fn parse(source: [u8]) -> Survey { json.decode_strict<Survey>(source) }
