@@ -10,7 +10,7 @@ spec fn split(batches: [Batch], count: Int) -> Bool {
     and every i in 1..batches.size { batches[i - 1].end == batches[i].start }
 }
 
-spec fn fits(settings: Survey, band: Band, trials: [Trial], batch: Batch) -> Bool {
+spec fn fits(settings: Settings, band: Band, trials: [Trial], batch: Batch) -> Bool {
   batch.start < batch.end <= trials.size
     and batch.bytes == batch_bytes(
       settings,
@@ -23,7 +23,7 @@ spec fn fits(settings: Survey, band: Band, trials: [Trial], batch: Batch) -> Boo
 }
 
 // The shift that a batch's memory is sized for is at least every shift in its table.
-spec fn has_room_for_shifts(settings: Survey, band: Band, trials: [Trial], batch: Batch) -> Bool {
+spec fn has_room_for_shifts(settings: Settings, band: Band, trials: [Trial], batch: Batch) -> Bool {
   constant = settings.constants.dispersion
   batch.start < batch.end <= trials.size and every at in batch.start..batch.end {
     every channel in 0..band.channels {
@@ -34,25 +34,25 @@ spec fn has_room_for_shifts(settings: Survey, band: Band, trials: [Trial], batch
 }
 
 // Coarsening costs most at the bottom of a trial's stretch, where pulses are sharpest.
-spec fn downsample_for(settings: Survey, band: Band, trial: Trial) -> Downsample {
+spec fn downsample_for(settings: Settings, band: Band, trial: Trial) -> Downsample {
   coarsest(settings.goal, settings.constants.dispersion, band, trial.from, 1)
 }
 
-spec fn is_coarsest(settings: Survey, band: Band, trials: [Trial], batch: Batch) -> Bool {
+spec fn is_coarsest(settings: Settings, band: Band, trials: [Trial], batch: Batch) -> Bool {
   batch.end <= trials.size and every at in batch.start..batch.end {
     batch.downsample == downsample_for(settings, band, trials[at])
   }
 }
 
 // There's no next trial, or it has another sampling, or it wouldn't fit.
-spec fn is_full(settings: Survey, band: Band, trials: [Trial], batch: Batch) -> Bool {
+spec fn is_full(settings: Settings, band: Band, trials: [Trial], batch: Batch) -> Bool {
   next = trials.get(batch.end) else return true
   downsample_for(settings, band, next) != batch.downsample
     or batch_bytes(settings, band, batch.end + 1 - batch.start, next.dm, batch.downsample)
       > settings.memory.batch_mib * 1024 * 1024
 }
 
-spec fn each_fits_alone(settings: Survey, band: Band, trials: [Trial], mebibytes: Int) -> Bool {
+spec fn each_fits_alone(settings: Settings, band: Band, trials: [Trial], mebibytes: Int) -> Bool {
   every trial in trials {
     batch_bytes(settings, band, 1, trial.dm, downsample_for(settings, band, trial))
       <= mebibytes * 1024 * 1024
@@ -60,7 +60,7 @@ spec fn each_fits_alone(settings: Survey, band: Band, trials: [Trial], mebibytes
 }
 
 // The stated memory is too little, and `needed` is the least that would do.
-spec fn lacks_memory(settings: Survey, band: Band, trials: [Trial], needed: Int) -> Bool {
+spec fn lacks_memory(settings: Settings, band: Band, trials: [Trial], needed: Int) -> Bool {
   not each_fits_alone(settings, band, trials, settings.memory.batch_mib)
     and not each_fits_alone(settings, band, trials, needed - 1)
     and each_fits_alone(settings, band, trials, needed)
@@ -70,7 +70,7 @@ spec fn holders(batches: [Batch], trial: Int) -> Int {
   batches.count(batch => batch.start <= trial < batch.end)
 }
 
-fn group(settings: Survey, band: Band, trials: [Trial]) -> List<Batch> {
+fn group(settings: Settings, band: Band, trials: [Trial]) -> List<Batch> {
   claim if succeeds { split(result, trials.size) }
   claim if succeeds {
     every trial in 0..trials.size { holders(result, trial) == 1 }

@@ -1,5 +1,5 @@
-import ./helpers { octave, octave_survey, plain_goal }
-import ./survey { Band, Constants, Dm, Goal, Memory, Range, Scattering, Survey }
+import ./helpers { octave, octave_settings, plain_goal }
+import ./survey { Band, Constants, Dm, Goal, Memory, Range, Scattering, Settings }
 
 test "the panels show what's kept, and what each choice sacrifices" {
   // The widths are 4, then 5 with coarsening, and 13 with spacing.
@@ -23,11 +23,11 @@ fn heights(panel: Panel) -> Text {
 }
 
 test "scattering is drawn only if its constants are given" {
-  settings = octave_survey(plain_goal(), 2, 12)
+  settings = octave_settings(plain_goal(), 2, 12)
   expect not svg(planning.plan_band(settings, octave())).contains("scatter")
 
   scattering = Scattering { a: -6.46, b: 0.154, c: 1.07, frequency_index: 3.86 }
-  scattered = Survey { ..settings, constants: Constants { dispersion: 4000, scattering } }
+  scattered = Settings { ..settings, constants: Constants { dispersion: 4000, scattering } }
   expect svg(planning.plan_band(scattered, octave())).contains("kept, if scattered")
 }
 
@@ -38,12 +38,11 @@ test "any narrow range can be drawn" (
   max_dm: Dm,
   span: u8,
 ) {
-  settings = Survey {
+  settings = Settings {
     range: Range { min_dm: Dm.units(max(max_dm.units - span, 0)), max_dm },
     goal,
     constants,
     memory: Memory { batch_mib: 1_000_000_000_000 },
-    bands: [octave()],
   }
 
   plan = planning.plan_band(settings, Band { ..band, name: "any" }) catch _ { return }

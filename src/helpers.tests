@@ -1,4 +1,4 @@
-import ./survey { Band, Constants, Dm, Goal, Mebibytes, Memory, Range, Survey }
+import ./survey { Band, Constants, Dm, Goal, Mebibytes, Memory, Range, Settings }
 
 // With a dispersion constant of 4000, each unit of DM sweeps across this band in exactly 3 ms.
 pub fn octave() -> Band {
@@ -19,13 +19,12 @@ pub fn plain_goal() -> Goal {
   Goal { pulse_width_us: 1000, spacing_blur_us: 300, sampling_loss_percent: 0 }
 }
 
-// A search of octave() from DM 0.
-pub fn octave_survey(goal: Goal, max_dm: Dm, batch_mib: Mebibytes) -> Survey {
-  Survey {
+// For a search of octave() from DM 0.
+pub fn octave_settings(goal: Goal, max_dm: Dm, batch_mib: Mebibytes) -> Settings {
+  Settings {
     range: Range { min_dm: 0, max_dm },
     goal,
     constants: Constants { dispersion: 4000 },
     memory: Memory { batch_mib },
-    bands: [octave()],
   }
 }

@@ -41,8 +41,8 @@ type Failure = cannot_plan(Text) | bad_settings(Text) | cannot_save(Text)
 
 fn plan_survey(file: Path) -> List<Plan> {
   source = io.read(file) catch e { fail Failure.bad_settings("{e}") }
-  settings = survey.parse(source) catch e { fail Failure.bad_settings("{e}") }
-  settings.bands.map(band => planning.plan_band(settings, band) catch refusal {
+  parsed = survey.parse(source) catch e { fail Failure.bad_settings("{e}") }
+  parsed.bands.map(band => planning.plan_band(parsed.settings(), band) catch refusal {
     fail Failure.cannot_plan("band {band.name}: {refusal.message()}")
   })
 }

@@ -3,14 +3,14 @@ must only panic explicitly
 
 import ./dispersion { Rate, rounded_lag }
 import ./shifts { largest_table_shift }
-import ./survey { Band, Dm, Downsample, Survey }
+import ./survey { Band, Dm, Downsample, Settings }
 
 pub const mebibyte = 1 << 20
 const bytes_per_shift = 8
 
 // README.md's formula for a batch, whose highest trial is at `dm`.
 pub spec fn batch_bytes(
-  settings: Survey,
+  settings: Settings,
   band: Band,
   trial_count: Int,
   dm: Dm,
@@ -33,10 +33,10 @@ pub fn series_samples(band: Band, downsample: Downsample) -> Int {
 }
 
 // Sizes one band's batches. It keeps the lowest channel's rate, which is slow to work out.
-pub type Estimator { pub readonly settings: Survey, pub readonly band: Band, lowest_rate: Rate }
+pub type Estimator { pub readonly settings: Settings, pub readonly band: Band, lowest_rate: Rate }
   claim @lowest_rate == rounded_lag(@settings.constants.dispersion, @band, @band.channels - 1)
 
-pub fn Estimator.new(settings: Survey, band: Band) -> Estimator {
+pub fn Estimator.new(settings: Settings, band: Band) -> Estimator {
   claim identical(result.settings, settings) and result.band == band
 
   lowest_rate = dispersion.channel_rate(settings.constants.dispersion, band, band.channels - 1)

@@ -9,7 +9,7 @@ import ./memory { Estimator, batch_bytes }
 import ./sampling { Coarsener, coarsest, keeps_signal }
 import ./shifts { largest_table_shift, table_shift }
 import ./spacing { Allowance, Trial }
-import ./survey { Band, Dm, Downsample, Settings, Survey }
+import ./survey { Band, Dm, Downsample, Settings }
 
 // The trials at start..end in the plan's list, which all have the same sampling.
 pub data Batch { start: Size, end: Size, downsample: Downsample, bytes: i128 }
@@ -23,7 +23,7 @@ pub type Plan {
   claim spacing.tile(@trials, @settings.range)
   claim split(@batches, @trials.size)
 
-spec fn is_observation_too_short(settings: Survey, band: Band) -> Bool {
+spec fn is_observation_too_short(settings: Settings, band: Band) -> Bool {
   observation = band.observation_s.units * 1_000_000_000_000_000
   not sweeps_within(settings.constants.dispersion, band, settings.range.max_dm.units, observation)
 }
@@ -39,7 +39,7 @@ pub fn Refusal.message(self) -> Text {
   }
 }
 
-pub fn plan_band(settings: Survey, band: Band) -> Plan {
+pub fn plan_band(settings: Settings, band: Band) -> Plan {
   claim if succeeds { result.band == band and identical(result.settings, settings) }
 
   // The batches run from the bottom of the range to its top, and each begins where the last ended.

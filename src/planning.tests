@@ -1,48 +1,48 @@
-import ./helpers { high_octave, octave, octave_survey, plain_goal }
+import ./helpers { high_octave, octave, octave_settings, plain_goal }
 import ./survey { BlurPercent, Goal, LossPercent, Range }
 
 // Each batch as its first trial, its number of trials and its downsampling.
-fn outline(settings: Survey) -> List<(Int, Int, Int)> {
+fn outline(settings: Settings) -> List<(Int, Int, Int)> {
   batches = plan_band(settings, octave()).batches
   batches.map(batch => (Int(batch.start), batch.end - batch.start, Int(batch.downsample)))
 }
 
 test "batches are as full as memory allows" {
   // The trials are 0, 0.2 … 1.2, and each needs 3.8 MiB.
-  expect outline(octave_survey(plain_goal(), 1.2, 12)) == [(0, 3, 1), (3, 3, 1), (6, 1, 1)]
-  expect outline(octave_survey(plain_goal(), 1.2, 27)) == [(0, 7, 1)]
+  expect outline(octave_settings(plain_goal(), 1.2, 12)) == [(0, 3, 1), (3, 3, 1), (6, 1, 1)]
+  expect outline(octave_settings(plain_goal(), 1.2, 27)) == [(0, 7, 1)]
 }
 
 test "a batch ends where the sampling changes" {
   // Doubling loses 1% from DM 0.892, and the first stretch above that starts at 0.9.
   goal = Goal { ..plain_goal(), sampling_loss_percent: 1 }
-  expect outline(octave_survey(goal, 1.2, 100)) == [(0, 5, 1), (5, 2, 2)]
+  expect outline(octave_settings(goal, 1.2, 100)) == [(0, 5, 1), (5, 2, 2)]
 }
 
 test "a refusal names memory that's enough for every trial" {
   // With many channels the window dominates, so the last trial needs far more than the first.
   band = Band { ..octave(), channels: 1000 }
-  expect plan_band(octave_survey(plain_goal(), 100, 1), band) fails :needs_memory(16)
-  expect plan_band(octave_survey(plain_goal(), 100, 15), band) fails :needs_memory(16)
-  expect plan_band(octave_survey(plain_goal(), 100, 16), band).trials.size == 501
+  expect plan_band(octave_settings(plain_goal(), 100, 1), band) fails :needs_memory(16)
+  expect plan_band(octave_settings(plain_goal(), 100, 15), band) fails :needs_memory(16)
+  expect plan_band(octave_settings(plain_goal(), 100, 16), band).trials.size == 501
 }
 
 test "a pulse has to cross the band within the observation" {
   band = Band { ..octave(), observation_s: 0.003 }
-  expect plan_band(octave_survey(plain_goal(), 1, 1), band).batches.size == 1
-  expect plan_band(octave_survey(plain_goal(), 1.000001, 1), band) fails :observation_too_short
+  expect plan_band(octave_settings(plain_goal(), 1, 1), band).batches.size == 1
+  expect plan_band(octave_settings(plain_goal(), 1.000001, 1), band) fails :observation_too_short
 }
 
 test "a pulse that takes exactly the observation to cross the band is accepted" {
   band = Band { ..high_octave(), observation_s: 0.004 }
-  expect plan_band(octave_survey(plain_goal(), 3, 1), band).batches.size == 1
-  expect plan_band(octave_survey(plain_goal(), 3.000001, 1), band) fails :observation_too_short
+  expect plan_band(octave_settings(plain_goal(), 3, 1), band).batches.size == 1
+  expect plan_band(octave_settings(plain_goal(), 3.000001, 1), band) fails :observation_too_short
 }
 
 test "an allowance that's too fine is refused, unless the range is a single DM" {
   goal = Goal { ..plain_goal(), spacing_blur_us: 0.002 }
-  expect plan_band(octave_survey(goal, 0.000001, 4), octave()) fails :allowance_too_fine
-  expect plan_band(octave_survey(goal, 0, 4), octave()).trials.size == 1
+  expect plan_band(octave_settings(goal, 0.000001, 4), octave()) fails :allowance_too_fine
+  expect plan_band(octave_settings(goal, 0, 4), octave()).trials.size == 1
 }
 
 type SmallDm = Dm where it <= 30
@@ -56,7 +56,7 @@ test "every trial is in one batch, with its own sampling, and no batch has room 
 ) {
   goal = Goal { ..plain_goal(), sampling_loss_percent }
   range = Range { min_dm: min(a, b), max_dm: max(a, b) }
-  settings = Survey { ..octave_survey(goal, 0, batch_mib), range }
+  settings = Settings { ..octave_settings(goal, 0, batch_mib), range }
   plan = plan_band(settings, octave())
   expect plan.batches.flat_map(batch => copy plan.trials_of(batch)) == plan.trials
 
@@ -76,15 +76,15 @@ test "every trial is in one batch, with its own sampling, and no batch has room 
   }
 }
 
-test "any one DM is planned or refused, in any band" (settings: Survey, band: Band, dm: Dm) {
+test "any one DM is planned or refused, in any band" (settings: Settings, band: Band, dm: Dm) {
   range = Range { min_dm: dm, max_dm: dm }
-  plan = plan_band(Survey { ..settings, range }, band) catch _ { return }
+  plan = plan_band(Settings { ..settings, range }, band) catch _ { return }
   expect plan.trials == [Trial { from: dm, dm, to: dm }]
 }
 
 test "no pulsar loses more than its batch's worst loss" (pulsar: SmallDm, percent: BlurPercent) {
   goal = Goal { ..plain_goal(), sampling_loss_percent: 2, spacing_blur_percent: percent }
-  plan = plan_band(octave_survey(goal, 30, 20), octave())
+  plan = plan_band(octave_settings(goal, 30, 20), octave())
   for batch in plan.batches {
     for trial in plan.trials_of(batch).filter(each => each.from <= pulsar <= each.to) {
       error = F64(pulsar - trial.dm).abs()

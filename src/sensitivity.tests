@@ -1,4 +1,4 @@
-import ./helpers { octave, octave_survey, plain_goal }
+import ./helpers { octave, octave_settings, plain_goal }
 import ./survey { BlurPercent, Dm, Goal, LossPercent }
 
 const bhat = Scattering { a: -6.46, b: 0.154, c: 1.07, frequency_index: 3.86 }
@@ -25,7 +25,7 @@ test "a pulse that's four times as wide gives half the signal" {
 }
 
 test "each slice shows the pulsar that's furthest from its trial" {
-  plan = planning.plan_band(octave_survey(plain_goal(), 0.2, 100), octave())
+  plan = planning.plan_band(octave_settings(plain_goal(), 0.2, 100), octave())
   expect profile(plan, 4).map(widths => widths.spacing.round()) == [150.0, 300.0, 300.0, 150.0]
 }
 
@@ -37,7 +37,7 @@ test "the profile hides no batch's worst loss" (
   sampling_loss_percent: LossPercent,
 ) {
   goal = Goal { ..plain_goal(), spacing_blur_percent, sampling_loss_percent }
-  plan = planning.plan_band(octave_survey(goal, max_dm, 20), octave())
+  plan = planning.plan_band(octave_settings(goal, max_dm, 20), octave())
   charted = profile(plan, 7).map(widths => 1.0 - widths.shares().spaced / widths.shares().recorded)
   worst = plan.batches.map(batch => plan.worst_loss(batch))
   expect (charted.max() else panic("no slices")).is_near(worst.max() else panic("no batches"), 1e-9)

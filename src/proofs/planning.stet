@@ -1,6 +1,6 @@
 part of planning
 
-proof fn last_trial_shifts_most(settings: Survey, band: Band, trials: [Trial], batch: Batch) {
+proof fn last_trial_shifts_most(settings: Settings, band: Band, trials: [Trial], batch: Batch) {
   require spacing.tile(trials, settings.range), batch.start < batch.end <= trials.size
 
   claim has_room_for_shifts(settings, band, trials, batch)
