@@ -50,6 +50,16 @@ test "a band that can't be planned exits with 1" with scenarios {
   })
 }
 
+test "an allowance that's too fine is refused for the real reason" with scenarios {
+  // An error of 0.000001 blurs by 3 ns. Trials that far apart would only blur by half of that.
+  with_settings(small.replace(`"spacing_blur_us": 300`, `"spacing_blur_us": 0.002`), () => {
+    expect run_command("survey.json") == refusal(
+      1,
+      "band octave: spacing_blur_us must be at least the blur from missing a DM by 0.000001",
+    )
+  })
+}
+
 test "if a later band is refused, nothing is printed or written for the others" with scenarios {
   with_settings(example.replace(`"observation_s": 300`, `"observation_s": 3`), () => {
     expect run_command("survey.json --out plan") == refusal(
