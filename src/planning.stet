@@ -34,7 +34,7 @@ pub type Refusal = observation_too_short | allowance_too_fine | needs_memory(meb
 pub fn Refusal.message(self) -> Text {
   match self {
     :observation_too_short => "at max_dm, a pulse takes longer than observation_s to cross the band"
-    :allowance_too_fine => "spacing_blur_us is too small, even for trials 0.000001 apart"
+    :allowance_too_fine => "spacing_blur_us must be at least the blur from missing a DM by 0.000001"
     :needs_memory(mebibytes) => "batch_mib must be at least {mebibytes} to hold a single trial"
   }
 }

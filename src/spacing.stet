@@ -28,7 +28,7 @@ spec fn is_within_fixed_time(
   sweeps_within(constant, band, error, goal.spacing_blur_us.units * 1_000_000_000)
 }
 
-// Even trials that are a millionth of a DM apart would add too much blur.
+// A trial that misses by even a millionth of a DM would add too much blur.
 pub data TooFine {}
 
 pub fn Allowance.new(goal: Goal, constant: DispersionConstant, band: Band) -> Allowance {

@@ -122,7 +122,7 @@ class Model:
         if self.max_dm * self.sweep > self.band["observation_s"] * 10**6:
             return "at max_dm, a pulse takes longer than observation_s to cross the band"
         if self.min_dm < self.max_dm and not self.finds(self.min_dm, self.min_dm + MILLIONTH):
-            return "spacing_blur_us is too small, even for trials 0.000001 apart"
+            return "spacing_blur_us must be at least the blur from missing a DM by 0.000001"
         self.place_trials()
         least = max(self.memory(1, trial) for trial in self.trials)
         if least > self.batch_bytes:
