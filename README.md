@@ -62,7 +62,8 @@ Proved, of every plan that's made:
 - The batches run from `min_dm` to `max_dm`, and each begins exactly where the one before it ends.
 - Each trial is in exactly one batch, and no two trials have the same DM. The first is at `min_dm`,
   and none is above `max_dm`.
-- Every DM in the range has a trial that blurs it by no more than the allowance.
+- Every DM in the range has a trial that blurs it by no more than the allowance, and that trial is in
+  the batch whose part of the range holds the DM.
 - No trial but the first, or one at `max_dm`, could be a millionth higher and still cover the bottom
   of its part of the range, and each part reaches as high as the allowance permits.
 - Coarsening costs no pulsar in a batch's part of the range more than `sampling_loss_percent`. A

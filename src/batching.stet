@@ -22,6 +22,13 @@ spec fn fits(settings: Settings, band: Band, trials: [Trial], batch: Batch) -> B
     and batch.bytes <= settings.memory.batch_mib * 1024 * 1024
 }
 
+// Every pulsar from `bottom` to `top` is within the allowance of one of the batch's own trials.
+spec fn finds_all(allowed: Allowance, trials: [Trial], batch: Batch, bottom: Dm, top: Dm) -> Bool {
+  batch.end <= trials.size and every pulsar in bottom.units..=top.units {
+    any at in batch.start..batch.end { allowed.permits(trials[at].dm.units, pulsar) }
+  }
+}
+
 // The shift that a batch's memory is sized for is at least every shift in its table.
 spec fn has_room_for_shifts(settings: Settings, band: Band, trials: [Trial], batch: Batch) -> Bool {
   constant = settings.constants.dispersion

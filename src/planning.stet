@@ -98,6 +98,13 @@ pub fn plan_band(settings: Settings, band: Band) -> Plan {
     }
   }
 
+  // A job that's run by itself finds every pulsar in the part of the range that it states.
+  claim if succeeds {
+    every batch in result.batches {
+      finds_all(allowed, result.trials, batch, result.bottom_of(batch), result.top_of(batch))
+    }
+  }
+
   // A band is refused for these three reasons alone, and the refusal names the first that applies.
   spec is_too_short = is_observation_too_short(settings, band)
   spec is_too_fine = allowed.is_too_fine(settings.range)
@@ -136,6 +143,12 @@ pub fn plan_band(settings: Settings, band: Band) -> Plan {
   batches = group(settings, band, trials)
   prove every batch in batches { has_room_for_shifts(settings, band, trials, batch) } by {
     last_trial_shifts_most(settings, band, trials, batch)
+  }
+
+  prove every batch in batches {
+    finds_all(allowance, trials, batch, trials[batch.start].from, trials[batch.end - 1].to)
+  } by {
+    own_trials_find_all(allowance, trials, settings.range, batch)
   }
 
   prove every batch in batches {

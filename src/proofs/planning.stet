@@ -17,6 +17,23 @@ proof fn last_trial_shifts_most(settings: Settings, band: Band, trials: [Trial],
   }
 }
 
+proof fn own_trials_find_all(
+  allowed: Allowance,
+  trials: [Trial],
+  range: survey.Range,
+  batch: Batch,
+) {
+  require spacing.tile(trials, range), every trial in trials { allowed.covers(trial) }
+  require batch.start < batch.end <= trials.size
+
+  decreases batch.end - batch.start
+  claim finds_all(allowed, trials, batch, trials[batch.start].from, trials[batch.end - 1].to)
+
+  if batch.start + 1 < batch.end {
+    own_trials_find_all(allowed, trials, range, Batch { ..batch, start: batch.start + 1 })
+  }
+}
+
 // Both were made for the same settings and band.
 spec fn are_matched(estimator: Estimator, coarsener: Coarsener) -> Bool {
   coarsener.goal == estimator.settings.goal
