@@ -66,4 +66,6 @@ pub fn Estimator.bytes_needed(
   per_trial * trial_count + window * sample_bytes * @band.channels
 }
 
-pub fn whole_mebibytes(bytes: i128) -> i128 { (bytes + mebibyte - 1) / mebibyte }
+pub fn whole_mebibytes(bytes: i128) -> i128 {
+  if bytes % mebibyte > 0 { bytes / mebibyte + 1 } else { bytes / mebibyte }
+}
