@@ -11,12 +11,26 @@ SPEC.md is a brief, so these were decided without the owner.
   and batches, over the same range.
 - **Which search program reads the jobs?** None is named, so jobs are JSON and tables are CSV, and
   the memory that a batch needs is that of a plain shift-and-add search.
+- **Should the input and the time series have their own sample sizes?** `bytes_per_sample` sizes
+  both. Someone who gives 1 for 8-bit data, and whose search sums into floats, gets batches that need
+  four times the stated memory. The alternative is two settings.
+- **Should the chart count the time that a pulse takes to cross the band?** It doesn't. If that's
+  1.31 s of a 1.32 s observation, almost nothing is left to search, but the band is planned, and its
+  worst loss is 4.4%. The alternative is to chart that loss, or to refuse such a band sooner.
+- **Are millionths of a DM fine enough?** Each trial's reach is rounded down to one, so a step may be
+  a millionth narrower than the allowance permits. That only tells at the lowest frequencies. Over 10
+  to 90 MHz, 150 µs gives steps of 0.000006 where 0.000007 would do, which is 17% more trials, and
+  less than 41 µs is refused. The alternative is more decimal places in the jobs.
+- **Should the number of trials have a limit?** It has none. The example's first band with a fixed
+  allowance of 0.004 µs takes 27 s and 4 GB to plan, and its tables would take some 700 GB. The
+  alternative is a limit that the user can raise.
 
 ## Rules that always hold
 1. The batches cover the range that I asked for, with no gap and no overlap.
 2. Each trial is in exactly one batch.
 3. Wherever a pulsar lies in the range, the spacing blurs it by no more than my allowance, and no
-   trial could be moved further out without breaking that.
+   trial but the first could be moved further out without breaking that, apart from the rounding of
+   DMs to millionths.
 4. Channel shifts are whole samples, and never decrease toward lower frequencies.
 5. Every batch fits in the memory that I stated.
 6. Coarser sampling never costs more sensitivity than I agreed to lose.
@@ -41,4 +55,5 @@ SPEC.md is a brief, so these were decided without the owner.
   empty, since the plan could only appear there whole by replacing it.
 - Ctrl-C, SIGTERM or a closed terminal removes an unfinished plan. A kill or a power cut leaves it
   beside `--out`, in the hidden folder `.partial-tree-of-NAME`, until the next run to the same place.
-- Below the DM where the scattering formula is least, the chart holds it at that least value.
+- Below the DM where the scattering formula is least, the chart holds it at that least value. DM 0
+  itself has no scattering.

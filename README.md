@@ -18,8 +18,8 @@ name a new one inside it. Each band is planned on its own.
 | `BAND/batch-001.shifts.csv` | A row for each trial, and a column for each channel. `ch0` is the highest frequency. A shift is how many downsampled samples that channel's center lags behind `ch0`'s. |
 | `BAND/sensitivity.svg` | A chart of the signal that's kept, what the plan sacrifices, and where the blur comes from. |
 
-The exit code is 1 if a band can't be planned, 2 for bad settings or options, and 3 if the folder
-can't be written.
+The exit code is 1 if a band can't be planned, 2 for bad settings or options, 3 if the folder
+can't be written, 101 if the summary can't be printed, and 102 if memory runs out.
 
 ## Settings
 Start from [examples/survey.json](examples/survey.json). DMs, frequencies and times may have six
@@ -36,7 +36,7 @@ decimal places, and percentages two.
 | `constants.dispersion` | K, in s·MHz²·cm³/pc, such as 4148.808. |
 | `constants.scattering` | Optional, and only charted. log τ = `a` + `b` log DM + `c` (log DM)² − `frequency_index` log f, in ms and GHz. |
 | `memory.batch_mib` | The memory that one batch may use. |
-| `memory.bytes_per_sample` | Optional, and 4 if it's left out. |
+| `memory.bytes_per_sample` | Optional, and 4 if it's left out. It sizes both the input and the summed time series, so give the larger. |
 | `bands` | Each has a `name`, its outer edges `low_mhz` and `high_mhz`, its number of `channels`, its `sample_us` and its `observation_s`. |
 
 ## Formulas
@@ -51,8 +51,9 @@ decimal places, and percentages two.
 A sample counts twice, for its own width and for rounding the shifts. Memory holds each trial's time
 series and shifts, and one window on the input.
 
-The number of trials has no limit. Planning takes about 25 bytes for each, and the tables about 5
-bytes of disk for each trial and channel, so try a very small allowance without `--out` first.
+The number of trials has no limit. Planning takes about 25 bytes for each, and the summary about 500
+for each batch. The tables take about 5 bytes of disk for each trial and channel, so try a very small
+allowance without `--out` first.
 
 ## What's proved, and what's only tested
 The claims are about your settings and the formulas above, in exact fractions, with DMs counted in
@@ -65,7 +66,8 @@ Proved, of every plan that's made:
 - Every DM in the range has a trial that blurs it by no more than the allowance, and that trial is in
   the batch whose part of the range holds the DM.
 - No trial but the first, or one at `max_dm`, could be a millionth higher and still cover the bottom
-  of its part of the range, and each part reaches as high as the allowance permits.
+  of its part of the range, and each part reaches as high as the allowance permits. Parts end on
+  whole millionths, so a step may still be slightly narrower than it could be.
 - Coarsening costs no pulsar in a batch's part of the range more than `sampling_loss_percent`. A
   trial's factor is doubled until one more doubling would cost its lowest pulsar too much, pass
   `max_downsample`, or make a sample longer than the observation.
