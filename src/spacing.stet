@@ -123,6 +123,7 @@ pub fn place_trials(allowance: Allowance, range: Range) -> List<Trial> {
 
   var trials = List<Trial>(), from = range.min_dm, dm = range.min_dm
   loop {
+    // Only the first step can be too fine, since the allowance never shrinks.
     invariant dm == range.min_dm or not allowance.is_too_fine(range)
     decreases range.max_dm.units - dm.units
 
