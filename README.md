@@ -36,7 +36,8 @@ decimal places, and percentages two.
 | `constants.dispersion` | K, in s·MHz²·cm³/pc, such as 4148.808. |
 | `constants.scattering` | Optional, and only charted. log τ = `a` + `b` log DM + `c` (log DM)² − `frequency_index` log f, in ms and GHz. |
 | `memory.batch_mib` | The memory that one batch may use. |
-| `memory.bytes_per_sample` | Optional, and 4 if it's left out. It sizes both the input and the summed time series, so give the larger. |
+| `memory.bytes_per_sample` | Optional, and 4 if it's left out. The size of a sample of the input. |
+| `memory.series_bytes_per_sample` | Optional. The size of a sample of the summed time series, from 1 to 16. Most searches sum into floats, so if it's left out, it's the larger of 4 and `bytes_per_sample`. |
 | `bands` | Each has a `name`, its outer edges `low_mhz` and `high_mhz`, its number of `channels`, its `sample_us` and its `observation_s`. |
 
 ## Formulas
@@ -45,7 +46,7 @@ decimal places, and percentages two.
     channel smear  = sweep · DM / channels
     width²         = pulse² + 2 · sample² + channel smear² + spacing blur²
     signal / noise ∝ 1 / √width
-    batch memory   = trials · (samples · bytes_per_sample + channels · 8)
+    batch memory   = trials · (samples · series_bytes_per_sample + channels · 8)
                      + channels · (largest shift + 1) · bytes_per_sample
 
 A sample counts twice, for its own width and for rounding the shifts. Memory holds each trial's time

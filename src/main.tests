@@ -50,6 +50,81 @@ test "a band that can't be planned exits with 1" with scenarios {
   })
 }
 
+// A survey of one band from DM 0. `goal` is added to the goal, and `memory` is the whole section.
+fn l_band(max_dm: Int, memory: Str, goal: Str = "") -> Text {
+  """
+    \{
+      "range": \{ "min_dm": 0, "max_dm": {max_dm} },
+      "goal": \{ "pulse_width_us": 500, "spacing_blur_us": 150, "sampling_loss_percent": 3{goal} },
+      "constants": \{ "dispersion": 4148.808 },
+      "memory": \{ {memory} },
+      "bands": [\{ "name": "l-band", "low_mhz": 1182, "high_mhz": 1582, "channels": 1024,
+        "sample_us": 64, "observation_s": 540 }]
+    }
+    """
+}
+
+test "8-bit data is planned as if it's summed into floats" with scenarios {
+  with_settings(l_band(200, `"batch_mib": 4096, "bytes_per_sample": 1`), () => {
+    stdout = """
+      l-band: 876 trials in 4 batches, over 1182 to 1582 MHz
+      batch     from DM       to DM  trials  widest step  downsample   MiB  worst loss
+          1    0.000000   57.972915     254     0.228690           2  4091        4.1%
+          2   57.972915  116.060175     254     0.228690           2  4091        4.0%
+          3  116.060175  174.147435     254     0.228690           2  4092        3.8%
+          4  174.147435  200.000000     114     0.228690           2  1838        3.5%
+
+      """
+    expect run_command("survey.json") == CommandResult { stdout }
+  })
+}
+
+test "a search that sums into fewer bytes gets larger batches" with scenarios {
+  memory = `"batch_mib": 4096, "bytes_per_sample": 1, "series_bytes_per_sample": 2`
+  with_settings(l_band(200, memory), () => {
+    stdout = """
+      l-band: 876 trials in 2 batches, over 1182 to 1582 MHz
+      batch     from DM       to DM  trials  widest step  downsample   MiB  worst loss
+          1    0.000000  116.060175     508     0.228690           2  4093        4.1%
+          2  116.060175  200.000000     368     0.228690           2  2967        3.8%
+
+      """
+    expect run_command("survey.json") == CommandResult { stdout }
+  })
+}
+
+test "input that's wider than a float is summed at its own size" with scenarios {
+  with_settings(l_band(100, `"batch_mib": 4096, "bytes_per_sample": 8`), () => {
+    stdout = """
+      l-band: 438 trials in 4 batches, over 1182 to 1582 MHz
+      batch    from DM       to DM  trials  widest step  downsample   MiB  worst loss
+          1   0.000000   28.929285     127     0.228690           2  4091        4.1%
+          2  28.929285   57.972915     127     0.228690           2  4094        4.1%
+          3  57.972915   87.016545     127     0.228690           2  4096        4.0%
+          4  87.016545  100.000000      57     0.228690           2  1844        3.9%
+
+      """
+    expect run_command("survey.json") == CommandResult { stdout }
+  })
+}
+
+test "a refusal for memory counts the series at its own size" with scenarios {
+  with_settings(l_band(200, `"batch_mib": 16, "bytes_per_sample": 1`), () => {
+    expect run_command("survey.json")
+      == refusal(1, "band l-band: batch_mib must be at least 19 to hold a single trial")
+  })
+}
+
+test "a size for the series that's out of range exits with 2" with scenarios {
+  with_settings(
+    l_band(200, `"batch_mib": 4096, "series_bytes_per_sample": ` + each("0", "17")),
+    () => {
+      expect run_command("survey.json")
+        == refusal(2, `"memory.series_bytes_per_sample": must be 1 to 16`)
+    },
+  )
+}
+
 test "an allowance that's too fine is refused for the real reason" with scenarios {
   // An error of 0.000001 blurs by 3 ns. Trials that far apart would only blur by half of that.
   with_settings(small.replace(`"spacing_blur_us": 300`, `"spacing_blur_us": 0.002`), () => {

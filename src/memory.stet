@@ -19,8 +19,10 @@ pub spec fn batch_bytes(
   opaque
   samples = (band.observation_s.units * 1_000_000).ceil_div(band.sample_us.units * downsample)
   largest_shift = largest_table_shift(settings.constants.dispersion, band, dm, downsample)
-  trial_count * (samples * settings.memory.bytes_per_sample + band.channels * 8)
-    + band.channels * (largest_shift + 1) * settings.memory.bytes_per_sample
+  input_bytes = settings.memory.bytes_per_sample
+  series_bytes = settings.memory.series_bytes_per_sample else max(4, input_bytes)
+  trial_count * (samples * series_bytes + band.channels * 8)
+    + band.channels * (largest_shift + 1) * input_bytes
 }
 
 // The length of one trial's time series. A last sample that's only partly filled counts.
@@ -60,10 +62,11 @@ pub fn Estimator.bytes_needed(
 ) -> i128 {
   claim result == batch_bytes(@settings, @band, trial_count, highest_dm, downsample)
 
-  sample_bytes = i128(@settings.memory.bytes_per_sample)
-  per_trial = series_samples(@band, downsample) * sample_bytes + @band.channels * bytes_per_shift
+  input_bytes = i128(@settings.memory.bytes_per_sample)
+  series_bytes = i128(@settings.memory.series_sample_bytes())
+  per_trial = series_samples(@band, downsample) * series_bytes + @band.channels * bytes_per_shift
   window = @largest_shift(highest_dm, downsample) + 1
-  per_trial * trial_count + window * sample_bytes * @band.channels
+  per_trial * trial_count + window * input_bytes * @band.channels
 }
 
 pub fn whole_mebibytes(bytes: i128) -> i128 {

@@ -42,7 +42,16 @@ pub data Scattering { a: Coefficient, b: Coefficient, c: Coefficient, frequency_
 
 pub data Constants { dispersion: DispersionConstant, scattering: Scattering? = none }
 
-pub data Memory { batch_mib: Mebibytes, bytes_per_sample: SampleBytes = 4 }
+pub data Memory {
+  batch_mib: Mebibytes,
+  bytes_per_sample: SampleBytes = 4,
+  series_bytes_per_sample: SampleBytes? = none,
+}
+
+// The size of a summed sample. Most searches sum into floats, however small their input is.
+pub fn Memory.series_sample_bytes(self) -> SampleBytes {
+  @series_bytes_per_sample else max(4, @bytes_per_sample)
+}
 
 // low_mhz and high_mhz are the band's outer edges, and not the centers of its outer channels.
 pub data Band {

@@ -58,8 +58,8 @@ def audit_rules(model, jobs, folder):
         assert downsample == 1 or model.may_coarsen(job["from_dm"], downsample), "too coarse"
 
         window = audit_table(model, job, folder / job["shift_table"]) + 1
-        per_trial = model.series_samples(downsample) * model.sample_bytes + 8 * model.channels
-        needed = len(dms) * per_trial + model.channels * window * model.sample_bytes
+        per_trial = model.series_samples(downsample) * model.series_bytes + 8 * model.channels
+        needed = len(dms) * per_trial + model.channels * window * model.input_bytes
         assert job["memory_bytes"] == needed <= model.batch_bytes
 
     assert reached == model.max_dm, "the batches stop short"
@@ -142,6 +142,7 @@ def ordinary_survey(rng):
         ("goal", "spacing_blur_percent", [None, 0, 33.33, 33.33, 250, 250]),
         ("goal", "max_downsample", [None, None, 1, 2, 12]),
         ("memory", "bytes_per_sample", [None, 1, 3, 16]),
+        ("memory", "series_bytes_per_sample", [None, None, 1, 2, 16]),
         ("constants", "scattering", [None, {"a": -6.46, "b": 0.154, "c": 1.07, "frequency_index": 3.86}]),
     ]:
         if (value := rng.choice(values)) is not None:

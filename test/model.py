@@ -31,7 +31,8 @@ class Model:
         self.band, self.goal, self.constants = band, survey["goal"], survey["constants"]
         self.min_dm, self.max_dm = survey["range"]["min_dm"], survey["range"]["max_dm"]
         self.batch_bytes = survey["memory"]["batch_mib"] * MEBIBYTE
-        self.sample_bytes = survey["memory"].get("bytes_per_sample", 4)
+        self.input_bytes = survey["memory"].get("bytes_per_sample", 4)
+        self.series_bytes = survey["memory"].get("series_bytes_per_sample", max(4, self.input_bytes))
         self.channels = channels = band["channels"]
 
         def delay(frequency):  # For each unit of DM.
@@ -78,9 +79,9 @@ class Model:
 
     def memory(self, count, last):
         """The bytes for `count` trials, of which `last` is the highest."""
-        per_trial = self.series_samples(last.downsample) * self.sample_bytes + 8 * self.channels
+        per_trial = self.series_samples(last.downsample) * self.series_bytes + 8 * self.channels
         window = self.shift(-1, last.dm, last.downsample) + 1
-        return count * per_trial + self.channels * window * self.sample_bytes
+        return count * per_trial + self.channels * window * self.input_bytes
 
     def loss(self, pulsar, trial):
         """The share of the recorded signal that spacing and coarsening lose together."""
