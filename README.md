@@ -13,7 +13,7 @@ name a new one inside it. Each band is planned on its own.
 
 | File | What it holds |
 |-|-|
-| `summary.txt` | The printed table. "Worst loss" is what spacing and coarsening together cost the worst-placed pulsar. |
+| `summary.txt` | The printed table. "Worst loss" is what spacing and coarsening together cost the worst-placed pulsar. If a pulse at `max_dm` takes more than a tenth of the observation to cross a band, a line below that band's table says what this costs. |
 | `BAND/batch-001.job.json` | A batch's part of the range, its trial DMs, its downsampling and its memory. |
 | `BAND/batch-001.shifts.csv` | A row for each trial, and a column for each channel. `ch0` is the highest frequency. A shift is how many downsampled samples that channel's center lags behind `ch0`'s. |
 | `BAND/sensitivity.svg` | A chart of the signal that's kept, what the plan sacrifices, and where the blur comes from. |
@@ -45,12 +45,15 @@ decimal places, and percentages two.
     spacing blur   = sweep · |pulsar's DM − trial's DM|
     channel smear  = sweep · DM / channels
     width²         = pulse² + 2 · sample² + channel smear² + spacing blur²
-    signal / noise ∝ 1 / √width
+    crossing       = sweep · DM / observation_s
+    signal / noise ∝ √(1 − crossing) / √width
     batch memory   = trials · (samples · series_bytes_per_sample + channels · 8)
                      + channels · (largest shift + 1) · bytes_per_sample
 
-A sample counts twice, for its own width and for rounding the shifts. Memory holds each trial's time
-series and shifts, and one window on the input.
+A sample counts twice, for its own width and for rounding the shifts. The time that a pulse takes to
+cross the band can't be searched. No choice of trials avoids that loss, so it decides nothing, and
+isn't part of "worst loss". Memory holds each trial's time series and shifts, and one window on the
+input.
 
 The number of trials has no limit. Planning takes about 25 bytes for each, and the summary about 500
 for each batch. The tables take about 5 bytes of disk for each trial and channel, so try a very small
@@ -95,6 +98,6 @@ Where the proofs stop:
 - src/dispersion.stet checks at run time that it never divides by zero and that each channel's lag is
   in range. That those checks, and the big-integer library, never stop the program is only tested.
 
-test/audit.py runs the built program on the example and 220 generated surveys, some on either side
+test/audit.py runs the built program on the example and 250 generated surveys, some on either side
 of each refusal. It compares the refusals, jobs, shifts, summary and every point of the charts with
 test/model.py, which shares no code with the program.

@@ -125,6 +125,80 @@ test "a size for the series that's out of range exits with 2" with scenarios {
   )
 }
 
+const drift_scan: Str = """
+  \{
+    "range": \{ "min_dm": 0, "max_dm": 3000 },
+    "goal": \{ "pulse_width_us": 500, "spacing_blur_us": 500, "sampling_loss_percent": 3,
+      "spacing_blur_percent": 100 },
+    "constants": \{ "dispersion": 4148.808 },
+    "memory": \{ "batch_mib": 16384 },
+    "bands": [\{ "name": "drift", "low_mhz": 300, "high_mhz": 400, "channels": 4096,
+      "sample_us": 81.92, "observation_s": 120 }]
+  }
+  """
+
+const drift_summary: Str = """
+  drift: 8,983 trials in 6 batches, over 300 to 400 MHz
+  batch      from DM        to DM  trials  widest step  downsample   MiB  worst loss
+      1     0.000000    44.202353     892     0.049582           1  5183       15.4%
+      2    44.202353   230.793960    2838     0.112636           2  8462       15.2%
+      3   230.793960   508.299664    1617     0.248072           4  2799       15.8%
+      4   508.299664  1038.894950    1464     0.507024           8  1568       16.8%
+      5  1038.894950  2088.401207    1430     1.019228          16  1046       17.1%
+      6  2088.401207  3000.000000     742     1.464260          32   514       17.2%
+  At max_dm, crossing the band takes 50.4% of the observation and costs 29.6% of the signal.
+
+  """
+
+test "the summary says what crossing the band costs a short observation" with scenarios {
+  with_settings(drift_scan, () => {
+    expect run_command("survey.json") == CommandResult { stdout: drift_summary }
+  })
+}
+
+// At max_dm, a pulse takes exactly 3 s to cross each of these bands.
+const three_crossings: Str = """
+  \{
+    "range": \{ "min_dm": 0, "max_dm": 10 },
+    "goal": \{ "pulse_width_us": 500, "spacing_blur_us": 3000, "sampling_loss_percent": 0 },
+    "constants": \{ "dispersion": 4000 },
+    "memory": \{ "batch_mib": 4096 },
+    "bands": [
+      \{ "name": "tenth", "low_mhz": 100, "high_mhz": 200, "channels": 256, "sample_us": 500,
+        "observation_s": 30 },
+      \{ "name": "over", "low_mhz": 100, "high_mhz": 200, "channels": 256, "sample_us": 500,
+        "observation_s": 29.999999 },
+      \{ "name": "whole", "low_mhz": 100, "high_mhz": 200, "channels": 256, "sample_us": 500,
+        "observation_s": 3 }
+    ]
+  }
+  """
+
+const three_crossings_summary: Str = """
+  tenth: 501 trials in 1 batch, over 100 to 200 MHz
+  batch   from DM      to DM  trials  widest step  downsample  MiB  worst loss
+      1  0.000000  10.000000     501     0.020000           1  122       47.3%
+
+  over: 501 trials in 1 batch, over 100 to 200 MHz
+  batch   from DM      to DM  trials  widest step  downsample  MiB  worst loss
+      1  0.000000  10.000000     501     0.020000           1  122       47.3%
+  At max_dm, crossing the band takes 10.0% of the observation and costs 5.1% of the signal.
+
+  whole: 501 trials in 1 batch, over 100 to 200 MHz
+  batch   from DM      to DM  trials  widest step  downsample  MiB  worst loss
+      1  0.000000  10.000000     501     0.020000           1   19       47.3%
+  At max_dm, crossing the band takes 100.0% of the observation and costs 100.0% of the signal.
+
+  """
+
+test "crossing is mentioned from just over a tenth of the observation to all of it" with scenarios {
+  with_settings(three_crossings, () => {
+    expect run_command("survey.json --out plan")
+      == CommandResult { stdout: three_crossings_summary }
+    expect read_file("plan/summary.txt") == three_crossings_summary
+  })
+}
+
 test "an allowance that's too fine is refused for the real reason" with scenarios {
   // An error of 0.000001 blurs by 3 ns. Trials that far apart would only blur by half of that.
   with_settings(small.replace(`"spacing_blur_us": 300`, `"spacing_blur_us": 0.002`), () => {

@@ -4,6 +4,7 @@ must only panic explicitly
 part batching, proofs/planning
 
 import ./blur { Smearing }
+import ./crossing { Crossing }
 import ./dispersion { sweeps_within }
 import ./memory { Estimator, batch_bytes }
 import ./sampling { Coarsener, coarsest, keeps_signal }
@@ -189,6 +190,10 @@ pub fn Plan.top_of(self, batch: Batch) -> Dm {
 
 pub fn Plan.smearing(self) -> Smearing {
   Smearing(@settings.goal, @settings.constants.dispersion, @band)
+}
+
+pub fn Plan.crossing_at(self, dm: Dm) -> Crossing {
+  Crossing(@settings.constants.dispersion, @band, dm)
 }
 
 // The largest share of any pulsar's signal that a batch's spacing and coarsening lose together.

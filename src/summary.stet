@@ -34,7 +34,16 @@ fn band_text(plan: Plan) -> Text {
   }
 
   table_text = unicode.format_table(rows, List.filled(headings.size, unicode.Align.right))
-  "{headline(plan)}\n{table_text}"
+  "{headline(plan)}\n{table_text}{crossing_line(plan)}"
+}
+
+// It's empty unless crossing the band takes enough of the observation to warn about.
+fn crossing_line(plan: Plan) -> Text {
+  crossing = plan.crossing_at(plan.settings.range.max_dm)
+  if not crossing.is_over_a_tenth() { return "" }
+  time = "{crossing.percent_of_time().to_fixed(1)}% of the observation"
+  signal = "{crossing.percent_of_signal().to_fixed(1)}% of the signal"
+  "At max_dm, crossing the band takes {time} and costs {signal}.\n"
 }
 
 // The longest step up to one of the batch's trials. The plan's first trial has none.

@@ -159,7 +159,7 @@ def tight_survey(rng):
     survey["constants"]["dispersion"] = 4000
     band = survey["bands"][-1]
     band.update(low_mhz=1500, high_mhz=3000)
-    limit = rng.choice(["observation", "allowance", "memory", "halves"])
+    limit = rng.choice(["observation", "allowance", "memory", "crossing", "halves"])
     if limit == "observation":
         survey["range"] = {"min_dm": 0, "max_dm": rng.choice([2.999999, 3, 3.000001])}
         band["observation_s"] = 0.004
@@ -169,6 +169,11 @@ def tight_survey(rng):
         survey["goal"]["spacing_blur_us"] = rng.choice([0.001333, 0.001333, 0.001334, 0.004])
     elif limit == "memory":
         survey["memory"]["batch_mib"] = rng.choice([1, 2, 8, 12])
+    elif limit == "crossing":
+        # At DM 0.3, crossing the band takes a tenth of the observation, and at 3 all of it.
+        max_dm = rng.choice([0.3, 0.300001, 0.3705, 1.5, 2.9, 3])
+        survey["range"] = {"min_dm": rng.choice([0, 0, max_dm]), "max_dm": max_dm}
+        band["observation_s"] = 0.004
     else:
         # The channels' centers are at 3000 and 1500 MHz, so the first delay is half a sample.
         band.update(low_mhz=750, high_mhz=3750, channels=2, sample_us=800)
@@ -191,6 +196,6 @@ def audit_seed(seed):
 if __name__ == "__main__":
     with ProcessPoolExecutor(max_workers=4) as pool:
         example = pool.submit(audit, EXAMPLE, Path("example"))
-        outcomes = Counter(pool.map(audit_seed, range(220)))
+        outcomes = Counter(pool.map(audit_seed, range(250)))
     assert example.result() == "planned"
     assert len(outcomes) == 4 and min(outcomes.values()) >= 5, f"an ending is too rare: {outcomes}"

@@ -46,6 +46,9 @@ class Model:
     def channel_smear(self, dm):
         return dm * self.sweep / self.channels
 
+    def crossing(self, dm):
+        return self.sweep * dm / (self.band["observation_s"] * 10**6)
+
     def finds(self, trial_dm, pulsar):
         blur = abs(pulsar - trial_dm) * self.sweep
         percent = self.goal.get("spacing_blur_percent", 0)

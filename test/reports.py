@@ -23,8 +23,21 @@ def headline(model):
     )
 
 
+def crossing_line(crossing):
+    """Each figure counts the halves, 0.05%, 0.15% and so on, that it reaches."""
+    halves = [Fraction(odd, 2000) for odd in range(1, 2000, 2)]
+    time = sum(half <= crossing for half in halves)
+    signal = sum(1 - crossing <= (1 - half) ** 2 for half in halves)
+    return (
+        f"At max_dm, crossing the band takes {time / 10:.1f}% of the observation"
+        f" and costs {signal / 10:.1f}% of the signal."
+    )
+
+
 def audit_summary(model, text):
     title, _, *rows = text.splitlines()
+    if (crossing := model.crossing(model.max_dm)) > Fraction(1, 10):
+        assert rows.pop() == crossing_line(crossing)
     assert title == headline(model) and len(rows) == len(model.batches)
     last_dm = []
     for number, (row, batch) in enumerate(zip(rows, model.batches), 1):
