@@ -1,7 +1,11 @@
 # Notes
 
 ## Open questions
-None.
+- **Should the chart's right edge be `max_dm` itself?** Each of its 320 points is the pulsar that the
+  plan serves worst in one slice of the range, and crossing is charted at that pulsar's DM, as the
+  ticket says. The last is usually a little below `max_dm`. So where crossing at `max_dm` is exactly
+  1, the edge can still show about 1% kept while the summary says that all is lost. The alternative
+  is to chart each slice's crossing at its top.
 
 ## Rules that always hold
 1. The batches cover the range that I asked for, with no gap and no overlap.

@@ -16,7 +16,7 @@ name a new one inside it. Each band is planned on its own.
 | `summary.txt` | The printed table. "Worst loss" is what spacing and coarsening together cost the worst-placed pulsar. If a pulse at `max_dm` takes more than a tenth of the observation to cross a band, a line below that band's table says what this costs. |
 | `BAND/batch-001.job.json` | A batch's part of the range, its trial DMs, its downsampling and its memory. |
 | `BAND/batch-001.shifts.csv` | A row for each trial, and a column for each channel. `ch0` is the highest frequency. A shift is how many downsampled samples that channel's center lags behind `ch0`'s. |
-| `BAND/sensitivity.svg` | A chart of the signal that's kept, what the plan sacrifices, and where the blur comes from. |
+| `BAND/sensitivity.svg` | A chart of the signal that's kept, what the plan sacrifices, and where the blur comes from. The first panel shows the signal that's lost crossing the band, at the DM of each pulsar that's plotted. |
 
 The exit code is 1 if a band can't be planned, 2 for bad settings or options, 3 if the folder
 can't be written, 101 if the summary can't be printed, and 102 if memory runs out.

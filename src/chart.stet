@@ -2,7 +2,7 @@
 import markup
 import ./planning { Plan }
 import ./plot { Panel, Series, Span }
-import ./sensitivity { Widths }
+import ./sensitivity { Point, Widths }
 import ./summary
 
 const slices = 320
@@ -13,6 +13,7 @@ const panel_pitch = plot.panel_height + 66
 table Cause  | color: Str {
   kept       | "#a9d3ee"
   telescope  | "#d9d9d9"
+  crossing   | "#2a9d8f"
   channel    | "#777777"
   sampling   | "#c2410c"
   spacing    | "#f0b429"
@@ -24,10 +25,12 @@ fn Cause.series(self, label: Str, style: plot.Style, take values: List<F64>) -> 
   Series { label, color: @color, style, values }
 }
 
-fn signal_panel(profile: [Widths], has_scattering: Bool) -> Panel {
-  shares = profile.map(widths => widths.shares())
+fn signal_panel(points: [Point], has_scattering: Bool) -> Panel {
+  recorded = points.map(point => 100.0 * point.widths.shares().recorded)
+  shares = points.map(point => point.searchable_shares())
   var series: List<Series> = [
     Cause.telescope.series("lost in the telescope", :area, shares.map(_ => 100.0)),
+    Cause.crossing.series("lost crossing the band", :area, recorded),
     Cause.sampling.series("lost to coarser sampling", :area, shares.map(s => 100.0 * s.recorded)),
     Cause.spacing.series("lost to trial spacing", :area, shares.map(s => 100.0 * s.coarsened)),
     Cause.kept.series("kept", :area, shares.map(s => 100.0 * s.spaced)),
@@ -99,11 +102,12 @@ fn batch_strip(plan: Plan, span: Span, top: Int) -> Html {
 }
 
 pub fn svg(plan: Plan) -> Text {
-  profile = sensitivity.profile(plan, slices)
+  points = sensitivity.profile(plan, slices)
+  profile = points.map(point => point.widths)
   has_scattering = plan.settings.constants.scattering is not none
   span = Span { low: F64(plan.settings.range.min_dm), high: F64(plan.settings.range.max_dm) }
   panels = [
-    signal_panel(profile, has_scattering),
+    signal_panel(points, has_scattering),
     sacrifice_panel(profile),
     blur_panel(profile, F64(plan.settings.goal.spacing_blur_us), has_scattering),
   ]

@@ -1,5 +1,5 @@
-import ./helpers { octave, octave_settings, plain_goal }
-import ./survey { Band, Constants, Dm, Goal, Memory, Range, Scattering, Settings }
+import ./helpers { high_octave, octave, octave_settings, plain_goal }
+import ./survey { Band, Constants, Dm, Goal, Memory, Microseconds, Range, Scattering, Settings }
 
 test "the panels show what's kept, and what each choice sacrifices" {
   // The widths are 4, then 5 with coarsening, and 13 with spacing.
@@ -12,7 +12,10 @@ test "the panels show what's kept, and what each choice sacrifices" {
     scattering: 0.0,
   }
 
-  expect heights(signal_panel([widths], false)) == "100.0 50.0 44.7 27.7"
+  expect heights(signal_panel([Point { widths, after_crossing: 1.0 }], false))
+    == "100.0 50.0 50.0 44.7 27.7"
+  expect heights(signal_panel([Point { widths, after_crossing: 0.5 }], true))
+    == "100.0 50.0 25.0 22.4 13.9 13.9"
   expect heights(sacrifice_panel([widths])) == "44.5 10.6"
   expect heights(blur_panel([Widths { ..widths, sampling: 4.0 }], 12.0, false))
     == "1.0 3.9 5.0 12.0"
@@ -29,6 +32,73 @@ test "scattering is drawn only if its constants are given" {
   scattering = Scattering { a: -6.46, b: 0.154, c: 1.07, frequency_index: 3.86 }
   scattered = Settings { ..settings, constants: Constants { dispersion: 4000, scattering } }
   expect svg(planning.plan_band(scattered, octave())).contains("kept, if scattered")
+}
+
+test "crossing the band leaves a drift scan 0.704 of its signal at DM 3000" {
+  goal = Goal {
+    pulse_width_us: 500,
+    spacing_blur_us: 500,
+    spacing_blur_percent: 100,
+    sampling_loss_percent: 3,
+  }
+
+  settings = Settings {
+    ..octave_settings(goal, 3000, 16_384),
+    constants: Constants { dispersion: 4148.808 },
+  }
+
+  band = Band {
+    name: "drift",
+    low_mhz: 300,
+    high_mhz: 400,
+    channels: 4096,
+    sample_us: 81.92,
+    observation_s: 120,
+  }
+
+  at_top = Settings { ..settings, range: Range { min_dm: 3000, max_dm: 3000 } }
+  expect last_factor(planning.plan_band(at_top, band)) == "0.704"
+
+  // Over the whole range, the last pulsar that's plotted is a little lower, between 2990 and 3000.
+  expect last_factor(planning.plan_band(settings, band)) == "0.705"
+}
+
+// What's kept at the chart's right edge, as a share of what would be if crossing took no time.
+fn last_factor(plan: Plan) -> Text {
+  point = sensitivity.profile(plan, slices)[slices - 1]
+  (kept(signal_panel([point], false))[0] / (100.0 * point.widths.shares().spaced)).to_fixed(3)
+}
+
+fn kept(panel: Panel) -> List<F64> {
+  series = panel.series.first_where(each => each.label == "kept") else panic("it has no such label")
+  series.values
+}
+
+test "a pulse that takes the whole observation to cross keeps nothing, and is still drawn" {
+  settings = Settings {
+    ..octave_settings(plain_goal(), 3, 1),
+    range: Range { min_dm: 3, max_dm: 3 },
+  }
+
+  plan = planning.plan_band(settings, Band { ..high_octave(), observation_s: 0.004 })
+  expect kept(signal_panel(sensitivity.profile(plan, slices), false)).all(percent => percent == 0.0)
+  expect not svg(plan).contains("NaN")
+}
+
+type ShortDm = Dm where it <= 3
+
+test "no more is kept than a perfect telescope would get from the time that's left" (
+  max_dm: ShortDm,
+  pulse_width_us: Microseconds,
+) {
+  settings = octave_settings(Goal { ..plain_goal(), pulse_width_us }, max_dm, 1)
+  plan = planning.plan_band(settings, Band { ..octave(), observation_s: 0.009 })
+  points = sensitivity.profile(plan, 16)
+  for index, percent in kept(signal_panel(points, false)) {
+    // The sweep across the band is that across one channel, for each of the four.
+    time_left = 1.0 - 4.0 * points[index].widths.channel / 9000.0
+    expect (percent / 100.0).powi(2) <= time_left + 1e-12
+  }
 }
 
 test "any narrow range can be drawn" (

@@ -1,9 +1,9 @@
 // What a plan sacrifices across its range, as numbers for the chart.
 import ./planning { Plan }
-import ./survey { Band, Downsample, Scattering }
+import ./survey { Band, Dm, Downsample, Scattering }
 
 // A pulsar at `dm`, whose trial misses it by `error`.
-data Pulsar { dm: F64, error: F64, downsample: Downsample, loss: F64 }
+data Pulsar { dm: Dm, error: F64, downsample: Downsample, loss: F64 }
 
 // What each cause adds to a pulse's width, in µs. Sampling is as recorded, before any coarsening.
 pub data Widths {
@@ -15,7 +15,11 @@ pub data Widths {
   scattering: F64,
 }
 
-// The share of a perfect telescope's signal that's left as each cause is added in turn.
+// One pulsar on the chart. Crossing the band widens nothing, and leaves `after_crossing` of
+// whatever signal the widths do.
+pub data Point { widths: Widths, after_crossing: F64 }
+
+// The share of a perfect telescope's signal that's left as each width is added in turn.
 pub data Shares { recorded: F64, coarsened: F64, spaced: F64, scattered: F64 }
 
 pub fn Widths.shares(self) -> Shares {
@@ -30,17 +34,33 @@ pub fn Widths.shares(self) -> Shares {
   }
 }
 
+// The same, once the time that's spent crossing the band is left out.
+pub fn Point.searchable_shares(self) -> Shares {
+  shares = @widths.shares()
+  Shares {
+    recorded: shares.recorded * @after_crossing,
+    coarsened: shares.coarsened * @after_crossing,
+    spaced: shares.spaced * @after_crossing,
+    scattered: shares.scattered * @after_crossing,
+  }
+}
+
 // Cuts the range into equal slices, and describes the pulsar in each that the plan serves worst.
-pub fn profile(plan: Plan, slices: Size) -> List<Widths> {
+pub fn profile(plan: Plan, slices: Size) -> List<Point> {
   smearing = plan.smearing()
   formula = plan.settings.constants.scattering
-  worst_pulsars(plan, slices).map(pulsar => Widths {
-    pulse: smearing.pulse,
-    sampling: smearing.sampling(1),
-    channel: smearing.channel(pulsar.dm),
-    coarsening: smearing.coarsening(pulsar.downsample),
-    spacing: smearing.spacing(pulsar.error),
-    scattering: formula.map(constants => scattering_us(constants, plan.band, pulsar.dm)) else 0.0,
+  worst_pulsars(plan, slices).map(pulsar => {
+    dm = F64(pulsar.dm)
+    widths = Widths {
+      pulse: smearing.pulse,
+      sampling: smearing.sampling(1),
+      channel: smearing.channel(dm),
+      coarsening: smearing.coarsening(pulsar.downsample),
+      spacing: smearing.spacing(pulsar.error),
+      scattering: formula.map(constants => scattering_us(constants, plan.band, dm)) else 0.0,
+    }
+
+    Point { widths, after_crossing: plan.crossing_at(pulsar.dm).signal_left(1) }
   })
 }
 
@@ -61,9 +81,9 @@ fn worst_between(plan: Plan, low: Int, high: Int) -> Pulsar {
     if trial.from.units > high { break }
     downsample = plan.batches[plan.batches.partition_point(batch => batch.end <= at)].downsample
     for end in [max(low, trial.from.units), min(high, trial.to.units)] {
-      dm = F64(end) / 1e6
+      dm = Dm.units(end)
       error = F64((end - trial.dm.units).abs()) / 1e6
-      loss = smearing.plan_loss(dm, error, downsample)
+      loss = smearing.plan_loss(F64(dm), error, downsample)
       candidates.push(Pulsar { dm, error, downsample, loss })
     }
   }

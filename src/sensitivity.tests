@@ -26,7 +26,7 @@ test "a pulse that's four times as wide gives half the signal" {
 
 test "each slice shows the pulsar that's furthest from its trial" {
   plan = planning.plan_band(octave_settings(plain_goal(), 0.2, 100), octave())
-  expect profile(plan, 4).map(widths => widths.spacing.round()) == [150.0, 300.0, 300.0, 150.0]
+  expect profile(plan, 4).map(point => point.widths.spacing.round()) == [150.0, 300.0, 300.0, 150.0]
 }
 
 type SmallDm = Dm where it <= 30
@@ -38,7 +38,8 @@ test "the profile hides no batch's worst loss" (
 ) {
   goal = Goal { ..plain_goal(), spacing_blur_percent, sampling_loss_percent }
   plan = planning.plan_band(octave_settings(goal, max_dm, 20), octave())
-  charted = profile(plan, 7).map(widths => 1.0 - widths.shares().spaced / widths.shares().recorded)
+  charted =
+    profile(plan, 7).map(point => point.widths.shares()).map(s => 1.0 - s.spaced / s.recorded)
   worst = plan.batches.map(batch => plan.worst_loss(batch))
   expect (charted.max() else panic("no slices")).is_near(worst.max() else panic("no batches"), 1e-9)
 }

@@ -67,11 +67,13 @@ def curves_at(model, pulsar, trial):
         return 100 * math.sqrt(pulse / math.hypot(pulse, smear, *blurs))
 
     recorded, coarsened, kept = signal(sample, sample), signal(sampling), signal(sampling, blur)
+    after_crossing = math.sqrt(1 - model.crossing(pulsar))
     shares = {
         "lost in the telescope": 100,
-        "lost to coarser sampling": recorded,
-        "lost to trial spacing": coarsened,
-        "kept": kept,
+        "lost crossing the band": recorded,
+        "lost to coarser sampling": recorded * after_crossing,
+        "lost to trial spacing": coarsened * after_crossing,
+        "kept": kept * after_crossing,
     }
     losses = {
         "trial spacing": 100 * (1 - kept / recorded),
@@ -85,7 +87,7 @@ def curves_at(model, pulsar, trial):
     }
     if "scattering" in model.constants:
         widths["scattering"] = model.scattering(pulsar)
-        shares["kept, if scattered"] = signal(sampling, blur, widths["scattering"])
+        shares["kept, if scattered"] = signal(sampling, blur, widths["scattering"]) * after_crossing
     return shares, losses, widths
 
 
@@ -117,6 +119,8 @@ class Panel:
         self.is_logarithmic = ticks[0].text.endswith("s")
         self.ticks = [(self.read_tick(tick.text), float(tick.get("y")) - 4) for tick in ticks]
         labels = [text.text for text in texts if text.get("text-anchor") is None]
+        colors = [shape.get("fill") for shape in group.iter(SVG + "polygon")]
+        assert len(set(colors)) == len(colors), "two areas have the same color"
         self.curves = {}
         for label, shape in zip(labels, group.find(SVG + "svg"), strict=True):
             points = [tuple(map(float, point.split(","))) for point in shape.get("points").split()]
@@ -131,7 +135,7 @@ class Panel:
 
     def shows(self, index, values):
         (low, floor), (high, ceiling) = self.ticks[0], self.ticks[-1]
-        assert self.curves.keys() == values.keys()
+        assert list(self.curves) == list(values), "a curve is missing, or drawn out of order"
         for label, value in values.items():
             height = (self.scaled(value) - low) / (high - low)
             assert height <= 1.001 or label == "scattering", f"{label} is off the scale"
