@@ -33,6 +33,7 @@ decimal places, and percentages two.
 | `goal.spacing_blur_percent` | Optional. Raises the allowance to this share of a channel's smearing, where that's larger, so that trials spread out at high DMs. |
 | `goal.sampling_loss_percent` | How much signal-to-noise coarser sampling may cost. With 0, it's never coarsened. |
 | `goal.max_downsample` | Optional. The largest factor to coarsen by. Factors are powers of two. |
+| `goal.max_trials` | Optional, from 1 to 1,000,000,000, and 1,000,000 if it's left out. A band that needs more trials is refused, and never thinned. |
 | `constants.dispersion` | K, in s·MHz²·cm³/pc, such as 4148.808. |
 | `constants.scattering` | Optional, and only charted. log τ = `a` + `b` log DM + `c` (log DM)² − `frequency_index` log f, in ms and GHz. |
 | `memory.batch_mib` | The memory that one batch may use. |
@@ -55,9 +56,9 @@ cross the band can't be searched. No choice of trials avoids that loss, so it de
 isn't part of "worst loss". Memory holds each trial's time series and shifts, and one window on the
 input.
 
-The number of trials has no limit. Planning takes about 25 bytes for each, and the summary about 500
-for each batch. The tables take about 5 bytes of disk for each trial and channel, so try a very small
-allowance without `--out` first.
+Planning takes about 25 bytes for each trial, and stops at `max_trials`. The summary takes about 500
+for each batch. The tables take about 5 bytes of disk for each trial and channel, so if you raise
+`max_trials`, try it without `--out` first.
 
 ## What's proved, and what's only tested
 The claims are about your settings and the formulas above, in exact fractions, with DMs counted in
@@ -98,6 +99,6 @@ Where the proofs stop:
 - src/dispersion.stet checks at run time that it never divides by zero and that each channel's lag is
   in range. That those checks, and the big-integer library, never stop the program is only tested.
 
-test/audit.py runs the built program on the example and 250 generated surveys, some on either side
+test/audit.py runs the built program on the example and 280 generated surveys, some on either side
 of each refusal. It compares the refusals, jobs, shifts, summary and every point of the charts with
 test/model.py, which shares no code with the program.

@@ -110,7 +110,7 @@ test "any narrow range can be drawn" (
 ) {
   settings = Settings {
     range: Range { min_dm: Dm.units(max(max_dm.units - span, 0)), max_dm },
-    goal,
+    goal: Goal { ..goal, max_trials: 256 },  // No span needs more, so none goes undrawn for that.
     constants,
     memory: Memory { batch_mib: 1_000_000_000_000 },
   }

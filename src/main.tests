@@ -199,6 +199,46 @@ test "crossing is mentioned from just over a tenth of the observation to all of 
   })
 }
 
+test "a band that needs exactly max_trials is planned" with scenarios {
+  with_settings(l_band(10, `"batch_mib": 4096`, `, "max_trials": 45`), () => {
+    stdout = """
+      l-band: 45 trials in 1 batch, over 1182 to 1582 MHz
+      batch   from DM      to DM  trials  widest step  downsample  MiB  worst loss
+          1  0.000000  10.000000      45     0.228690           2  725        4.1%
+
+      """
+    expect run_command("survey.json") == CommandResult { stdout }
+  })
+}
+
+test "a band that needs one more is refused for that, though it lacks memory too" with scenarios {
+  with_settings(l_band(10, `"batch_mib": 1`, `, "max_trials": 44`), () => {
+    expect run_command("survey.json")
+      == refusal(1, "band l-band: max_trials is 44, but this range and allowance need more")
+  })
+}
+
+test "a mistyped allowance is stopped at a million trials" with scenarios {
+  with_settings(l_band(1000, `"batch_mib": 4096`).replace(": 150,", ": 0.004,"), () => {
+    expect run_command("survey.json")
+      == refusal(1, "band l-band: max_trials is 1000000, but this range and allowance need more")
+  })
+}
+
+test "each band has the limit to itself" with scenarios {
+  limited = three_crossings.replace(`"goal": {`, `"goal": { "max_trials": 501,`)
+  with_settings(limited, () => {
+    expect run_command("survey.json") == CommandResult { stdout: three_crossings_summary }
+  })
+}
+
+test "a limit on trials that's out of range exits with 2" with scenarios {
+  goal = `, "max_trials": ` + each("0", "1000000001")
+  with_settings(l_band(10, `"batch_mib": 4096`, goal), () => {
+    expect run_command("survey.json") == refusal(2, `"goal.max_trials": must be 1 to 1000000000`)
+  })
+}
+
 test "an allowance that's too fine is refused for the real reason" with scenarios {
   // An error of 0.000001 blurs by 3 ns. Trials that far apart would only blur by half of that.
   with_settings(small.replace(`"spacing_blur_us": 300`, `"spacing_blur_us": 0.002`), () => {

@@ -9,8 +9,8 @@ import ./dispersion { sweeps_within }
 import ./memory { Estimator, batch_bytes }
 import ./sampling { Coarsener, coarsest, keeps_signal }
 import ./shifts { largest_table_shift, table_shift }
-import ./spacing { Allowance, Trial }
-import ./survey { Band, Dm, Downsample, Settings }
+import ./spacing { Allowance, TooFine, TooMany, Trial }
+import ./survey { Band, Dm, Downsample, Settings, TrialCount }
 
 // The trials at start..end in the plan's list, which all have the same sampling.
 pub data Batch { start: Size, end: Size, downsample: Downsample, bytes: i128 }
@@ -30,12 +30,17 @@ spec fn is_observation_too_short(settings: Settings, band: Band) -> Bool {
 }
 
 // Why a band can't be planned.
-pub type Refusal = observation_too_short | allowance_too_fine | needs_memory(mebibytes: i128)
+pub type Refusal =
+  | observation_too_short
+  | allowance_too_fine
+  | too_many_trials(limit: TrialCount)
+  | needs_memory(mebibytes: i128)
 
 pub fn Refusal.message(self) -> Text {
   match self {
     :observation_too_short => "at max_dm, a pulse takes longer than observation_s to cross the band"
     :allowance_too_fine => "spacing_blur_us must be at least the blur from missing a DM by 0.000001"
+    :too_many_trials(limit) => "max_trials is {limit}, but this range and allowance need more"
     :needs_memory(mebibytes) => "batch_mib must be at least {mebibytes} to hold a single trial"
   }
 }
@@ -80,6 +85,7 @@ pub fn plan_band(settings: Settings, band: Band) -> Plan {
     }
   }
 
+  claim if succeeds { result.trials.size <= settings.goal.max_trials }
   claim if succeeds {
     result.trials[0].dm == settings.range.min_dm
       and every trial in result.trials { trial.dm <= settings.range.max_dm }
@@ -131,8 +137,11 @@ pub fn plan_band(settings: Settings, band: Band) -> Plan {
   }
 
   allowance = Allowance(settings.goal, constant, band)
-  trials = spacing.place_trials(allowance, settings.range) catch _ {
-    fail Refusal.allowance_too_fine
+  trials = spacing.place_trials(allowance, settings.range) catch e {
+    fail match e {
+      TooFine(_) => Refusal.allowance_too_fine
+      TooMany(_) => Refusal.too_many_trials(settings.goal.max_trials)
+    }
   }
 
   prove every pulsar in settings.range.min_dm.units..=settings.range.max_dm.units {

@@ -45,6 +45,17 @@ test "an allowance that's too fine is refused, unless the range is a single DM" 
   expect plan_band(octave_settings(goal, 0, 4), octave()).trials.size == 1
 }
 
+test "too many trials comes after too fine an allowance, and before too little memory" {
+  one_trial = Goal { ..plain_goal(), max_trials: 1 }
+  too_fine = Goal { ..one_trial, spacing_blur_us: 0.002 }
+  expect plan_band(octave_settings(too_fine, 1.2, 1), octave()) fails :allowance_too_fine
+  expect plan_band(octave_settings(one_trial, 1.2, 1), octave()) fails :too_many_trials(1)
+  expect plan_band(
+    octave_settings(Goal { ..one_trial, max_trials: 7 }, 1.2, 1),
+    octave(),
+  ) fails :needs_memory(4)
+}
+
 type SmallDm = Dm where it <= 30
 type SmallMemory = Int where 4 <= it <= 40
 

@@ -31,6 +31,9 @@ spec fn is_within_fixed_time(
 // A trial that misses by even a millionth of a DM would add too much blur.
 pub data TooFine {}
 
+// The range needs more trials than the goal's max_trials.
+pub data TooMany {}
+
 pub fn Allowance.new(goal: Goal, constant: DispersionConstant, band: Band) -> Allowance {
   claim result.goal == goal and result.constant == constant and result.band == band
 
@@ -118,7 +121,8 @@ pub fn place_trials(allowance: Allowance, range: Range) -> List<Trial> {
     every trial in result { trial.to <= range.max_dm }
   }
 
-  claim fails == allowance.is_too_fine(range)
+  claim if succeeds { result.size <= allowance.goal.max_trials }
+  claim (fails TooFine) == allowance.is_too_fine(range)
   claim terminates
 
   var trials = List<Trial>(), from = range.min_dm, dm = range.min_dm
@@ -131,6 +135,7 @@ pub fn place_trials(allowance: Allowance, range: Range) -> List<Trial> {
     trials.push(Trial { from, dm, to })
     if to == range.max_dm { return trials }
     if to == dm { fail TooFine {} }
+    if trials.size == allowance.goal.max_trials { fail TooMany {} }
 
     from = to
     dm = allowance.highest_trial(from, range.max_dm)

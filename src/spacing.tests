@@ -35,6 +35,14 @@ test "an allowance that no spacing can keep is refused" {
   expect trial_dms(Goal { ..plain_goal(), spacing_blur_us: 0.003 }, 0, 0.000003) == "0 0.000002"
 }
 
+test "the limit refuses a range that needs one trial more, and changes no other" {
+  goal = Goal { ..plain_goal(), max_trials: 4 }
+  expect trial_dms(goal, 0, 0.7) == "0 0.2 0.4 0.6"
+  expect trial_dms(goal, 0, 0.700001) fails TooMany {}
+  expect trial_dms(Goal { ..goal, max_trials: 1 }, 0, 0.1) == "0"
+  expect trial_dms(Goal { ..goal, max_trials: 1 }, 0, 0.100001) fails TooMany {}
+}
+
 type Nanoseconds = Int where 3 <= it <= 60
 type WholePercent = Int where 0 <= it <= 500
 
@@ -62,6 +70,13 @@ test "matches a walk through every DM" (fixed: Nanoseconds, percent: WholePercen
   range = Range { min_dm: Dm.units(low), max_dm: Dm.units(high) }
   trials = place_trials(Allowance(goal, 4000, octave()), range)
   expect trials.map(trial => (trial.from.units, trial.dm.units, trial.to.units)) == expected
+
+  expect place_trials(Allowance(Goal { ..goal, max_trials: expected.size }, 4000, octave()), range)
+    == trials
+  if expected.size > 1 {
+    one_short = Goal { ..goal, max_trials: expected.size - 1 }
+    expect place_trials(Allowance(one_short, 4000, octave()), range) fails TooMany {}
+  }
 }
 
 fn is_sharp(trial: Int, pulsar: Int, fixed_ns: Int, percent: Int) -> Bool {

@@ -15,6 +15,7 @@ pub type Channels = Int where 1 <= it <= 1_000_000_000
 pub type Mebibytes = Int where 1 <= it <= 1_000_000_000_000
 pub type SampleBytes = Int where 1 <= it <= 16
 pub type Downsample = Int where 1 <= it <= 1_000_000_000
+pub type TrialCount = Int where 1 <= it <= 1_000_000_000
 pub type Coefficient = F64 where -100.0 <= it <= 100.0
 
 // In s·MHz²·cm³/pc. The range catches a constant that's given in other units, such as 4.15.
@@ -35,6 +36,7 @@ pub data Goal {
   spacing_blur_percent: BlurPercent = 0,
   sampling_loss_percent: LossPercent,
   max_downsample: Downsample = 1_000_000_000,
+  max_trials: TrialCount = 1_000_000,
 }
 
 // log τ = a + b log DM + c (log DM)² - frequency_index log f, with τ in ms and f in GHz.

@@ -13,6 +13,7 @@ test "the example is read exactly" {
   expect survey.bands[1].sample_us == 81.92
   expect survey.constants.dispersion == 4148.808
   expect survey.memory.bytes_per_sample == 4
+  expect survey.goal.max_trials == 1_000_000
 }
 
 test "a number that's out of range is refused by name" {

@@ -64,6 +64,7 @@ def audit_rules(model, jobs, folder):
 
     assert reached == model.max_dm, "the batches stop short"
     assert all_dms == sorted(set(all_dms)), "a trial is in two batches"
+    assert len(all_dms) <= model.goal.get("max_trials", 10**6), "there are too many trials"
 
 
 def audit_band(model, folder):
@@ -159,7 +160,7 @@ def tight_survey(rng):
     survey["constants"]["dispersion"] = 4000
     band = survey["bands"][-1]
     band.update(low_mhz=1500, high_mhz=3000)
-    limit = rng.choice(["observation", "allowance", "memory", "crossing", "halves"])
+    limit = rng.choice(["observation", "allowance", "trials", "memory", "crossing", "halves"])
     if limit == "observation":
         survey["range"] = {"min_dm": 0, "max_dm": rng.choice([2.999999, 3, 3.000001])}
         band["observation_s"] = 0.004
@@ -167,6 +168,11 @@ def tight_survey(rng):
         min_dm = rng.choice([0, 0.00002, 1])
         survey["range"] = {"min_dm": min_dm, "max_dm": round(min_dm + rng.choice([0, 0.0001, 0.0001]), 6)}
         survey["goal"]["spacing_blur_us"] = rng.choice([0.001333, 0.001333, 0.001334, 0.004])
+    elif limit == "trials":
+        # At 400 µs, trials are 0.6 apart, and ten of them reach DM 5.7.
+        survey["range"] = {"min_dm": 0, "max_dm": rng.choice([5.7, 5.700001])}
+        survey["goal"].update(spacing_blur_us=400, spacing_blur_percent=0, max_trials=rng.choice([1, 10, 10, 11]))
+        survey["memory"]["batch_mib"] = rng.choice([1, 256, 256])
     elif limit == "memory":
         survey["memory"]["batch_mib"] = rng.choice([1, 2, 8, 12])
     elif limit == "crossing":
@@ -196,6 +202,6 @@ def audit_seed(seed):
 if __name__ == "__main__":
     with ProcessPoolExecutor(max_workers=4) as pool:
         example = pool.submit(audit, EXAMPLE, Path("example"))
-        outcomes = Counter(pool.map(audit_seed, range(250)))
+        outcomes = Counter(pool.map(audit_seed, range(280)))
     assert example.result() == "planned"
-    assert len(outcomes) == 4 and min(outcomes.values()) >= 5, f"an ending is too rare: {outcomes}"
+    assert len(outcomes) == 5 and min(outcomes.values()) >= 5, f"an ending is too rare: {outcomes}"

@@ -8,7 +8,7 @@ import time
 from pathlib import Path
 
 survey = json.loads((Path(__file__).parent.parent / "examples" / "survey.json").read_text())
-survey["goal"].update(spacing_blur_us=0.5, spacing_blur_percent=0, sampling_loss_percent=0)
+survey["goal"].update(spacing_blur_us=0.5, spacing_blur_percent=0, sampling_loss_percent=0, max_trials=10**9)
 survey["memory"]["batch_mib"] = 10**9
 Path("fine.json").write_text(json.dumps(survey))
 Path("scratch").mkdir()

@@ -1,5 +1,6 @@
 #!/bin/sh
-# Plans a search with half a million trials, and writes every file for it.
+# Plans a search with half a million trials, and writes every file for it. Then refuses a far
+# larger one.
 set -eu
 
 cat > large.json <<'END'
@@ -17,3 +18,12 @@ END
 cmp summary plan/summary.txt
 grep -q '^wide: 500,001 trials' summary
 [ "$(cat plan/wide/*.shifts.csv | grep -vc '^dm')" = 500001 ]
+
+# This would need half a trillion trials, so it only ends if planning stops at the limit.
+sed 's/"max_dm": 10000/"max_dm": 1000000/; s/"spacing_blur_us": 30/"spacing_blur_us": 0.003/
+  s/"observation_s": 600/"observation_s": 6000/' large.json > endless.json
+code=0
+timeout 10 "$PROGRAM" endless.json --out refused 2> complaint || code=$?
+[ "$code" = 1 ]
+grep -q 'band wide: max_trials is 1000000,' complaint
+[ ! -e refused ]

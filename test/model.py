@@ -128,6 +128,8 @@ class Model:
         if self.min_dm < self.max_dm and not self.finds(self.min_dm, self.min_dm + MILLIONTH):
             return "spacing_blur_us must be at least the blur from missing a DM by 0.000001"
         self.place_trials()
+        if len(self.trials) > (limit := self.goal.get("max_trials", 10**6)):
+            return f"max_trials is {limit}, but this range and allowance need more"
         least = max(self.memory(1, trial) for trial in self.trials)
         if least > self.batch_bytes:
             mebibytes = math.ceil(Fraction(least, MEBIBYTE))
