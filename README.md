@@ -68,6 +68,8 @@ Proved, of every plan that's made:
 - The batches run from `min_dm` to `max_dm`, and each begins exactly where the one before it ends.
 - Each trial is in exactly one batch, and no two trials have the same DM. The first is at `min_dm`,
   and none is above `max_dm`.
+- There are no more than `max_trials` trials. The rest of this list holds whatever that limit is, so
+  it never thins or shortens a plan.
 - Every DM in the range has a trial that blurs it by no more than the allowance, and that trial is in
   the batch whose part of the range holds the DM.
 - No trial but the first, or one at `max_dm`, could be a millionth higher and still cover the bottom
@@ -76,23 +78,29 @@ Proved, of every plan that's made:
 - Coarsening costs no pulsar in a batch's part of the range more than `sampling_loss_percent`. A
   trial's factor is doubled until one more doubling would cost its lowest pulsar too much, pass
   `max_downsample`, or make a sample longer than the observation.
-- A batch's memory is what the formula gives for the largest shift in its table, and is no more than
-  `batch_mib`. No batch has room for the next trial, if that has the same sampling.
+- A batch's memory is what the formula gives for the largest shift in its table, with the input and
+  the series each at its own size, and is no more than `batch_mib`. No batch has room for the next
+  trial, if that has the same sampling.
 - Shifts are whole samples, and never decrease toward lower frequencies. Each is the nearest to
   K · DM · (1/f² − 1/f₀²), at the exact centers of its channel and of `ch0`. The one exception is a
   delay that's short of a half sample by up to a femtosecond for each unit of DM, which may round up.
 
 Also proved:
-- A band is refused exactly when one of the three reasons in NOTES.md holds. The memory that a
-  refusal names is the least that would do.
-- Planning ends, and its own arithmetic never overflows. There's no limit on its time or memory.
+- A band is refused exactly when one of the four reasons in NOTES.md holds, and for the first that
+  does. The memory that a refusal names is the least that would do.
+- A band is only refused for its trials if no placing of `max_trials` or fewer, with the first at
+  `min_dm` and parts that end on whole millionths, could keep the allowance over the range.
+- Whether crossing the band takes more than a tenth of the observation is decided exactly.
+- Planning ends, and its own arithmetic never overflows. Its time and memory aren't proved. That a
+  refusal for too many trials is quick is only tested.
 - Files are only written through the library's call that saves a whole folder, never with an option
   to replace one, and never after a band has been refused.
 
 Where the proofs stop:
 - They end at the plan and its rows of shifts. That the files and the summary say the same is only
   tested, and so is reading the settings.
-- "Worst loss" and the chart are worked out in floats, and are only tested. They decide nothing.
+- "Worst loss", the figures for crossing the band and the chart are worked out in floats, and are only
+  tested. So is the rule that the chart never counts the crossing time as kept. They decide nothing.
 - That the folder is whole or absent, and leaves your files alone, is tested with Ctrl-C, simulated
   kills, power cuts and two runs at once.
 - Whether the formulas describe your telescope and your search program isn't checked at all.

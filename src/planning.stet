@@ -112,13 +112,15 @@ pub fn plan_band(settings: Settings, band: Band) -> Plan {
     }
   }
 
-  // A band is refused for these three reasons alone, and the refusal names the first that applies.
+  // A band is refused for these four reasons alone, and the refusal names the first that applies.
   spec is_too_short = is_observation_too_short(settings, band)
   spec is_too_fine = allowed.is_too_fine(settings.range)
   claim if is_too_short {
     fails :observation_too_short
   } else if is_too_fine {
     fails :allowance_too_fine
+  } else if allowed.needs_too_many(settings.range) {
+    fails :too_many_trials(limit) and limit == settings.goal.max_trials
   } else {
     spacing.place_trials(allowed, settings.range) returns placed
       and (succeeds or fails :needs_memory(needed) and lacks_memory(settings, band, placed, needed))

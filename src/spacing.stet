@@ -1,6 +1,8 @@
 // Places the trials, each as far from the one before as the allowance permits.
 must only panic explicitly
 
+part proofs/spacing
+
 import ./dispersion { beyond_any_dm, sweeps_within, zeptoseconds }
 import ./survey { Band, DispersionConstant, Dm, Goal, Range }
 
@@ -76,6 +78,19 @@ pub spec fn tile(trials: [Trial], range: Range) -> Bool {
     }
 }
 
+// The trials start at the bottom of the range, and find every pulsar in it. They may be placed in
+// any way at all, and not just as place_trials would.
+pub spec fn Allowance.is_kept_by(self, trials: [Trial], range: Range) -> Bool {
+  tile(trials, range) and trials[0].dm == range.min_dm and every trial in trials { @covers(trial) }
+}
+
+// There's no way to search the range with as few trials as max_trials.
+pub spec fn Allowance.needs_too_many(self, range: Range) -> Bool {
+  every trials: List<Trial> {
+    if @is_kept_by(trials, range) { trials.size > @goal.max_trials }
+  }
+}
+
 // Returns the highest trial, up to `limit`, that still finds a pulsar at `from`.
 fn Allowance.highest_trial(self, from: Dm, limit: Dm) -> Dm {
   require from <= limit
@@ -122,7 +137,14 @@ pub fn place_trials(allowance: Allowance, range: Range) -> List<Trial> {
   }
 
   claim if succeeds { result.size <= allowance.goal.max_trials }
-  claim (fails TooFine) == allowance.is_too_fine(range)
+  claim if allowance.is_too_fine(range) {
+    fails TooFine
+  } else if allowance.needs_too_many(range) {
+    fails TooMany
+  } else {
+    succeeds
+  }
+
   claim terminates
 
   var trials = List<Trial>(), from = range.min_dm, dm = range.min_dm
@@ -133,9 +155,23 @@ pub fn place_trials(allowance: Allowance, range: Range) -> List<Trial> {
 
     to = allowance.highest_pulsar(dm, range.max_dm)
     trials.push(Trial { from, dm, to })
-    if to == range.max_dm { return trials }
+    if to == range.max_dm {
+      prove allowance.is_kept_by(trials, range)
+      return trials
+    }
+
     if to == dm { fail TooFine {} }
-    if trials.size == allowance.goal.max_trials { fail TooMany {} }
+    if trials.size == allowance.goal.max_trials {
+      prove every other: List<Trial> {
+        if allowance.is_kept_by(other, range) { other.size > trials.size }
+      } by {
+        if allowance.is_kept_by(other, range) and other.size <= trials.size {
+          none_reach_further(allowance, trials, other, range, other.size - 1)
+        }
+      }
+
+      fail TooMany {}
+    }
 
     from = to
     dm = allowance.highest_trial(from, range.max_dm)
