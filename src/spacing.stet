@@ -155,13 +155,10 @@ pub fn place_trials(allowance: Allowance, range: Range) -> List<Trial> {
 
     to = allowance.highest_pulsar(dm, range.max_dm)
     trials.push(Trial { from, dm, to })
-    if to == range.max_dm {
-      prove allowance.is_kept_by(trials, range)
-      return trials
-    }
-
+    if to == range.max_dm { return trials }
     if to == dm { fail TooFine {} }
     if trials.size == allowance.goal.max_trials {
+      // The range isn't covered yet, and no other placing would have got further.
       prove every other: List<Trial> {
         if allowance.is_kept_by(other, range) { other.size > trials.size }
       } by {

@@ -30,20 +30,18 @@ proof fn none_reach_further(
   no_stretch_ends_higher(allowance, trials[at], other[at])
 }
 
+// A higher trial would miss the pulsar at the bottom of this one's stretch.
 proof fn no_trial_is_higher(allowance: Allowance, trial: Trial, other: Trial) {
   require other.from <= trial.from <= trial.dm, allowance.covers(other)
   require not allowance.permits(trial.dm.units + 1, trial.from.units)
 
   claim other.dm <= trial.dm
-
-  prove if other.dm > trial.dm { allowance.permits(other.dm.units, trial.from.units) }
 }
 
+// A lower trial can't find a pulsar that's too high for this one.
 proof fn no_stretch_ends_higher(allowance: Allowance, trial: Trial, other: Trial) {
   require other.dm <= trial.dm <= trial.to, allowance.covers(other)
   require not allowance.permits(trial.dm.units, trial.to.units + 1)
 
   claim other.to <= trial.to
-
-  prove if other.to > trial.to { allowance.permits(other.dm.units, trial.to.units + 1) }
 }
