@@ -37,12 +37,13 @@
   applies is reported, and nothing is written for any band.
 - Refusing a band for its trials takes at most about the time and memory of planning `max_trials` of
   them, however many it would need.
-- The time that a pulse takes to cross the band decides nothing, short of that refusal. It's left out
-  of "worst loss", of the chart's other two panels, and of which pulsar is plotted near each DM.
+- The signal that's lost crossing the band is only in the chart's first panel, and has no part in
+  choosing which pulsar is plotted near each DM.
 - The summary's line on crossing the band is left out at exactly a tenth. In its figures, an exact
   half rounds up.
 - An unknown setting, or a number with too many decimal places, is refused and never ignored or
   rounded. src/survey.stet has each number's range.
+- `series_bytes_per_sample` or `scattering` may be `null`, which is the same as leaving it out.
 - Band names are letters, digits, `-` and `_`, and must differ by more than case.
 - The folder that's to hold `--out` must exist. `--out` itself is refused if it does, even if it's
   empty, since the plan could only appear there whole by replacing it.
