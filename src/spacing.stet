@@ -91,6 +91,17 @@ pub spec fn Allowance.needs_too_many(self, range: Range) -> Bool {
   }
 }
 
+// Returns the largest error in DM, in millionths, that's permitted for a pulsar at `dm`.
+pub fn Allowance.reach_at(self, dm: Dm) -> Int {
+  share_reach = dm.units * @goal.spacing_blur_percent.units / (@band.channels * 10_000)
+  max(@fixed_reach, share_reach)
+}
+
+// Whether a trial at the bottom of the range would miss the very next DM.
+pub fn Allowance.leaves_no_room(self, range: Range) -> Bool {
+  range.min_dm < range.max_dm and @highest_pulsar(range.min_dm, range.max_dm) == range.min_dm
+}
+
 // Returns the highest trial, up to `limit`, that still finds a pulsar at `from`.
 fn Allowance.highest_trial(self, from: Dm, limit: Dm) -> Dm {
   require from <= limit
@@ -99,9 +110,7 @@ fn Allowance.highest_trial(self, from: Dm, limit: Dm) -> Dm {
   claim every pulsar in from.units..=result.units { @permits(result.units, pulsar) }
   claim result == limit or not @permits(result.units + 1, from.units)
 
-  share_reach = i128(from.units) * @goal.spacing_blur_percent.units / (@band.channels * 10_000)
-  highest = from.units + max(@fixed_reach, share_reach)
-  Dm.units(Int(min(highest, limit.units)))
+  Dm.units(min(from.units + @reach_at(from), limit.units))
 }
 
 // Returns the highest pulsar, up to `limit`, that a trial at `dm` still finds.

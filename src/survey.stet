@@ -6,6 +6,7 @@ import json { Json }
 
 // A dispersion measure, in pc/cm³: the amount of gas that a trial supposes.
 pub type Dm = Decimal(6) where 0 <= it <= 1_000_000
+pub type Step = Dm where 0.000001 <= it <= 1000
 pub type Megahertz = Decimal(6) where 1 <= it <= 1_000_000
 pub type Microseconds = Decimal(6) where 0.001 <= it <= 1_000_000_000
 pub type Seconds = Decimal(6) where 0.000001 <= it <= 1_000_000_000
@@ -29,6 +30,9 @@ fn is_band_name(name: Str) -> Bool {
 }
 
 pub data Range { min_dm: Dm, max_dm: Dm } where min_dm <= max_dm, "min_dm is above max_dm"
+
+// An even plan's last trial may lie above max_dm, and still has to be a Dm.
+pub fn Range.has_room_for_steps(self) -> Bool { @max_dm <= 999_000 }
 
 pub data Goal {
   pulse_width_us: Microseconds,
