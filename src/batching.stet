@@ -77,7 +77,7 @@ spec fn holders(batches: [Batch], trial: Int) -> Int {
   batches.count(batch => batch.start <= trial < batch.end)
 }
 
-fn group(settings: Settings, band: Band, trials: [Trial]) -> List<Batch> {
+fn group(settings: Settings, band: Band, trials: [Trial], steps: [Step]) -> List<Batch> {
   claim if succeeds { split(result, trials.size) }
   claim if succeeds {
     every trial in 0..trials.size { holders(result, trial) == 1 }
@@ -102,7 +102,7 @@ fn group(settings: Settings, band: Band, trials: [Trial]) -> List<Batch> {
       holders(batches, trial) == if 0 <= trial < start { 1 } else { 0 }
     }
 
-    batch = longest_batch(estimator, coarsener, trials, start)
+    batch = longest_batch(estimator, coarsener, trials, steps, start)
       else fail Refusal.needs_memory(least_mebibytes(estimator, coarsener, trials))
     batches.push(batch)
     start = batch.end
@@ -111,12 +111,13 @@ fn group(settings: Settings, band: Band, trials: [Trial]) -> List<Batch> {
   batches
 }
 
-// Takes trials from `start` until the sampling changes or memory is full. Returns none if even the
-// first doesn't fit.
+// Takes trials from `start` until the sampling or the step changes, or memory is full. Returns none
+// if even the first doesn't fit.
 fn longest_batch(
   estimator: Estimator,
   coarsener: Coarsener,
   trials: [Trial],
+  steps: [Step],
   start: Size,
 ) -> Batch? {
   require start < trials.size
@@ -135,15 +136,16 @@ fn longest_batch(
   }
 
   downsample = coarsener.downsample_at(trials[start].from)
+  step = steps.get(start)
   var longest: Batch? = none
   for last in start..trials.size {
-    if coarsener.downsample_at(trials[last].from) != downsample { break }
+    if coarsener.downsample_at(trials[last].from) != downsample or steps.get(last) != step { break }
     bytes = estimator.bytes_needed(last + 1 - start, trials[last].dm, downsample)
     if bytes > estimator.settings.memory.batch_mib * memory.mebibyte { break }
 
     // The trial fits in this batch, so it would fit alone.
     proof one_trial_needs_least(estimator, last + 1 - start, trials[last].dm, downsample)
-    longest = Batch { start, end: last + 1, downsample, bytes }
+    longest = Batch { start, end: last + 1, step, downsample, bytes }
   }
 
   longest

@@ -108,9 +108,11 @@ test "any narrow range can be drawn" (
   max_dm: Dm,
   span: u8,
 ) {
+  range = Range { min_dm: Dm.units(max(max_dm.units - span, 0)), max_dm }
   settings = Settings {
-    range: Range { min_dm: Dm.units(max(max_dm.units - span, 0)), max_dm },
-    goal: Goal { ..goal, max_trials: 256 },  // No span needs more, so none goes undrawn for that.
+    range,
+    // No span needs more trials, so none goes undrawn for that.
+    goal: Goal { ..helpers.goal_for(goal, range), max_trials: 256 },
     constants,
     memory: Memory { batch_mib: 1_000_000_000_000 },
   }

@@ -28,3 +28,8 @@ pub fn octave_settings(goal: Goal, max_dm: Dm, batch_mib: Mebibytes) -> Settings
     memory: Memory { batch_mib },
   }
 }
+
+// Leaves out the goal's unit if the range is too high for one, which the settings would refuse.
+pub fn goal_for(goal: Goal, range: Range) -> Goal {
+  Goal { ..goal, step_unit: if range.has_room_for_steps() { goal.step_unit } else { none } }
+}

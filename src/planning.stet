@@ -10,16 +10,19 @@ import ./memory { Estimator, batch_bytes }
 import ./sampling { Coarsener, coarsest, keeps_signal }
 import ./shifts { largest_table_shift, table_shift }
 import ./spacing { Allowance, TooFine, TooMany, Trial }
-import ./survey { Band, Dm, Downsample, Settings, TrialCount }
+import ./stepping { Grid, UnitTooLarge }
+import ./survey { Band, Dm, Downsample, Range, Settings, Step, TrialCount }
 
-// The trials at start..end in the plan's list, which all have the same sampling.
-pub data Batch { start: Size, end: Size, downsample: Downsample, bytes: i128 }
+// The trials at start..end in the plan's list, which all have the same sampling. With a step_unit,
+// they also have the same step.
+pub data Batch { start: Size, end: Size, step: Step?, downsample: Downsample, bytes: i128 }
 
 pub type Plan {
   pub readonly settings: Settings,
   pub readonly band: Band,
   pub readonly trials: List<Trial>,
   pub readonly batches: List<Batch>,
+  pub readonly uneven_count: Size?,  // With a step_unit, how many trials there would be without it.
 }
   claim spacing.tile(@trials, @settings.range)
   claim split(@batches, @trials.size)
@@ -33,13 +36,20 @@ spec fn is_observation_too_short(settings: Settings, band: Band) -> Bool {
 pub type Refusal =
   | observation_too_short
   | allowance_too_fine
+  | unit_too_large(largest: Dm)
   | too_many_trials(limit: TrialCount)
   | needs_memory(mebibytes: i128)
+
+const raise_allowance = "spacing_blur_us must be at least the blur from missing a DM by 0.000001"
 
 pub fn Refusal.message(self) -> Text {
   match self {
     :observation_too_short => "at max_dm, a pulse takes longer than observation_s to cross the band"
-    :allowance_too_fine => "spacing_blur_us must be at least the blur from missing a DM by 0.000001"
+    :allowance_too_fine => raise_allowance
+    :unit_too_large(largest) if largest == 0 =>
+      "step_unit would have to be {largest}, so {raise_allowance}"
+    :unit_too_large(largest) =>
+      "step_unit must be at most {largest} to keep the allowance at min_dm"
     :too_many_trials(limit) => "max_trials is {limit}, but this range and allowance need more"
     :needs_memory(mebibytes) => "batch_mib must be at least {mebibytes} to hold a single trial"
   }
@@ -139,12 +149,7 @@ pub fn plan_band(settings: Settings, band: Band) -> Plan {
   }
 
   allowance = Allowance(settings.goal, constant, band)
-  trials = spacing.place_trials(allowance, settings.range) catch e {
-    fail match e {
-      TooFine(_) => Refusal.allowance_too_fine
-      TooMany(_) => Refusal.too_many_trials(settings.goal.max_trials)
-    }
-  }
+  Grid { trials, steps } = place(allowance, settings.range)
 
   prove every pulsar in settings.range.min_dm.units..=settings.range.max_dm.units {
     any trial in trials { allowance.permits(trial.dm.units, pulsar) }
@@ -152,7 +157,7 @@ pub fn plan_band(settings: Settings, band: Band) -> Plan {
     spacing.some_trial_finds(allowance, trials, settings.range, pulsar)
   }
 
-  batches = group(settings, band, trials)
+  batches = group(settings, band, trials, steps)
   prove every batch in batches { has_room_for_shifts(settings, band, trials, batch) } by {
     last_trial_shifts_most(settings, band, trials, batch)
   }
@@ -177,7 +182,36 @@ pub fn plan_band(settings: Settings, band: Band) -> Plan {
     )
   }
 
-  Plan { settings, band, trials, batches }
+  var uneven_count: Size? = none
+  if settings.goal.step_unit is not none {
+    // The even trials keep the allowance within max_trials, so the uneven ones can't be refused.
+    uneven = spacing.place_trials(allowance, settings.range) catch _ {
+      panic("even trials are never fewer")
+    }
+
+    uneven_count = uneven.size
+  }
+
+  Plan { settings, band, trials, batches, uneven_count }
+}
+
+// This isn't told the memory, so that can't change which DMs are tried.
+fn place(allowance: Allowance, range: Range) -> Grid {
+  require allowance.goal.step_unit is none or range.has_room_for_steps()
+
+  {
+    if allowance.goal.step_unit is some(unit) {
+      stepping.place_evenly(allowance, range, unit)
+    } else {
+      Grid { trials: spacing.place_trials(allowance, range), steps: [] }
+    }
+  } catch e {
+    fail match e {
+      TooFine(_) => Refusal.allowance_too_fine
+      UnitTooLarge(refused) => Refusal.unit_too_large(refused.largest)
+      TooMany(_) => Refusal.too_many_trials(allowance.goal.max_trials)
+    }
+  }
 }
 
 pub fn Plan.trials_of(self, batch: Batch) -> [Trial] {
@@ -197,6 +231,12 @@ pub fn Plan.top_of(self, batch: Batch) -> Dm {
   require batch.start < batch.end <= @trials.size
 
   @trials[batch.end - 1].to
+}
+
+pub fn Plan.first_dm_of(self, batch: Batch) -> Dm {
+  require batch.start < batch.end <= @trials.size
+
+  @trials[batch.start].dm
 }
 
 pub fn Plan.smearing(self) -> Smearing {

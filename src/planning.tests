@@ -1,5 +1,5 @@
 import ./helpers { high_octave, octave, octave_settings, plain_goal }
-import ./survey { BlurPercent, Goal, LossPercent, Range }
+import ./survey { BlurPercent, Goal, LossPercent }
 
 // Each batch as its first trial, its number of trials and its downsampling.
 fn outline(settings: Settings) -> List<(Int, Int, Int)> {
@@ -17,6 +17,30 @@ test "a batch ends where the sampling changes" {
   // Doubling loses 1% from DM 0.892, and the first stretch above that starts at 0.9.
   goal = Goal { ..plain_goal(), sampling_loss_percent: 1 }
   expect outline(octave_settings(goal, 1.2, 100)) == [(0, 5, 1), (5, 2, 2)]
+}
+
+test "a batch ends where the step changes" {
+  // The trials are 8, 12, 18 and 27. At 27, a step of 13 would fit, but gains too little.
+  goal = Goal { ..plain_goal(), spacing_blur_percent: 100, step_unit: 1 }
+  settings = Settings { ..octave_settings(goal, 0, 100), range: Range { min_dm: 8, max_dm: 30 } }
+  expect outline(settings) == [(0, 1, 1), (1, 1, 1), (2, 2, 1)]
+  expect plan_band(settings, octave()).batches.map(batch => batch.step) == [4, 6, 9]
+}
+
+test "memory is sized for a last trial that lies above the range" {
+  // The trials are 0 and 100, whose window is nearly twice as long as DM 51 would need.
+  goal = Goal { ..plain_goal(), spacing_blur_us: 150_000, step_unit: 100 }
+  expect plan_band(octave_settings(goal, 51, 15), Band {
+    ..octave(),
+    channels: 1000,
+  }) fails :needs_memory(16)
+}
+
+test "the observation is judged at max_dm, and not at a last trial above it" {
+  band = Band { ..octave(), observation_s: 0.003 }
+  goal = Goal { ..plain_goal(), step_unit: 0.18 }
+  expect plan_band(octave_settings(goal, 1, 1), band).trials.last()?.dm == 1.08
+  expect plan_band(octave_settings(goal, 1.000001, 1), band) fails :observation_too_short
 }
 
 test "a refusal names memory that's enough for every trial" {
@@ -87,9 +111,38 @@ test "every trial is in one batch, with its own sampling, and no batch has room 
   }
 }
 
+type SmallUnit = Step where it <= 0.2
+
+test "a batch's first DM, step and count give its trials, whatever the memory" (
+  a: SmallDm,
+  b: SmallDm,
+  unit: SmallUnit,
+  percent: BlurPercent,
+  sampling_loss_percent: LossPercent,
+  batch_mib: SmallMemory,
+) {
+  goal = Goal {
+    ..plain_goal(),
+    spacing_blur_percent: percent,
+    sampling_loss_percent,
+    step_unit: unit,
+  }
+
+  range = Range { min_dm: min(a, b), max_dm: max(a, b) }
+  plan = plan_band(Settings { ..octave_settings(goal, 0, batch_mib), range }, octave())
+  dms = plan.batches.flat_map(batch => {
+    step = batch.step else panic("an even batch has a step")
+    List.filled_by(batch.end - batch.start, i => plan.trials[batch.start].dm.units + i * step.units)
+  })
+
+  roomy = plan_band(Settings { ..octave_settings(goal, 0, 1_000_000), range }, octave())
+  expect dms == roomy.trials.map(trial => trial.dm.units)
+}
+
 test "any one DM is planned or refused, in any band" (settings: Settings, band: Band, dm: Dm) {
   range = Range { min_dm: dm, max_dm: dm }
-  plan = plan_band(Settings { ..settings, range }, band) catch _ { return }
+  goal = helpers.goal_for(settings.goal, range)
+  plan = plan_band(Settings { ..settings, range, goal }, band) catch _ { return }
   expect plan.trials == [Trial { from: dm, dm, to: dm }]
 }
 

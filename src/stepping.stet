@@ -19,7 +19,7 @@ fn largest_unit(allowance: Allowance, dm: Dm) -> Dm {
 }
 
 fn widest_step(allowance: Allowance, unit: Step, dm: Dm) -> Step {
-  require unit <= largest_unit(allowance, dm)
+  require unit.units <= largest_unit(allowance, dm).units
 
   Step.units(largest_unit(allowance, dm).units / unit.units * unit.units)
 }
@@ -34,7 +34,7 @@ pub fn place_evenly(allowance: Allowance, range: Range, unit: Step) -> Grid {
 
   if allowance.leaves_no_room(range) { fail TooFine {} }
   largest = largest_unit(allowance, dm)
-  if unit > largest { fail UnitTooLarge { largest } }
+  if unit.units > largest.units { fail UnitTooLarge { largest } }
 
   coarsener = Coarsener(allowance.goal, allowance.constant, allowance.band)
   var trials = List<Trial>(), steps = List<Step>()
@@ -47,7 +47,7 @@ pub fn place_evenly(allowance: Allowance, range: Range, unit: Step) -> Grid {
     if trials.size == allowance.goal.max_trials { fail TooMany {} }
 
     from = to
-    dm += step
+    dm = Dm.units(dm.units + step.units)
 
     // A new step starts a new batch. That's free where the sampling starts one anyway.
     widest = widest_step(allowance, unit, dm)

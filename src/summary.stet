@@ -4,10 +4,6 @@ import ./memory
 import ./planning { Batch, Plan }
 import ./survey { Dm }
 
-const headings: List<Text> = [
-  "batch", "from DM", "to DM", "trials", "widest step", "downsample", "MiB", "worst loss",
-]
-
 pub fn text(plans: [Plan]) -> Text { plans.map(plan => band_text(plan)).join("\n") }
 
 pub fn headline(plan: Plan) -> Text {
@@ -19,22 +15,41 @@ pub fn headline(plan: Plan) -> Text {
 }
 
 fn band_text(plan: Plan) -> Text {
-  var rows: List<List<Text>> = [headings]
-  for index, batch in plan.batches {
-    rows.push([
-      "{index + 1}",
-      "{plan.bottom_of(batch)}",
-      "{plan.top_of(batch)}",
-      "{batch.end - batch.start}",
-      widest_step(plan, batch).map(step => "{step}") else "-",
-      "{batch.downsample}",
-      "{memory.whole_mebibytes(batch.bytes)}",
-      "{(100.0 * plan.worst_loss(batch)).to_fixed(1)}%",
-    ])
+  var rows: List<List<Text>> = [headings(plan)]
+  for index, batch in plan.batches { rows.push(row(plan, index, batch)) }
+  table_text = unicode.format_table(rows, List.filled(rows[0].size, unicode.Align.right))
+  "{headline(plan)}\n{table_text}{crossing_line(plan)}{evenness_line(plan)}"
+}
+
+fn headings(plan: Plan) -> List<Text> {
+  var cells: List<Text> = ["batch", "from DM", "to DM", "trials"]
+  if plan.settings.goal.step_unit is none {
+    cells.push("widest step")
+  } else {
+    cells.append(["first DM", "step"])
   }
 
-  table_text = unicode.format_table(rows, List.filled(headings.size, unicode.Align.right))
-  "{headline(plan)}\n{table_text}{crossing_line(plan)}"
+  cells + ["downsample", "MiB", "worst loss"]
+}
+
+fn row(plan: Plan, index: Int, batch: Batch) -> List<Text> {
+  var cells: List<Text> = [
+    "{index + 1}",
+    "{plan.bottom_of(batch)}",
+    "{plan.top_of(batch)}",
+    "{batch.end - batch.start}",
+  ]
+  if batch.step is some(step) {
+    cells.append(["{plan.first_dm_of(batch)}", "{step}"])
+  } else {
+    cells.push(widest_step(plan, batch).map(step => "{step}") else "-")
+  }
+
+  cells + [
+    "{batch.downsample}",
+    "{memory.whole_mebibytes(batch.bytes)}",
+    "{(100.0 * plan.worst_loss(batch)).to_fixed(1)}%",
+  ]
 }
 
 // It's empty unless crossing the band takes enough of the observation to warn about.
@@ -44,6 +59,12 @@ fn crossing_line(plan: Plan) -> Text {
   time = "{crossing.percent_of_time().to_fixed(1)}% of the observation"
   signal = "{crossing.percent_of_signal().to_fixed(1)}% of the signal"
   "At max_dm, crossing the band takes {time} and costs {signal}.\n"
+}
+
+// What even steps cost. It's empty without a step_unit.
+fn evenness_line(plan: Plan) -> Text {
+  count = plan.uneven_count else return ""
+  "Without step_unit, this band would have {count.with_noun("trial", "trials")}.\n"
 }
 
 // The longest step up to one of the batch's trials. The plan's first trial has none.

@@ -6,7 +6,7 @@ import json { Json }
 
 // A dispersion measure, in pc/cm³: the amount of gas that a trial supposes.
 pub type Dm = Decimal(6) where 0 <= it <= 1_000_000
-pub type Step = Dm where 0.000001 <= it <= 1000
+pub type Step = Decimal(6) where 0.000001 <= it <= 1000
 pub type Megahertz = Decimal(6) where 1 <= it <= 1_000_000
 pub type Microseconds = Decimal(6) where 0.001 <= it <= 1_000_000_000
 pub type Seconds = Decimal(6) where 0.000001 <= it <= 1_000_000_000
@@ -41,6 +41,7 @@ pub data Goal {
   sampling_loss_percent: LossPercent,
   max_downsample: Downsample = 1_000_000_000,
   max_trials: TrialCount = 1_000_000,
+  step_unit: Step? = none,
 }
 
 // log τ = a + b log DM + c (log DM)² - frequency_index log f, with τ in ms and f in GHz.
@@ -78,11 +79,14 @@ fn have_distinct_names(bands: [Band]) -> Bool {
 }
 
 pub data Survey { range: Range, goal: Goal, constants: Constants, memory: Memory, bands: Bands }
+  where goal.step_unit is none or range.has_room_for_steps(),
+    "with step_unit, max_dm must be at most 999000"
 
 Survey is Json
 
 // What all the bands share.
 pub data Settings { range: Range, goal: Goal, constants: Constants, memory: Memory }
+  where goal.step_unit is none or range.has_room_for_steps()
 
 pub fn Survey.settings(self) -> Settings {
   // Each band's plan keeps a copy, which mustn't grow with the survey.

@@ -29,6 +29,24 @@ test "settings that contradict each other are refused" {
   expect complaint(`"min_dm": 0`, `"min_dm": 1001`) == `"range": min_dm is above max_dm`
 }
 
+// The example, with a step_unit and another max_dm.
+fn unit_complaint(unit: Str, max_dm: Str) -> Text {
+  complaint(`1000 },` + "\n" + `  "goal": {`, max_dm + ` }, "goal": { "step_unit": ` + unit + ",")
+}
+
+test "a unit is a DM from a millionth to 1,000" {
+  expect unit_complaint(each("0.000001", "1000", "null"), "1000") == "accepted"
+  expect unit_complaint(each("0", "-1", "1000.000001"), "1000")
+    == `"goal.step_unit": must be 0.000001 to 1000`
+  expect unit_complaint("0.0100001", "1000").ends_with("at most 6 digits after the point")
+}
+
+test "a unit lowers the highest max_dm to 999,000" {
+  expect unit_complaint("0.01", "999000") == "accepted"
+  expect unit_complaint("0.01", "999000.000001") == "with step_unit, max_dm must be at most 999000"
+  expect unit_complaint("null", "1000000") == "accepted"
+}
+
 test "a band's name has to make a folder of its own" {
   expect complaint("uhf", "../uhf") == `"bands[1].name": must be made of letters, digits, - and _`
   expect complaint("uhf", "L-BAND") == `"bands": needs one or more bands, named differently`

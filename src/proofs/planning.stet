@@ -17,12 +17,7 @@ proof fn last_trial_shifts_most(settings: Settings, band: Band, trials: [Trial],
   }
 }
 
-proof fn own_trials_find_all(
-  allowed: Allowance,
-  trials: [Trial],
-  range: survey.Range,
-  batch: Batch,
-) {
+proof fn own_trials_find_all(allowed: Allowance, trials: [Trial], range: Range, batch: Batch) {
   require spacing.tile(trials, range), every trial in trials { allowed.covers(trial) }
   require batch.start < batch.end <= trials.size
 
