@@ -1,9 +1,9 @@
-// The two files that a search needs for each batch: its job, and its table of shifts.
+// The files that a search needs: each batch's job and table of shifts, and an even plan's steps.
 import json { Json }
 import ./memory
 import ./planning { Batch, Plan }
 import ./shifts { Shifter }
-import ./survey { Band, DispersionConstant, Dm, Downsample }
+import ./survey { Band, DispersionConstant, Dm, Downsample, Step }
 
 data Job {
   band: Band,
@@ -12,6 +12,10 @@ data Job {
   batch_count: Int,
   from_dm: Dm,
   to_dm: Dm,
+  // These three are left out unless the steps are even.
+  first_dm: Dm?,
+  step: Step?,
+  count: Int?,
   downsample: Downsample,
   series_samples: Int,
   memory_bytes: Int,
@@ -40,6 +44,9 @@ pub fn job_text(plan: Plan, index: Int) -> Text {
     batch_count: plan.batches.size,
     from_dm: plan.bottom_of(batch),
     to_dm: plan.top_of(batch),
+    first_dm: batch.step.map(_ => plan.first_dm_of(batch)),
+    step: batch.step,
+    count: batch.step.map(_ => batch.end - batch.start),
     downsample: batch.downsample,
     series_samples: memory.series_samples(plan.band, batch.downsample),
     memory_bytes: Int(batch.bytes),
@@ -48,6 +55,18 @@ pub fn job_text(plan: Plan, index: Int) -> Text {
   }
 
   "{json.pretty(json.encode(job))}\n"
+}
+
+// A row for each batch of a plan that has a step_unit.
+pub fn steps_text(plan: Plan) -> Text {
+  var text = "batch,first_dm,step,count,downsample\n"
+  for index, batch in plan.batches {
+    step = batch.step else panic("an even plan's batches have steps")
+    count = batch.end - batch.start
+    text.add("{index + 1},{plan.first_dm_of(batch)},{step},{count},{batch.downsample}\n")
+  }
+
+  text
 }
 
 // Writes a row for each trial and a column for each channel, from the highest frequency down. A

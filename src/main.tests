@@ -489,6 +489,39 @@ test "each batch gets a job and a table of shifts" with scenarios {
     expect read_file("plan/octave/batch-003.shifts.csv")
       == "dm,ch0,ch1,ch2,ch3\n1.000000,0,2,5,10\n1.200000,0,2,6,12\n"
     expect read_file("plan/octave/batch-004.job.json") is none
+    expect read_file("plan/octave/steps.csv") is none
+  })
+}
+
+test "with a unit, each job has its first DM, step and count" with scenarios {
+  with_settings(with_unit(small.replace("1.2", "1.15")), () => {
+    expect run_command("survey.json --out plan").exit_code == 0
+    steps = """
+      "to_dm": 1.150000,
+        "first_dm": 1.000000,
+        "step": 0.200000,
+        "count": 2,
+      """
+    expect read_file("plan/octave/batch-003.job.json")
+      == last_job.replace(`"to_dm": 1.200000,`, steps)
+
+    // The last trial is above the range, and its shifts are for its own DM.
+    expect read_file("plan/octave/batch-003.shifts.csv")
+      == "dm,ch0,ch1,ch2,ch3\n1.000000,0,2,5,10\n1.200000,0,2,6,12\n"
+  })
+}
+
+test "with a unit, each band has a table of its steps" with scenarios {
+  with_settings(even_l_band(3721), () => {
+    expect run_command("survey.json --out plan").exit_code == 0
+    expect read_file("plan/l-band/steps.csv") == """
+      batch,first_dm,step,count,downsample
+      1,0.000000,0.220000,2560,2
+      2,563.200000,0.330000,259,2
+      3,648.670000,0.380000,853,4
+      4,972.810000,0.570000,49,4
+
+      """
   })
 }
 

@@ -26,6 +26,9 @@ fn add_band(edit tree: TreeWriter, plan: Plan) {
   folder = plan.band.name
   tree.add_folder(folder)
   tree.add_file("{folder}/sensitivity.svg", add => add(chart.svg(plan)))
+  if plan.settings.goal.step_unit is not none {
+    tree.add_file("{folder}/steps.csv", add => add(jobs.steps_text(plan)))
+  }
 
   shifter = Shifter(plan.settings.constants.dispersion, plan.band)
   for index, batch in plan.batches {
