@@ -46,7 +46,12 @@ def audit_rules(model, jobs, folder):
     for job in jobs:
         dms, downsample = job["trial_dms"], job["downsample"]
         assert job["from_dm"] == reached, "the batches leave a gap, or overlap"
-        assert job["from_dm"] <= dms[0] and dms[-1] <= job["to_dm"]
+        assert job["from_dm"] <= dms[0]
+        if model.unit:
+            assert dms == [job["first_dm"] + i * job["step"] for i in range(job["count"])], "uneven"
+            assert all((dm - model.min_dm) % model.unit == 0 for dm in dms), "a trial isn't round"
+        may_overshoot = model.unit and job is jobs[-1]
+        assert all(dm <= job["to_dm"] for dm in (dms[:-1] if may_overshoot else dms))
         reached = job["to_dm"]
         all_dms += dms
 
@@ -67,6 +72,14 @@ def audit_rules(model, jobs, folder):
     assert len(all_dms) <= model.goal.get("max_trials", 10**6), "there are too many trials"
 
 
+def audit_steps(jobs, path):
+    rows = [
+        f"{job['batch']},{float(job['first_dm']):.6f},{float(job['step']):.6f},{job['count']},{job['downsample']}"
+        for job in jobs
+    ]
+    assert path.read_text().splitlines() == ["batch,first_dm,step,count,downsample", *rows]
+
+
 def audit_band(model, folder):
     paths = sorted(folder.glob("*.job.json"))
     jobs = [read_exactly(path) for path in paths]
@@ -75,7 +88,9 @@ def audit_band(model, folder):
     # The model's spacing is the widest, its sampling the coarsest, and its batches the fullest.
     assert len(jobs) == len(model.batches)
     for number, (path, job, batch) in enumerate(zip(paths, jobs, model.batches), 1):
+        steps = {"first_dm": batch[0].dm, "step": batch[0].step, "count": len(batch)}
         assert job == {
+            **(steps if model.unit else {}),
             "band": model.band,
             "dispersion_constant": model.constants["dispersion"],
             "batch": number,
@@ -89,7 +104,9 @@ def audit_band(model, folder):
             "trial_dms": [trial.dm for trial in batch],
         }, f"{path} isn't the model's batch"
 
-    assert len(list(folder.iterdir())) == 2 * len(jobs) + 1, "there's a stray file"
+    if model.unit:
+        audit_steps(jobs, folder / "steps.csv")
+    assert len(list(folder.iterdir())) == 2 * len(jobs) + (2 if model.unit else 1), "there's a stray file"
     audit_chart(model, folder / "sensitivity.svg")
 
 
@@ -187,13 +204,20 @@ def tight_survey(rng):
     return survey
 
 
+def even_survey(rng):
+    """Either kind of survey, with a unit. In a tight one, 0.3 is the largest that 200 µs permits."""
+    survey = rng.choice([ordinary_survey, tight_survey, tight_survey])(rng)
+    survey["goal"]["step_unit"] = rng.choice([0.000001, 0.000001, 0.000007, 0.01, 0.01, 0.05, 0.3, 0.300001, 1000])
+    return survey
+
+
 def audit_seed(seed):
-    draw = ordinary_survey if seed < 100 else tight_survey
+    draw = ordinary_survey if seed < 100 else tight_survey if seed < 280 else even_survey
     settings = Path(f"{seed}.json")
     settings.write_text(json.dumps(draw(random.Random(seed))))
     try:
         outcome = audit(settings, Path(f"plan-{seed}"))
-        assert outcome == "planned" or draw is tight_survey
+        assert outcome == "planned" or draw is not ordinary_survey
     except Exception as error:
         raise AssertionError(f"seed {seed}: {settings.read_text()}") from error
     return outcome
@@ -203,5 +227,7 @@ if __name__ == "__main__":
     with ProcessPoolExecutor(max_workers=4) as pool:
         example = pool.submit(audit, EXAMPLE, Path("example"))
         outcomes = Counter(pool.map(audit_seed, range(280)))
+        even_outcomes = Counter(pool.map(audit_seed, range(280, 520)))
     assert example.result() == "planned"
     assert len(outcomes) == 5 and min(outcomes.values()) >= 5, f"an ending is too rare: {outcomes}"
+    assert len(even_outcomes) == 6 and min(even_outcomes.values()) >= 5, f"an ending is too rare: {even_outcomes}"

@@ -1,6 +1,6 @@
 #!/bin/sh
 # Plans a search with half a million trials, and writes every file for it. Then refuses a far
-# larger one.
+# larger one. It does both with even steps too.
 set -eu
 
 cat > large.json <<'END'
@@ -24,6 +24,22 @@ sed 's/"max_dm": 10000/"max_dm": 1000000/; s/"spacing_blur_us": 30/"spacing_blur
   s/"observation_s": 600/"observation_s": 6000/' large.json > endless.json
 code=0
 timeout 10 "$PROGRAM" endless.json --out refused 2> complaint || code=$?
+[ "$code" = 1 ]
+grep -q 'band wide: max_trials is 1000000,' complaint
+[ ! -e refused ]
+
+# The widest step is 0.02, so a unit of 0.007 gives steps of 0.014.
+sed 's/"goal": {/& "step_unit": 0.007,/' large.json > even.json
+"$PROGRAM" even.json --out even > summary
+grep -q '^wide: 714,287 trials' summary
+grep -q '^Without step_unit, this band would have 500,001 trials.$' summary
+[ "$(cat even/wide/*.shifts.csv | grep -vc '^dm')" = 714287 ]
+[ "$(awk -F, 'NR > 1 { trials += $4 } END { print trials }' even/wide/steps.csv)" = 714287 ]
+
+sed 's/"goal": {/& "step_unit": 0.000001,/; s/"max_dm": 1000000/"max_dm": 999000/' endless.json \
+  > even-endless.json
+code=0
+timeout 10 "$PROGRAM" even-endless.json --out refused 2> complaint || code=$?
 [ "$code" = 1 ]
 grep -q 'band wide: max_trials is 1000000,' complaint
 [ ! -e refused ]

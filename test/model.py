@@ -10,8 +10,8 @@ from fractions import Fraction
 MILLIONTH = Fraction(1, 10**6)
 MEBIBYTE = 2**20
 
-# A trial at `dm` is responsible for the pulsars from `bottom` to `top`.
-Trial = namedtuple("Trial", "bottom dm top downsample")
+# A trial at `dm` is responsible for the pulsars from `bottom` to `top`. Only even ones have a step.
+Trial = namedtuple("Trial", "bottom dm top downsample step", defaults=[None])
 
 
 def highest(start, limit, holds):
@@ -30,6 +30,7 @@ class Model:
     def __init__(self, survey, band):
         self.band, self.goal, self.constants = band, survey["goal"], survey["constants"]
         self.min_dm, self.max_dm = survey["range"]["min_dm"], survey["range"]["max_dm"]
+        self.unit = self.goal.get("step_unit")
         self.batch_bytes = survey["memory"]["batch_mib"] * MEBIBYTE
         self.input_bytes = survey["memory"].get("bytes_per_sample", 4)
         self.series_bytes = survey["memory"].get("series_bytes_per_sample", max(4, self.input_bytes))
@@ -111,12 +112,34 @@ class Model:
             bottom = top
             dm = highest(bottom, self.max_dm, lambda trial_dm: self.finds(trial_dm, bottom))
 
+    def reach(self, dm):
+        """Beyond 1,000, it makes no difference to a step."""
+        return highest(0, 1000, lambda error: self.finds(dm + error, dm))
+
+    def widest_step(self, dm):
+        return min(2 * self.reach(dm), 1000) // self.unit * self.unit
+
+    def place_even_trials(self):
+        self.trials, bottom, dm = [], self.min_dm, self.min_dm
+        step = self.unit if self.min_dm == self.max_dm else self.widest_step(dm)
+        while True:
+            downsample = self.coarsest(bottom)
+            if self.trials:
+                widest = self.widest_step(dm)
+                if downsample != self.trials[-1].downsample or widest >= Fraction(3, 2) * step:
+                    step = widest
+            halfway = (dm + Fraction(step) / 2) // MILLIONTH * MILLIONTH
+            self.trials.append(Trial(bottom, dm, min(halfway, self.max_dm), downsample, step))
+            if halfway >= self.max_dm:
+                return
+            bottom, dm = halfway, dm + step
+
     def group(self):
         self.batches = [[self.trials[0]]]
         for trial in self.trials[1:]:
             batch = self.batches[-1]
             has_room = self.memory(len(batch) + 1, trial) <= self.batch_bytes
-            if has_room and trial.downsample == batch[0].downsample:
+            if has_room and (trial.downsample, trial.step) == (batch[0].downsample, batch[0].step):
                 batch.append(trial)
             else:
                 self.batches.append([trial])
@@ -125,9 +148,17 @@ class Model:
         """Sets `trials` and `batches`, or returns why the band is refused."""
         if self.max_dm * self.sweep > self.band["observation_s"] * 10**6:
             return "at max_dm, a pulse takes longer than observation_s to cross the band"
+        too_fine = "spacing_blur_us must be at least the blur from missing a DM by 0.000001"
         if self.min_dm < self.max_dm and not self.finds(self.min_dm, self.min_dm + MILLIONTH):
-            return "spacing_blur_us must be at least the blur from missing a DM by 0.000001"
+            return too_fine
+        if self.unit and self.min_dm < self.max_dm and self.widest_step(self.min_dm) == 0:
+            if largest := 2 * self.reach(self.min_dm):
+                return f"step_unit must be at most {float(largest):.6f} to keep the allowance at min_dm"
+            return f"step_unit would have to be 0.000000, so {too_fine}"
         self.place_trials()
+        if self.unit:
+            self.uneven_count = len(self.trials)
+            self.place_even_trials()
         if len(self.trials) > (limit := self.goal.get("max_trials", 10**6)):
             return f"max_trials is {limit}, but this range and allowance need more"
         least = max(self.memory(1, trial) for trial in self.trials)

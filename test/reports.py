@@ -36,6 +36,9 @@ def crossing_line(crossing):
 
 def audit_summary(model, text):
     title, _, *rows = text.splitlines()
+    if model.unit:
+        trials = "1 trial" if model.uneven_count == 1 else f"{model.uneven_count:,} trials"
+        assert rows.pop() == f"Without step_unit, this band would have {trials}."
     if (crossing := model.crossing(model.max_dm)) > Fraction(1, 10):
         assert rows.pop() == crossing_line(crossing)
     assert title == headline(model) and len(rows) == len(model.batches)
@@ -44,12 +47,13 @@ def audit_summary(model, text):
         *cells, loss = row.split()
         dms = last_dm + [trial.dm for trial in batch]
         last_dm = dms[-1:]
+        widest_step = max((above - below for below, above in zip(dms, dms[1:])), default=None)
         assert [None if cell == "-" else Fraction(cell) for cell in cells] == [
             number,
             batch[0].bottom,
             batch[-1].top,
             len(batch),
-            max((above - below for below, above in zip(dms, dms[1:])), default=None),
+            *([batch[0].dm, batch[0].step] if model.unit else [widest_step]),
             batch[0].downsample,
             math.ceil(Fraction(model.memory(len(batch), batch[-1]), MEBIBYTE)),
         ], row
