@@ -51,8 +51,10 @@ pub spec fn Allowance.permits(self, trial: Int, pulsar: Int) -> Bool {
     or error * @band.channels * 10_000 <= pulsar * @goal.spacing_blur_percent.units
 }
 
+// The trial may lie above its stretch, as the last of an even plan's can.
 pub spec fn Allowance.covers(self, trial: Trial) -> Bool {
-  trial.from <= trial.dm <= trial.to
+  trial.from <= trial.dm
+    and trial.from <= trial.to
     and every pulsar in trial.from.units..=trial.to.units { @permits(trial.dm.units, pulsar) }
 }
 
@@ -93,12 +95,19 @@ pub spec fn Allowance.needs_too_many(self, range: Range) -> Bool {
 
 // Returns the largest error in DM, in millionths, that's permitted for a pulsar at `dm`.
 pub fn Allowance.reach_at(self, dm: Dm) -> Int {
+  claim result >= 0
+  claim every error in 0..=beyond_any_dm {
+    @permits(dm.units + error, dm.units) == (error <= result)
+  }
+
   share_reach = dm.units * @goal.spacing_blur_percent.units / (@band.channels * 10_000)
   max(@fixed_reach, share_reach)
 }
 
 // Whether a trial at the bottom of the range would miss the very next DM.
 pub fn Allowance.leaves_no_room(self, range: Range) -> Bool {
+  claim result == @is_too_fine(range)
+
   range.min_dm < range.max_dm and @highest_pulsar(range.min_dm, range.max_dm) == range.min_dm
 }
 
@@ -142,7 +151,7 @@ pub fn place_trials(allowance: Allowance, range: Range) -> List<Trial> {
   }
 
   claim if succeeds {
-    every trial in result { trial.to <= range.max_dm }
+    every trial in result { trial.dm <= trial.to <= range.max_dm }
   }
 
   claim if succeeds { result.size <= allowance.goal.max_trials }

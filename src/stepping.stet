@@ -1,7 +1,9 @@
 // Places the trials in even, round steps, which a tool can take as a first DM, a step and a count.
 must only panic explicitly
 
-import ./sampling { Coarsener }
+part proofs/stepping
+
+import ./sampling { Coarsener, coarsest }
 import ./spacing { Allowance, TooFine, TooMany, Trial }
 import ./survey { Dm, Range, Step }
 
@@ -13,6 +15,72 @@ pub data Grid { trials: List<Trial>, steps: List<Step> }
 // Not even one unit fits at the bottom of the range.
 pub data UnitTooLarge { largest: Dm }
 
+// The largest multiple of the unit, in millionths, that exceeds neither twice the reach nor 1,000.
+pub spec fn widest_at(allowed: Allowance, unit: Step, dm: Dm) -> Int {
+  opaque
+  spec limit = min(2 * allowed.reach_at(dm), 1_000_000_000)
+  claim result % unit.units == 0 and 0 <= result <= limit < result + unit.units
+
+  min(2 * allowed.reach_at(dm), 1_000_000_000) / unit.units * unit.units
+}
+
+spec fn sampling_of(allowed: Allowance, trial: Trial) -> Int {
+  coarsest(allowed.goal, allowed.constant, allowed.band, trial.from, 1)
+}
+
+spec fn is_first(allowed: Allowance, range: Range, unit: Step, trial: Trial, step: Step) -> Bool {
+  trial.from == range.min_dm
+    and trial.dm == range.min_dm
+    and step.units
+      == if range.min_dm == range.max_dm { unit.units } else { widest_at(allowed, unit, trial.dm) }
+}
+
+// The step that a trial takes, after one that took `step`.
+spec fn step_after(allowed: Allowance, unit: Step, before: Trial, step: Step, trial: Trial) -> Int {
+  widest = widest_at(allowed, unit, trial.dm)
+  is_kept =
+    sampling_of(allowed, trial) == sampling_of(allowed, before) and 2 * widest < 3 * step.units
+  if is_kept { step.units } else { widest }
+}
+
+// The trials follow the rules for even steps, though they may stop short of the top of the range.
+spec fn start_evenly(
+  allowed: Allowance,
+  range: Range,
+  unit: Step,
+  trials: [Trial],
+  steps: [Step],
+) -> Bool {
+  trials.size > 0
+    and steps.size == trials.size
+    and is_first(allowed, range, unit, trials[0], steps[0])
+    and (every i, trial in trials {
+      trial.to.units == min(trial.dm.units + steps[i].units / 2, range.max_dm.units)
+    })
+    and every i in 1..trials.size {
+      trials[i - 1].to < range.max_dm
+        and trials[i].from == trials[i - 1].to
+        and trials[i].dm.units == trials[i - 1].dm.units + steps[i - 1].units
+        and steps[i].units == step_after(allowed, unit, trials[i - 1], steps[i - 1], trials[i])
+    }
+}
+
+pub spec fn Grid.is_even(self, allowed: Allowance, range: Range, unit: Step) -> Bool {
+  start_evenly(allowed, range, unit, @trials, @steps)
+    and @trials[@trials.size - 1].to == range.max_dm
+}
+
+pub spec fn is_unit_too_large(allowed: Allowance, range: Range, unit: Step) -> Bool {
+  range.min_dm < range.max_dm and unit.units > 2 * allowed.reach_at(range.min_dm)
+}
+
+// The rules for even steps don't get to the top of the range within max_trials.
+pub spec fn needs_too_many(allowed: Allowance, range: Range, unit: Step) -> Bool {
+  every grid: Grid {
+    if grid.is_even(allowed, range, unit) { grid.trials.size > allowed.goal.max_trials }
+  }
+}
+
 // A pulsar halfway between two trials has to be within reach of both.
 fn largest_unit(allowance: Allowance, dm: Dm) -> Dm {
   Dm.units(min(2 * allowance.reach_at(dm), longest_step.units))
@@ -21,38 +89,76 @@ fn largest_unit(allowance: Allowance, dm: Dm) -> Dm {
 fn widest_step(allowance: Allowance, unit: Step, dm: Dm) -> Step {
   require unit.units <= largest_unit(allowance, dm).units
 
+  claim result.units == widest_at(allowance, unit, dm)
+
   Step.units(largest_unit(allowance, dm).units / unit.units * unit.units)
 }
 
 pub fn place_evenly(allowance: Allowance, range: Range, unit: Step) -> Grid {
   require range.has_room_for_steps()
 
-  var from = range.min_dm, dm = range.min_dm
-  if dm == range.max_dm {
-    return Grid { trials: [Trial { from, dm, to: dm }], steps: [unit] }
+  claim if succeeds { result.is_even(allowance, range, unit) }
+
+  // Whatever those rules say, every pulsar is found, and every trial is round.
+  claim if succeeds { allowance.is_kept_by(result.trials, range) }
+  claim if succeeds {
+    every trial in result.trials { (trial.dm.units - range.min_dm.units) % unit.units == 0 }
   }
 
+  claim if succeeds { result.trials.size <= allowance.goal.max_trials }
+  claim if allowance.is_too_fine(range) {
+    fails TooFine
+  } else if is_unit_too_large(allowance, range, unit) {
+    fails UnitTooLarge(refused) and refused.largest.units == 2 * allowance.reach_at(range.min_dm)
+  } else if needs_too_many(allowance, range, unit) {
+    fails TooMany
+  } else {
+    succeeds
+  }
+
+  claim terminates
+
+  bottom = range.min_dm
   if allowance.leaves_no_room(range) { fail TooFine {} }
-  largest = largest_unit(allowance, dm)
-  if unit.units > largest.units { fail UnitTooLarge { largest } }
+  var step = unit
+  if bottom < range.max_dm {
+    largest = largest_unit(allowance, bottom)
+    if unit.units > largest.units { fail UnitTooLarge { largest } }
+    step = widest_step(allowance, unit, bottom)
+  }
 
   coarsener = Coarsener(allowance.goal, allowance.constant, allowance.band)
-  var trials = List<Trial>(), steps = List<Step>()
-  var step = widest_step(allowance, unit, dm), downsample = coarsener.downsample_at(from)
-  loop {
-    to = Dm.units(min(dm.units + step.units / 2, range.max_dm.units))
-    trials.push(Trial { from, dm, to })
-    steps.push(step)
-    if to == range.max_dm { return Grid { trials, steps } }
-    if trials.size == allowance.goal.max_trials { fail TooMany {} }
+  var trial = even_trial(bottom, bottom, step, range), downsample = coarsener.downsample_at(bottom)
+  var trials: List<Trial> = [trial], steps: List<Step> = [step]
+  while trial.to < range.max_dm {
+    invariant start_evenly(allowance, range, unit, trials, steps)
+    invariant trial == trials[trials.size - 1] and step == steps[steps.size - 1]
+    invariant downsample == sampling_of(allowance, trial)
+    invariant bottom <= trial.dm and trials.size <= allowance.goal.max_trials
+    decreases allowance.goal.max_trials - trials.size
 
-    from = to
-    dm = Dm.units(dm.units + step.units)
+    if trials.size == allowance.goal.max_trials {
+      proof none_is_shorter(allowance, range, unit, trials, steps)
+      fail TooMany {}
+    }
 
     // A new step starts a new batch. That's free where the sampling starts one anyway.
+    dm = Dm.units(trial.dm.units + step.units)
     widest = widest_step(allowance, unit, dm)
-    next_downsample = coarsener.downsample_at(from)
+    next_downsample = coarsener.downsample_at(trial.to)
     if next_downsample != downsample or 2 * widest.units >= 3 * step.units { step = widest }
     downsample = next_downsample
+
+    trial = even_trial(trial.to, dm, step, range)
+    trials.push(trial)
+    steps.push(step)
   }
+
+  proof all_are_sound(allowance, range, unit, trials, steps)
+  Grid { trials, steps }
+}
+
+// Its stretch ends halfway to the next trial, or at the top of the range.
+fn even_trial(from: Dm, dm: Dm, step: Step, range: Range) -> Trial {
+  Trial { from, dm, to: Dm.units(min(dm.units + step.units / 2, range.max_dm.units)) }
 }

@@ -1,0 +1,115 @@
+part of stepping
+
+// The rules leave no choice, so any two grids that follow them agree as far as both go.
+proof fn grids_agree(
+  allowed: Allowance,
+  range: Range,
+  unit: Step,
+  trials: [Trial],
+  steps: [Step],
+  other: Grid,
+  at: Int,
+) {
+  require start_evenly(allowed, range, unit, trials, steps)
+  require start_evenly(allowed, range, unit, other.trials, other.steps)
+  require 0 <= at < trials.size, at < other.trials.size
+
+  decreases at
+  claim trials[at] == other.trials[at] and steps[at] == other.steps[at]
+
+  if at > 0 {
+    grids_agree(allowed, range, unit, trials, steps, other, at - 1)
+  }
+}
+
+proof fn none_is_shorter(
+  allowed: Allowance,
+  range: Range,
+  unit: Step,
+  trials: [Trial],
+  steps: [Step],
+) {
+  require start_evenly(allowed, range, unit, trials, steps),
+    trials[trials.size - 1].to < range.max_dm
+
+  claim every other: Grid {
+    if other.is_even(allowed, range, unit) { other.trials.size > trials.size }
+  } by {
+    if other.is_even(allowed, range, unit) and other.trials.size <= trials.size {
+      grids_agree(allowed, range, unit, trials, steps, other, other.trials.size - 1)
+    }
+  }
+}
+
+// The trial is round, and both ends of its step are within reach.
+spec fn is_sound(allowed: Allowance, range: Range, unit: Step, trial: Trial, step: Step) -> Bool {
+  range.min_dm <= trial.from <= trial.dm
+    and trial.from <= range.max_dm
+    and trial.dm.units - trial.from.units <= allowed.reach_at(trial.from)
+    and (range.min_dm == range.max_dm or step.units <= 2 * allowed.reach_at(trial.dm))
+    and (trial.dm.units - range.min_dm.units) % unit.units == 0
+    and step.units % unit.units == 0
+}
+
+proof fn trial_is_sound(
+  allowed: Allowance,
+  range: Range,
+  unit: Step,
+  trials: [Trial],
+  steps: [Step],
+  at: Int,
+) {
+  require start_evenly(allowed, range, unit, trials, steps), 0 <= at < trials.size
+
+  decreases at
+  claim is_sound(allowed, range, unit, trials[at], steps[at])
+
+  if at > 0 {
+    trial_is_sound(allowed, range, unit, trials, steps, at - 1)
+    reach_never_shrinks(allowed, trials[at - 1].dm, trials[at].from)
+    reach_never_shrinks(allowed, trials[at - 1].dm, trials[at].dm)
+    multiples_add(trials[at - 1].dm.units - range.min_dm.units, steps[at - 1].units, unit.units)
+  }
+}
+
+proof fn multiples_add(a: Int, b: Int, unit: Int) {
+  require a >= 0, b >= 0, unit > 0, a % unit == 0, b % unit == 0
+
+  claim (a + b) % unit == 0
+}
+
+proof fn reach_never_shrinks(allowed: Allowance, low: Dm, high: Dm) {
+  require low <= high
+
+  claim allowed.reach_at(low) <= allowed.reach_at(high)
+}
+
+proof fn sound_trial_covers(
+  allowed: Allowance,
+  range: Range,
+  unit: Step,
+  trial: Trial,
+  step: Step,
+) {
+  require is_sound(allowed, range, unit, trial, step)
+  require trial.to.units == min(trial.dm.units + step.units / 2, range.max_dm.units)
+
+  claim allowed.covers(trial)
+}
+
+proof fn all_are_sound(
+  allowed: Allowance,
+  range: Range,
+  unit: Step,
+  trials: [Trial],
+  steps: [Step],
+) {
+  require start_evenly(allowed, range, unit, trials, steps)
+
+  claim every at, trial in trials {
+    allowed.covers(trial) and (trial.dm.units - range.min_dm.units) % unit.units == 0
+  } by {
+    trial_is_sound(allowed, range, unit, trials, steps, at)
+    sound_trial_covers(allowed, range, unit, trial, steps[at])
+  }
+}
