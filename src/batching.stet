@@ -51,10 +51,30 @@ spec fn is_coarsest(settings: Settings, band: Band, trials: [Trial], batch: Batc
   }
 }
 
-// There's no next trial, or it has another sampling, or it wouldn't fit.
-spec fn is_full(settings: Settings, band: Band, trials: [Trial], batch: Batch) -> Bool {
+// Each of the batch's trials takes the batch's step. Uneven trials and their batches have none.
+spec fn has_one_step(steps: [Step], batch: Batch) -> Bool {
+  every at in batch.start..batch.end { steps.get(at) == batch.step }
+}
+
+// A tool that's given the batch's first DM, its step and its count tries exactly its trials.
+spec fn is_regular(trials: [Trial], batch: Batch) -> Bool {
+  step = batch.step else return false
+  batch.start < batch.end <= trials.size and every at in batch.start..batch.end {
+    trials[at].dm.units == trials[batch.start].dm.units + (at - batch.start) * step.units
+  }
+}
+
+// There's no next trial, or it has another sampling or step, or it wouldn't fit.
+spec fn is_full(
+  settings: Settings,
+  band: Band,
+  trials: [Trial],
+  steps: [Step],
+  batch: Batch,
+) -> Bool {
   next = trials.get(batch.end) else return true
   downsample_for(settings, band, next) != batch.downsample
+    or steps.get(batch.end) != batch.step
     or batch_bytes(settings, band, batch.end + 1 - batch.start, next.dm, batch.downsample)
       > settings.memory.batch_mib * 1024 * 1024
 }
@@ -87,7 +107,8 @@ fn group(settings: Settings, band: Band, trials: [Trial], steps: [Step]) -> List
     every batch in result {
       fits(settings, band, trials, batch)
         and is_coarsest(settings, band, trials, batch)
-        and is_full(settings, band, trials, batch)
+        and has_one_step(steps, batch)
+        and is_full(settings, band, trials, steps, batch)
     }
   }
 
@@ -129,7 +150,8 @@ fn longest_batch(
     batch.start == start
       and fits(settings, band, trials, batch)
       and is_coarsest(settings, band, trials, batch)
-      and is_full(settings, band, trials, batch)
+      and has_one_step(steps, batch)
+      and is_full(settings, band, trials, steps, batch)
       and each_fits_alone(settings, band, trials[start..batch.end], settings.memory.batch_mib)
   } else {
     not each_fits_alone(settings, band, trials, settings.memory.batch_mib)

@@ -32,6 +32,15 @@ spec fn is_observation_too_short(settings: Settings, band: Band) -> Bool {
   not sweeps_within(settings.constants.dispersion, band, settings.range.max_dm.units, observation)
 }
 
+spec fn is_unit_too_large(allowed: Allowance, range: Range) -> Bool {
+  allowed.goal.step_unit is some(unit) and stepping.is_unit_too_large(allowed, range, unit)
+}
+
+spec fn needs_too_many(allowed: Allowance, range: Range) -> Bool {
+  unit = allowed.goal.step_unit else return allowed.needs_too_many(range)
+  stepping.needs_too_many(allowed, range, unit)
+}
+
 // Why a band can't be planned.
 pub type Refusal =
   | observation_too_short
@@ -80,10 +89,7 @@ pub fn plan_band(settings: Settings, band: Band) -> Plan {
   }
 
   claim if succeeds {
-    every batch in result.batches {
-      is_coarsest(settings, band, result.trials, batch)
-        and is_full(settings, band, result.trials, batch)
-    }
+    every batch in result.batches { is_coarsest(settings, band, result.trials, batch) }
   }
 
   // No pulsar loses more to its batch's coarsening than the goal allows.
@@ -96,16 +102,44 @@ pub fn plan_band(settings: Settings, band: Band) -> Plan {
   }
 
   claim if succeeds { result.trials.size <= settings.goal.max_trials }
-  claim if succeeds {
-    result.trials[0].dm == settings.range.min_dm
-      and every trial in result.trials { trial.dm <= settings.range.max_dm }
-  }
+  claim if succeeds { result.trials[0].dm == settings.range.min_dm }
 
   spec allowed = Allowance(settings.goal, settings.constants.dispersion, band)
   claim if succeeds {
-    every trial in result.trials {
-      allowed.covers(trial) and allowed.is_stretched(trial, settings.range)
+    every trial in result.trials { allowed.covers(trial) }
+  }
+
+  claim if succeeds {
+    place(allowed, settings.range) returns grid
+      and result.trials == grid.trials
+      and (if settings.goal.step_unit is some(unit) {
+        grid.is_even(allowed, settings.range, unit)
+      } else {
+        grid.steps.is_empty()
+      })
+      and every batch in result.batches {
+        has_one_step(grid.steps, batch)
+          and is_full(settings, band, result.trials, grid.steps, batch)
+      }
+  }
+
+  claim if succeeds and settings.goal.step_unit is none {
+    result.uneven_count is none and every trial in result.trials {
+      trial.dm <= trial.to <= settings.range.max_dm and allowed.is_stretched(trial, settings.range)
     }
+  }
+
+  // With a unit, no batch has to be regridded, and every trial is round.
+  claim if succeeds and settings.goal.step_unit is some(unit) {
+    (every batch in result.batches { is_regular(result.trials, batch) })
+      and every trial in result.trials {
+        (trial.dm.units - settings.range.min_dm.units) % unit.units == 0
+      }
+  }
+
+  claim if succeeds and settings.goal.step_unit is not none {
+    spacing.place_trials(allowed, settings.range) returns uneven
+      and result.uneven_count == uneven.size
   }
 
   // Whatever its DM, a pulsar in the range has a trial that finds it.
@@ -122,18 +156,21 @@ pub fn plan_band(settings: Settings, band: Band) -> Plan {
     }
   }
 
-  // A band is refused for these four reasons alone, and the refusal names the first that applies.
+  // A band is refused for these five reasons alone, and the refusal names the first that applies.
   spec is_too_short = is_observation_too_short(settings, band)
   spec is_too_fine = allowed.is_too_fine(settings.range)
   claim if is_too_short {
     fails :observation_too_short
   } else if is_too_fine {
     fails :allowance_too_fine
-  } else if allowed.needs_too_many(settings.range) {
+  } else if is_unit_too_large(allowed, settings.range) {
+    fails :unit_too_large(largest) and largest.units == 2 * allowed.reach_at(settings.range.min_dm)
+  } else if needs_too_many(allowed, settings.range) {
     fails :too_many_trials(limit) and limit == settings.goal.max_trials
   } else {
-    spacing.place_trials(allowed, settings.range) returns placed
-      and (succeeds or fails :needs_memory(needed) and lacks_memory(settings, band, placed, needed))
+    place(allowed, settings.range) returns grid
+      and (succeeds
+        or fails :needs_memory(needed) and lacks_memory(settings, band, grid.trials, needed))
   }
 
   claim if succeeds {
@@ -184,7 +221,12 @@ pub fn plan_band(settings: Settings, band: Band) -> Plan {
 
   var uneven_count: Size? = none
   if settings.goal.step_unit is not none {
+    prove every batch in batches { is_regular(trials, batch) } by {
+      one_step_is_regular(trials, steps, batch)
+    }
+
     // The even trials keep the allowance within max_trials, so the uneven ones can't be refused.
+    prove not allowance.is_too_fine(settings.range) and not allowance.needs_too_many(settings.range)
     uneven = spacing.place_trials(allowance, settings.range) catch _ {
       panic("even trials are never fewer")
     }
@@ -193,6 +235,16 @@ pub fn plan_band(settings: Settings, band: Band) -> Plan {
   }
 
   Plan { settings, band, trials, batches, uneven_count }
+}
+
+// However much memory is stated, the same DMs are tried.
+pub proof fn memory_moves_no_trial(settings: Settings, other: Settings, band: Band) {
+  require other.range == settings.range, other.goal == settings.goal
+  require other.constants.dispersion == settings.constants.dispersion
+
+  claim if plan_band(settings, band) returns plan and plan_band(other, band) returns other_plan {
+    plan.trials == other_plan.trials
+  }
 }
 
 // This isn't told the memory, so that can't change which DMs are tried.

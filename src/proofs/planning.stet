@@ -42,3 +42,19 @@ proof fn one_trial_needs_least(estimator: Estimator, count: Int, dm: Dm, downsam
   claim batch_bytes(estimator.settings, estimator.band, 1, dm, downsample)
     <= batch_bytes(estimator.settings, estimator.band, count, dm, downsample)
 }
+
+proof fn one_step_is_regular(trials: [Trial], steps: [Step], batch: Batch) {
+  require batch.start < batch.end <= trials.size, steps.size == trials.size
+  require every i in 1..trials.size {
+    trials[i].dm.units == trials[i - 1].dm.units + steps[i - 1].units
+  }
+
+  require has_one_step(steps, batch)
+
+  decreases batch.end
+  claim is_regular(trials, batch)
+
+  if batch.start + 1 < batch.end {
+    one_step_is_regular(trials, steps, Batch { ..batch, end: batch.end - 1 })
+  }
+}
