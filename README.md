@@ -14,8 +14,9 @@ name a new one inside it. Each band is planned on its own.
 | File | What it holds |
 |-|-|
 | `summary.txt` | The printed table. "Worst loss" is what spacing and coarsening together cost the worst-placed pulsar. If a pulse at `max_dm` takes more than a tenth of the observation to cross a band, a line below that band's table says what this costs. |
-| `BAND/batch-001.job.json` | A batch's part of the range, its trial DMs, its downsampling and its memory. |
+| `BAND/batch-001.job.json` | A batch's part of the range, its trial DMs, its downsampling and its memory. With `step_unit`, also its `first_dm`, `step` and `count`. |
 | `BAND/batch-001.shifts.csv` | A row for each trial, and a column for each channel. `ch0` is the highest frequency. A shift is how many downsampled samples that channel's center lags behind `ch0`'s. |
+| `BAND/steps.csv` | Only with `step_unit`. A row for each batch, with its first DM, step, count and downsampling. |
 | `BAND/sensitivity.svg` | A chart of the signal that's kept, what the plan sacrifices, and where the blur comes from. The first panel shows the signal that's lost crossing the band, at the DM of each pulsar that's plotted. |
 
 The exit code is 1 if a band can't be planned, 2 for bad settings or options, 3 if the folder
@@ -34,12 +35,40 @@ decimal places, and percentages two.
 | `goal.sampling_loss_percent` | How much signal-to-noise coarser sampling may cost. With 0, it's never coarsened. |
 | `goal.max_downsample` | Optional. The largest factor to coarsen by. Factors are powers of two. |
 | `goal.max_trials` | Optional, from 1 to 1,000,000,000, and 1,000,000 if it's left out. A band that needs more trials is refused, and never thinned. |
+| `goal.step_unit` | Optional, a DM from 0.000001 to 1,000. Makes each batch's steps even, and a whole number of this unit. With it, `max_dm` may be 999,000 at most. |
 | `constants.dispersion` | K, in s·MHz²·cm³/pc, such as 4148.808. |
 | `constants.scattering` | Optional, and only charted. log τ = `a` + `b` log DM + `c` (log DM)² − `frequency_index` log f, in ms and GHz. |
 | `memory.batch_mib` | The memory that one batch may use. |
 | `memory.bytes_per_sample` | Optional, and 4 if it's left out. The size of a sample of the input. |
 | `memory.series_bytes_per_sample` | Optional. The size of a sample of the summed time series, from 1 to 16. Most searches sum into floats, so if it's left out, it's the larger of 4 and `bytes_per_sample`. |
 | `bands` | Each has a `name`, its outer edges `low_mhz` and `high_mhz`, its number of `channels`, its `sample_us` and its `observation_s`. |
+
+## Even steps
+Common dedispersion tools take a first DM, a step and a count. To plan for one, add a unit to the
+goal, and don't regrid by hand:
+
+    "goal": { "step_unit": 0.01, "pulse_width_us": 500, … }
+
+Then give the tool each row of `BAND/steps.csv`. For the example's first band, with `batch_mib` raised
+to 65536, those are:
+
+    batch,first_dm,step,count,downsample
+    1,0.000000,0.220000,2560,2
+    2,563.200000,0.330000,259,2
+    3,648.670000,0.380000,853,4
+    4,972.810000,0.570000,49,4
+
+A step is the most whole units that the allowance permits, up to a DM of 1,000. It's kept until the
+downsampling changes, or a step 1.5 times as long would fit. Trials are counted from `min_dm`, so
+choose a round one, and the last may lie above `max_dm`. NOTES.md has the exact rules.
+
+The summary shows each batch's first DM and step, and what evenness costs. That band has 3,721 trials,
+and ends with:
+
+    Without step_unit, this band would have 3,313 trials.
+
+If not even one unit fits at `min_dm`, the band is refused, and the message names the largest unit
+that would do.
 
 ## Formulas
     sweep          = K · (1/low² − 1/high²)
@@ -56,9 +85,9 @@ cross the band can't be searched. No choice of trials avoids that loss, so it de
 isn't part of "worst loss". Memory holds each trial's time series and shifts, and one window on the
 input.
 
-Planning takes about 25 bytes for each trial, and stops at `max_trials`. The summary takes about 500
-for each batch. The tables take about 5 bytes of disk for each trial and channel, so if you raise
-`max_trials`, try it without `--out` first.
+Planning takes about 25 bytes for each trial, or twice that with `step_unit`, and stops at
+`max_trials`. The summary takes about 500 for each batch. The tables take about 5 bytes of disk for
+each trial and channel, so if you raise `max_trials`, try it without `--out` first.
 
 ## What's proved, and what's only tested
 The claims are about your settings and the formulas above, in exact fractions, with DMs counted in
@@ -66,30 +95,41 @@ millionths. Most are on `plan_band`, in src/planning.stet.
 
 Proved, of every plan that's made:
 - The batches run from `min_dm` to `max_dm`, and each begins exactly where the one before it ends.
-- Each trial is in exactly one batch, and no two trials have the same DM. The first is at `min_dm`,
-  and none is above `max_dm`.
+- Each trial is in exactly one batch, and no two trials have the same DM. The first is at `min_dm`.
+- How much memory you state never changes which DMs are tried.
 - There are no more than `max_trials` trials. The rest of this list holds whatever that limit is, so
   it never thins or shortens a plan.
 - Every DM in the range has a trial that blurs it by no more than the allowance, and that trial is in
   the batch whose part of the range holds the DM.
-- No trial but the first, or one at `max_dm`, could be a millionth higher and still cover the bottom
-  of its part of the range, and each part reaches as high as the allowance permits. Parts end on
-  whole millionths, so a step may still be slightly narrower than it could be.
 - Coarsening costs no pulsar in a batch's part of the range more than `sampling_loss_percent`. A
   trial's factor is doubled until one more doubling would cost its lowest pulsar too much, pass
   `max_downsample`, or make a sample longer than the observation.
 - A batch's memory is what the formula gives for the largest shift in its table, with the input and
   the series each at its own size, and is no more than `batch_mib`. No batch has room for the next
-  trial, if that has the same sampling.
+  trial, if that has the same sampling and, with `step_unit`, the same step.
 - Shifts are whole samples, and never decrease toward lower frequencies. Each is the nearest to
   K · DM · (1/f² − 1/f₀²), at the exact centers of its channel and of `ch0`. The one exception is a
   delay that's short of a half sample by up to a femtosecond for each unit of DM, which may round up.
 
-Also proved:
-- A band is refused exactly when one of the four reasons in NOTES.md holds, and for the first that
-  does. The memory that a refusal names is the least that would do.
+Proved without `step_unit`:
+- No trial is above `max_dm`.
+- No trial but the first, or one at `max_dm`, could be a millionth higher and still cover the bottom
+  of its part of the range, and each part reaches as high as the allowance permits. Parts end on
+  whole millionths, so a step may still be slightly narrower than it could be.
 - A band is only refused for its trials if no placing of `max_trials` or fewer, with the first at
   `min_dm` and parts that end on whole millionths, could keep the allowance over the range.
+
+Proved with `step_unit`:
+- A batch's first DM, step and count give exactly its trials, and each trial is a whole number of
+  units above `min_dm`.
+- The trials, their steps and their parts of the range are the ones that NOTES.md's rules give. A band
+  is only refused for its trials if those rules give more than `max_trials`.
+- The unit that a refusal names is the largest that fits at `min_dm`, or 0 if none does.
+- The number of trials that the band would have without the unit comes from placing them.
+
+Also proved:
+- A band is refused exactly when one of the five reasons in NOTES.md holds, and for the first that
+  does. The memory that a refusal names is the least that would do.
 - Whether crossing the band takes more than a tenth of the observation is decided exactly.
 - Planning ends, and its own arithmetic never overflows. Its time and memory aren't proved. That a
   refusal for too many trials is quick is only tested.
@@ -97,8 +137,8 @@ Also proved:
   to replace one, and never after a band has been refused.
 
 Where the proofs stop:
-- They end at the plan and its rows of shifts. That the files and the summary say the same is only
-  tested, and so is reading the settings.
+- They end at the plan and its rows of shifts. That the files, including `steps.csv`, and the summary
+  say the same is only tested, and so is reading the settings.
 - "Worst loss", the figures for crossing the band and the chart are worked out in floats, and are only
   tested. So is the rule that the chart never counts the crossing time as kept. They decide nothing.
 - That the folder is whole or absent, and leaves your files alone, is tested with Ctrl-C, simulated
@@ -107,6 +147,6 @@ Where the proofs stop:
 - src/dispersion.stet checks at run time that it never divides by zero and that each channel's lag is
   in range. That those checks, and the big-integer library, never stop the program is only tested.
 
-test/audit.py runs the built program on the example and 280 generated surveys, some on either side
-of each refusal. It compares the refusals, jobs, shifts, summary and every point of the charts with
-test/model.py, which shares no code with the program.
+test/audit.py runs the built program on the example and 520 generated surveys, 240 of them with a
+unit, and some on either side of each refusal. It compares the refusals, jobs, steps, shifts, summary
+and every point of the charts with test/model.py, which shares no code with the program.
