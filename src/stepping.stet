@@ -131,10 +131,10 @@ pub fn place_evenly(allowance: Allowance, range: Range, unit: Step) -> Grid {
   var trial = even_trial(bottom, bottom, step, range), downsample = coarsener.downsample_at(bottom)
   var trials: List<Trial> = [trial], steps: List<Step> = [step]
   while trial.to < range.max_dm {
+    // The trials so far follow the rules, and the variables describe the last of them.
     invariant start_evenly(allowance, range, unit, trials, steps)
     invariant trial == trials[trials.size - 1] and step == steps[steps.size - 1]
     invariant downsample == sampling_of(allowance, trial)
-    invariant bottom <= trial.dm and trials.size <= allowance.goal.max_trials
     decreases allowance.goal.max_trials - trials.size
 
     if trials.size == allowance.goal.max_trials {

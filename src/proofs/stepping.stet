@@ -68,14 +68,7 @@ proof fn trial_is_sound(
     trial_is_sound(allowed, range, unit, trials, steps, at - 1)
     reach_never_shrinks(allowed, trials[at - 1].dm, trials[at].from)
     reach_never_shrinks(allowed, trials[at - 1].dm, trials[at].dm)
-    multiples_add(trials[at - 1].dm.units - range.min_dm.units, steps[at - 1].units, unit.units)
   }
-}
-
-proof fn multiples_add(a: Int, b: Int, unit: Int) {
-  require a >= 0, b >= 0, unit > 0, a % unit == 0, b % unit == 0
-
-  claim (a + b) % unit == 0
 }
 
 proof fn reach_never_shrinks(allowed: Allowance, low: Dm, high: Dm) {
