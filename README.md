@@ -58,7 +58,7 @@ to 65536, those are:
     3,648.670000,0.380000,853,4
     4,972.810000,0.570000,49,4
 
-A step is the most whole units that the allowance permits, up to a DM of 1,000. It's kept until the
+A step is the most whole units that the allowance permits, and 1,000 at most. It's kept until the
 downsampling changes, or a step 1.5 times as long would fit. Trials are counted from `min_dm`, so
 choose a round one, and the last may lie above `max_dm`. NOTES.md has the exact rules.
 
@@ -125,7 +125,7 @@ Proved with `step_unit`:
 - The trials, their steps and their parts of the range are the ones that NOTES.md's rules give. A band
   is only refused for its trials if those rules give more than `max_trials`.
 - The unit that a refusal names is the largest that fits at `min_dm`, or 0 if none does.
-- The number of trials that the band would have without the unit comes from placing them.
+- The number of trials that the band would have without the unit is that of the uneven placing above.
 
 Also proved:
 - A band is refused exactly when one of the five reasons in NOTES.md holds, and for the first that
