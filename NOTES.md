@@ -1,11 +1,12 @@
 # Notes
 
 ## Open questions
-- **What should the refusal say when no `step_unit` would do?** The reach at `min_dm` can be 0 without
-  the allowance being too fine, if `spacing_blur_percent` permits an error of 0.000001 from one
-  millionth higher. The largest unit is then 0.000000, which can't be set. The band is refused for
-  `step_unit` with that figure, and the message adds that `spacing_blur_us` has to rise. The
-  alternative is to call the allowance too fine.
+- **What should `balance_batches` do where equal shares wouldn't fit in memory?** Higher DMs need a
+  longer window on the input, so a run's later batches may hold fewer trials than its earlier ones.
+  If memory cuts a run into 5, 3 and 1, the last batch may have no room for 3. Rule 5 outranks the
+  sharing, and rule 13 allows neither a refusal nor another batch. So that run stays as it is without
+  balancing, with no message, and the band's other runs are still shared. The alternative is to make
+  it as nearly equal as memory allows.
 
 ## Rules that always hold
 1. The batches cover the range that I asked for, with no gap and no overlap.
@@ -24,6 +25,8 @@
 10. With `step_unit`, a batch's first DM, step and count give exactly its trials, each a whole number
     of units above `min_dm`.
 11. How much memory I state never changes which DMs are tried.
+12. Balancing never changes which DMs are tried, or any trial's downsampling or step.
+13. A band that's planned without balancing is also planned with it, in the same number of batches.
 
 ## Other rules
 - The first trial is at `min_dm` itself, since searchers look at DM 0 for interference. Without
@@ -46,6 +49,11 @@
     it would have without the unit. That number takes no account of memory.
 - A batch has one downsampling factor, and with `step_unit`, one step. A coarsened sample is never
   longer than the observation.
+- Each batch takes as many trials as fit in memory. Then, with `balance_batches`:
+  - A run is all the neighboring batches of a band that have the same downsampling and step. It keeps
+    its trials, in order, and its number of batches.
+  - Its trials are shared equally, and the earliest batches take one more each if some are left over.
+  - If any of those shares wouldn't fit in memory, the whole run stays as it was.
 - A delay of exactly half a sample rounds up. So may one that's short of that by up to a femtosecond
   for each unit of DM.
 - A band is refused if a pulse at `max_dm` takes longer than the observation to cross it, if the
@@ -53,6 +61,8 @@
   goes above `min_dm` and not even one `step_unit` fits there, if it needs more than `max_trials`
   trials (even ones, with a unit), or if one trial doesn't fit in memory. The first of those that
   applies is reported, and nothing is written for any band.
+- Where no unit would do, though the allowance isn't too fine, the band is refused for `step_unit`
+  with 0.000000, and the message adds that `spacing_blur_us` has to rise.
 - Refusing a band for its trials takes at most about the time and memory of planning `max_trials` of
   them, however many it would need.
 - The signal that's lost crossing the band is only in the chart's first panel, and has no part in
@@ -63,7 +73,7 @@
 - An unknown setting, or a number with too many decimal places, is refused and never ignored or
   rounded. src/survey.stet has each number's range.
 - `step_unit`, `series_bytes_per_sample` or `scattering` may be `null`, which is the same as leaving
-  it out.
+  it out. `balance_batches` may only be `true` or `false`.
 - Band names are letters, digits, `-` and `_`, and must differ by more than case.
 - The folder that's to hold `--out` must exist. `--out` itself is refused if it does, even if it's
   empty, since the plan could only appear there whole by replacing it.
