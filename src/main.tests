@@ -429,6 +429,153 @@ test "a range that's too high for a unit exits with 2" with scenarios {
   })
 }
 
+fn with_balance(settings: Str, value: Str = "true") -> Text {
+  settings.replace(`"goal": {`, `"goal": { "balance_batches": ` + value + ",")
+}
+
+// A survey of one band from DM 0, whose trials are 0.02 apart and need 2.3 MiB each.
+fn few_trials(max_dm: Str, batch_mib: Int) -> Text {
+  """
+    \{
+      "range": \{ "min_dm": 0, "max_dm": {max_dm} },
+      "goal": \{ "pulse_width_us": 5000, "spacing_blur_us": 3000, "sampling_loss_percent": 0 },
+      "constants": \{ "dispersion": 4000 },
+      "memory": \{ "batch_mib": {batch_mib} },
+      "bands": [\{ "name": "low", "low_mhz": 100, "high_mhz": 200, "channels": 16,
+        "sample_us": 100, "observation_s": 60 }]
+    }
+    """
+}
+
+test "balancing shares the trials of each step between its batches" with scenarios {
+  with_settings(
+    with_balance(with_unit(l_band(1000, `"batch_mib": 4096`, `, "spacing_blur_percent": 30`))),
+    () => {
+      stdout = """
+        l-band: 3,721 trials in 16 batches, over 1182 to 1582 MHz
+        batch     from DM        to DM  trials    first DM      step  downsample   MiB  worst loss
+            1    0.000000    51.150000     233    0.000000  0.220000           2  3754        4.0%
+            2   51.150000   102.410000     233   51.260000  0.220000           2  3756        3.9%
+            3  102.410000   153.670000     233  102.520000  0.220000           2  3758        3.7%
+            4  153.670000   204.930000     233  153.780000  0.220000           2  3760        3.5%
+            5  204.930000   256.190000     233  205.040000  0.220000           2  3762        3.2%
+            6  256.190000   307.450000     233  256.300000  0.220000           2  3764        2.9%
+            7  307.450000   358.710000     233  307.560000  0.220000           2  3766        2.6%
+            8  358.710000   409.970000     233  358.820000  0.220000           2  3768        2.3%
+            9  409.970000   461.010000     232  410.080000  0.220000           2  3754        2.0%
+           10  461.010000   512.050000     232  461.120000  0.220000           2  3756        1.8%
+           11  512.050000   563.090000     232  512.160000  0.220000           2  3758        1.6%
+           12  563.090000   605.935000     130  563.200000  0.330000           2  2118        2.2%
+           13  605.935000   648.505000     129  606.100000  0.330000           2  2103        2.0%
+           14  648.505000   810.740000     427  648.670000  0.380000           4  3456        4.4%
+           15  810.740000   972.620000     426  810.930000  0.380000           4  3451        3.2%
+           16  972.620000  1000.000000      49  972.810000  0.570000           4   415        3.3%
+        Without step_unit, this band would have 3,313 trials.
+
+        """
+      expect run_command("survey.json") == CommandResult { stdout }
+    },
+  )
+}
+
+test "without a unit, it shares those of each sampling, in each band" with scenarios {
+  with_settings(with_balance(example), () => {
+    stdout = """
+      l-band: 3,313 trials in 13 batches, over 1182 to 1582 MHz
+      batch     from DM        to DM  trials  widest step  downsample   MiB  worst loss
+          1    0.000000    53.399115     234     0.228690           2  3770        4.1%
+          2   53.399115   106.912575     234     0.228690           2  3772        4.0%
+          3  106.912575   160.426035     234     0.228690           2  3775        3.8%
+          4  160.426035   213.939495     234     0.228690           2  3777        3.6%
+          5  213.939495   267.452955     234     0.228690           2  3779        3.2%
+          6  267.452955   320.966415     234     0.228690           2  3781        2.9%
+          7  320.966415   374.479875     234     0.228690           2  3783        2.6%
+          8  374.479875   429.873607     234     0.251730           2  3785        2.3%
+          9  429.873607   493.044834     234     0.288724           2  3788        2.2%
+         10  493.044834   565.499291     234     0.331152           2  3791        2.2%
+         11  565.499291   648.601199     234     0.379816           2  3794        2.2%
+         12  648.601199   805.621792     370     0.471766           4  2997        4.4%
+         13  805.621792  1000.000000     369     0.585634           4  2993        3.8%
+
+      uhf: 2,983 trials in 8 batches, over 720 to 920 MHz
+      batch     from DM        to DM  trials  widest step  downsample   MiB  worst loss
+          1    0.000000    17.943415     186     0.096730           1  2601        2.0%
+          2   17.943415    35.935195     186     0.096730           1  2602        1.9%
+          3   35.935195    74.143545     395     0.096730           2  2764        4.5%
+          4   74.143545   118.306242     394     0.138476           2  2758        3.1%
+          5  118.306242   187.727712     394     0.219734           2  2761        2.6%
+          6  187.727712   413.572983     674     0.484088           4  2365        4.5%
+          7  413.572983   844.297485     609     0.988252           8  1074        4.8%
+          8  844.297485  1000.000000     145     1.169916          16   132        4.8%
+
+      """
+    expect run_command("survey.json") == CommandResult { stdout }
+  })
+}
+
+test "the earliest batches take the trials that are left over" with scenarios {
+  with_settings(with_balance(few_trials("0.19", 8)), () => {
+    stdout = """
+      low: 10 trials in 4 batches, over 100 to 200 MHz
+      batch   from DM     to DM  trials  widest step  downsample  MiB  worst loss
+          1  0.000000  0.050000       3     0.020000           1    7        7.4%
+          2  0.050000  0.110000       3     0.020000           1    7        7.2%
+          3  0.110000  0.150000       2     0.020000           1    5        6.5%
+          4  0.150000  0.190000       2     0.020000           1    5        5.9%
+
+      """
+    expect run_command("survey.json") == CommandResult { stdout }
+  })
+}
+
+test "with balance_batches false, batches are as full as before" with scenarios {
+  with_settings(with_balance(few_trials("0.19", 8), "false"), () => {
+    stdout = """
+      low: 10 trials in 4 batches, over 100 to 200 MHz
+      batch   from DM     to DM  trials  widest step  downsample  MiB  worst loss
+          1  0.000000  0.050000       3     0.020000           1    7        7.4%
+          2  0.050000  0.110000       3     0.020000           1    7        7.2%
+          3  0.110000  0.170000       3     0.020000           1    7        6.5%
+          4  0.170000  0.190000       1     0.020000           1    3        5.5%
+
+      """
+    expect run_command("survey.json") == CommandResult { stdout }
+  })
+}
+
+test "trials that divide exactly make equal batches" with scenarios {
+  with_settings(with_balance(with_unit(few_trials("0.17", 10))), () => {
+    stdout = """
+      low: 9 trials in 3 batches, over 100 to 200 MHz
+      batch   from DM     to DM  trials  first DM      step  downsample  MiB  worst loss
+          1  0.000000  0.050000       3  0.000000  0.020000           1    7        7.4%
+          2  0.050000  0.110000       3  0.060000  0.020000           1    7        7.2%
+          3  0.110000  0.170000       3  0.120000  0.020000           1    7        6.5%
+      Without step_unit, this band would have 9 trials.
+
+      """
+    expect run_command("survey.json") == CommandResult { stdout }
+  })
+}
+
+test "a run of one batch stays as it is" with scenarios {
+  with_settings(with_balance(few_trials("0.05", 8)), () => {
+    stdout = """
+      low: 3 trials in 1 batch, over 100 to 200 MHz
+      batch   from DM     to DM  trials  widest step  downsample  MiB  worst loss
+          1  0.000000  0.050000       3     0.020000           1    7        7.4%
+
+      """
+    expect run_command("survey.json") == CommandResult { stdout }
+  })
+}
+
+test "any other value for balance_batches exits with 2" with scenarios {
+  with_settings(with_balance(few_trials("0.19", 8), `"yes"`), () => {
+    expect run_command("survey.json") == refusal(2, `"goal.balance_batches": must be true or false`)
+  })
+}
+
 test "if a later band is refused, nothing is printed or written for the others" with scenarios {
   with_settings(example.replace(`"observation_s": 300`, `"observation_s": 3`), () => {
     expect run_command("survey.json --out plan") == refusal(
@@ -522,6 +669,25 @@ test "with a unit, each band has a table of its steps" with scenarios {
       4,972.810000,0.570000,49,4
 
       """
+  })
+}
+
+test "a balanced batch's files describe the trials that it now has" with scenarios {
+  with_settings(with_balance(with_unit(few_trials("0.19", 8))), () => {
+    expect run_command("survey.json --out plan").exit_code == 0
+    expect read_file("plan/low/steps.csv") == """
+      batch,first_dm,step,count,downsample
+      1,0.000000,0.020000,3,1
+      2,0.060000,0.020000,3,1
+      3,0.120000,0.020000,2,1
+      4,0.160000,0.020000,2,1
+
+      """
+    expect read_file("plan/low/batch-004.job.json") is some(job)
+      and job.contains(`"from_dm": 0.150000,`)
+      and job.contains(`"count": 2,`)
+    expect read_file("plan/low/batch-004.shifts.csv") is some(shifts)
+      and shifts.lines().map(row => "{row.cut(',').0}") == ["dm", "0.160000", "0.180000"]
   })
 }
 

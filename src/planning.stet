@@ -1,7 +1,7 @@
 // Plans one band: places its trials, and groups them into batches that fit in memory.
 must only panic explicitly
 
-part batching, proofs/planning
+part balancing, batching, proofs/planning
 
 import ./blur { Smearing }
 import ./crossing { Crossing }
@@ -119,7 +119,8 @@ pub fn plan_band(settings: Settings, band: Band) -> Plan {
       })
       and every batch in result.batches {
         has_one_step(grid.steps, batch)
-          and is_full(settings, band, result.trials, grid.steps, batch)
+          and (settings.goal.balance_batches
+            or is_full(settings, band, result.trials, grid.steps, batch))
       }
   }
 
@@ -194,7 +195,11 @@ pub fn plan_band(settings: Settings, band: Band) -> Plan {
     spacing.some_trial_finds(allowance, trials, settings.range, pulsar)
   }
 
-  batches = group(settings, band, trials, steps)
+  var batches = group(settings, band, trials, steps)
+  if settings.goal.balance_batches {
+    batches = balance(Estimator(settings, band), trials, batches)
+  }
+
   prove every batch in batches { has_room_for_shifts(settings, band, trials, batch) } by {
     last_trial_shifts_most(settings, band, trials, batch)
   }

@@ -139,6 +139,61 @@ test "a batch's first DM, step and count give its trials, whatever the memory" (
   expect dms == roomy.trials.map(trial => trial.dm.units)
 }
 
+fn with_balance(settings: Settings) -> Settings {
+  Settings { ..settings, goal: Goal { ..settings.goal, balance_batches: true } }
+}
+
+// With so many channels, the window takes most of the memory at high DMs.
+fn many_channels() -> Band { Band { ..octave(), channels: 1000 } }
+
+fn counts(settings: Settings) -> List<Int> {
+  plan_band(settings, many_channels()).batches.map(batch => batch.end - batch.start)
+}
+
+test "a run whose shares wouldn't fit in memory stays as it is, and the next is still shared" {
+  // The trials are 20 apart, and are coarsened from DM 240. Four that end at 220 need 40.4 MiB.
+  goal = Goal { ..plain_goal(), spacing_blur_us: 30_000, sampling_loss_percent: 1 }
+  expect counts(octave_settings(goal, 400, 40)) == [6, 4, 2, 8, 1]
+  expect counts(with_balance(octave_settings(goal, 400, 40))) == [6, 4, 2, 5, 4]
+  expect counts(with_balance(octave_settings(goal, 400, 41))) == [4, 4, 4, 9]
+}
+
+type HighDm = Dm where it <= 400
+type TightMemory = Int where 20 <= it <= 60
+
+test "balancing changes no trial, adds no batch or refusal, and never overfills a batch" (
+  max_dm: HighDm,
+  sampling_loss_percent: LossPercent,
+  step_unit: SmallUnit?,
+  batch_mib: TightMemory,
+) {
+  goal = Goal {
+    ..plain_goal(),
+    spacing_blur_us: 3000,
+    spacing_blur_percent: 1000,
+    sampling_loss_percent,
+    step_unit,
+  }
+
+  settings = octave_settings(goal, max_dm, batch_mib)
+  full = plan_band(settings, many_channels()) catch refusal {
+    expect plan_band(with_balance(settings), many_channels()) fails other and other == refusal
+    return
+  }
+
+  balanced = plan_band(with_balance(settings), many_channels())
+  expect searched(balanced) == searched(full)
+  expect balanced.batches.size == full.batches.size
+  expect balanced.batches.all(batch => batch.bytes <= batch_mib * 1024 * 1024)
+}
+
+// Each trial, with the sampling and the step that its job gives it.
+fn searched(plan: Plan) -> List<(Trial, Downsample, Step?)> {
+  plan.batches.flat_map(batch => {
+    plan.trials_of(batch).map(trial => (trial, batch.downsample, batch.step))
+  })
+}
+
 test "any one DM is planned or refused, in any band" (settings: Settings, band: Band, dm: Dm) {
   range = Range { min_dm: dm, max_dm: dm }
   goal = helpers.goal_for(settings.goal, range)

@@ -42,6 +42,7 @@ pub data Goal {
   max_downsample: Downsample = 1_000_000_000,
   max_trials: TrialCount = 1_000_000,
   step_unit: Step? = none,
+  balance_batches: Bool = false,
 }
 
 // log τ = a + b log DM + c (log DM)² - frequency_index log f, with τ in ms and f in GHz.

@@ -47,6 +47,14 @@ test "a unit lowers the highest max_dm to 999,000" {
   expect unit_complaint("null", "1000000") == "accepted"
 }
 
+test "balance_batches is true or false, and nothing else" {
+  goal = `"goal": { "balance_batches": `
+  expect not parse(example).goal.balance_batches
+  expect complaint(`"goal": {`, goal + each("true,", "false,")) == "accepted"
+  expect complaint(`"goal": {`, goal + each("null,", "0,", "1,", `"true",`, "[true],"))
+    .starts_with(`"goal.balance_batches": `)
+}
+
 test "a band's name has to make a folder of its own" {
   expect complaint("uhf", "../uhf") == `"bands[1].name": must be made of letters, digits, - and _`
   expect complaint("uhf", "L-BAND") == `"bands": needs one or more bands, named differently`
