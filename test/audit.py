@@ -85,7 +85,8 @@ def audit_band(model, folder):
     jobs = [read_exactly(path) for path in paths]
     audit_rules(model, jobs, folder)
 
-    # The model's spacing is the widest, its sampling the coarsest, and its batches the fullest.
+    # The model's spacing is the widest, its sampling the coarsest, and its batches the fullest, or
+    # those shared out.
     assert len(jobs) == len(model.batches)
     for number, (path, job, batch) in enumerate(zip(paths, jobs, model.batches), 1):
         steps = {"first_dm": batch[0].dm, "step": batch[0].step, "count": len(batch)}
@@ -111,7 +112,7 @@ def audit_band(model, folder):
 
 
 def audit(settings, folder):
-    """Returns "planned", or the first word of the refusal."""
+    """Returns "planned" and what balancing did with each run, or the first word of the refusal."""
     command = [os.environ["PROGRAM"], settings, "--out", folder]
     run = subprocess.run(command, capture_output=True, encoding="utf-8")
     survey = read_exactly(settings)
@@ -121,14 +122,14 @@ def audit(settings, folder):
             message = f"trialgrid: band {model.band['name']}: {refusal}\n"
             assert (run.returncode, run.stdout, run.stderr) == (1, "", message), (run, message)
             assert not folder.exists(), "a refused survey left files"
-            return refusal.split()[0]
+            return [refusal.split()[0]]
 
     assert (run.returncode, run.stderr) == (0, ""), run
     assert run.stdout == (folder / "summary.txt").read_text()
     for model, summary in zip(models, run.stdout.split("\n\n"), strict=True):
         audit_summary(model, summary)
         audit_band(model, folder / model.band["name"])
-    return "planned"
+    return ["planned"] + [ending for model in models for ending in model.run_endings]
 
 
 def random_band(rng, name):
@@ -211,23 +212,41 @@ def even_survey(rng):
     return survey
 
 
+def balanced_survey(rng):
+    """A survey to balance, where the window on the input may take much of the memory."""
+    survey = ordinary_survey(rng)
+    survey["goal"].update(balance_batches=True, step_unit=rng.choice([None, 0.001]))
+    survey["range"]["max_dm"] = survey["range"]["min_dm"] + rng.choice([40, 300])
+    survey["memory"]["batch_mib"] = rng.choice([4, 8, 16])
+    for band in survey["bands"]:
+        band.update(channels=96, observation_s=rng.choice([2, 5, 15]))
+    return survey
+
+
 def audit_seed(seed):
-    draw = ordinary_survey if seed < 100 else tight_survey if seed < 280 else even_survey
+    kinds = [(100, ordinary_survey), (280, tight_survey), (520, even_survey), (640, balanced_survey)]
+    draw = next(kind for end, kind in kinds if seed < end)
     settings = Path(f"{seed}.json")
     settings.write_text(json.dumps(draw(random.Random(seed))))
     try:
-        outcome = audit(settings, Path(f"plan-{seed}"))
-        assert outcome == "planned" or draw is not ordinary_survey
+        outcomes = audit(settings, Path(f"plan-{seed}"))
+        assert outcomes == ["planned"] or draw is not ordinary_survey
     except Exception as error:
         raise AssertionError(f"seed {seed}: {settings.read_text()}") from error
-    return outcome
+    return outcomes
+
+
+def count_outcomes(pool, seeds):
+    return Counter(outcome for outcomes in pool.map(audit_seed, seeds) for outcome in outcomes)
 
 
 if __name__ == "__main__":
     with ProcessPoolExecutor(max_workers=4) as pool:
         example = pool.submit(audit, EXAMPLE, Path("example"))
-        outcomes = Counter(pool.map(audit_seed, range(280)))
-        even_outcomes = Counter(pool.map(audit_seed, range(280, 520)))
-    assert example.result() == "planned"
+        outcomes = count_outcomes(pool, range(280))
+        even_outcomes = count_outcomes(pool, range(280, 520))
+        balanced_outcomes = count_outcomes(pool, range(520, 640))
+    assert example.result() == ["planned"]
     assert len(outcomes) == 5 and min(outcomes.values()) >= 5, f"an ending is too rare: {outcomes}"
     assert len(even_outcomes) == 6 and min(even_outcomes.values()) >= 5, f"an ending is too rare: {even_outcomes}"
+    assert all(balanced_outcomes[ending] >= 5 for ending in ["shared", "unchanged", "no room"]), balanced_outcomes

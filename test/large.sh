@@ -1,6 +1,6 @@
 #!/bin/sh
 # Plans a search with half a million trials, and writes every file for it. Then refuses a far
-# larger one. It does both with even steps too.
+# larger one. It does both with even steps too, and balances the first.
 set -eu
 
 cat > large.json <<'END'
@@ -18,6 +18,14 @@ END
 cmp summary plan/summary.txt
 grep -q '^wide: 500,001 trials' summary
 [ "$(cat plan/wide/*.shifts.csv | grep -vc '^dm')" = 500001 ]
+
+# Balancing keeps the batches and the DMs, and no batch needs more than the 1024 MiB.
+sed 's/"goal": {/& "balance_batches": true,/' large.json > balanced.json
+"$PROGRAM" balanced.json --out balanced > balanced-summary
+[ "$(head -n 1 balanced-summary)" = "$(head -n 1 summary)" ]
+[ "$(cksum < balanced-summary)" != "$(cksum < summary)" ]
+[ "$(grep -hv '^dm' balanced/wide/*.shifts.csv | cksum)" = "$(grep -hv '^dm' plan/wide/*.shifts.csv | cksum)" ]
+awk 'NR > 2 && $7 > 1024 { exit 1 }' balanced-summary
 
 # This would need half a trillion trials, so it only ends if planning stops at the limit.
 sed 's/"max_dm": 10000/"max_dm": 1000000/; s/"spacing_blur_us": 30/"spacing_blur_us": 0.003/

@@ -3,6 +3,7 @@
 It works from README.md's formulas, in exact fractions, and shares nothing with the program. It finds
 trials by searching, where the program solves for them. Times are in µs.
 """
+import itertools
 import math
 from collections import namedtuple
 from fractions import Fraction
@@ -35,6 +36,7 @@ class Model:
         self.input_bytes = survey["memory"].get("bytes_per_sample", 4)
         self.series_bytes = survey["memory"].get("series_bytes_per_sample", max(4, self.input_bytes))
         self.channels = channels = band["channels"]
+        self.run_endings = []  # What balancing did with each run.
 
         def delay(frequency):  # For each unit of DM.
             return self.constants["dispersion"] * 10**6 / frequency**2
@@ -144,6 +146,19 @@ class Model:
             else:
                 self.batches.append([trial])
 
+    def balance(self):
+        """Deals each run's places round its batches like cards, and then fills them in order."""
+        full, self.batches = self.batches, []
+        for _, run in itertools.groupby(full, lambda batch: (batch[0].downsample, batch[0].step)):
+            run = list(run)
+            trials = [trial for batch in run for trial in batch]
+            counts = [len(trials[seat :: len(run)]) for seat in range(len(run))]
+            waiting = iter(trials)
+            shares = [list(itertools.islice(waiting, count)) for count in counts]
+            fits = all(self.memory(len(share), share[-1]) <= self.batch_bytes for share in shares)
+            self.batches += shares if fits else run
+            self.run_endings.append("no room" if not fits else "unchanged" if shares == run else "shared")
+
     def plan(self):
         """Sets `trials` and `batches`, or returns why the band is refused."""
         if self.max_dm * self.sweep > self.band["observation_s"] * 10**6:
@@ -166,4 +181,6 @@ class Model:
             mebibytes = math.ceil(Fraction(least, MEBIBYTE))
             return f"batch_mib must be at least {mebibytes} to hold a single trial"
         self.group()
+        if self.goal.get("balance_batches"):
+            self.balance()
         return None
