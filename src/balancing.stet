@@ -1,19 +1,138 @@
 // Shares trials equally between batches, so that jobs which run side by side finish together.
 part of planning
 
+// The batches at first..end have one sampling and one step, and those on either side don't.
+spec fn is_run(batches: [Batch], first: Int, end: Int) -> Bool {
+  0 <= first < end <= batches.size
+    and (every at in first..end { have_same_grid(batches[first], batches[at]) })
+    and (first == 0 or not have_same_grid(batches[first - 1], batches[first]))
+    and (end == batches.size or not have_same_grid(batches[first], batches[end]))
+}
+
+spec fn have_same_grid(a: Batch, b: Batch) -> Bool {
+  a.downsample == b.downsample and a.step == b.step
+}
+
+// Where a run's batch at `index` starts, if the run's trials are shared equally. Each batch before
+// it has had an equal share, and one of those that are left over for as long as they lasted.
+spec fn share_start(run: [Batch], index: Int) -> Int {
+  if run.size == 0 { return 0 }
+  total = run[run.size - 1].end - run[0].start
+  run[0].start + index * (total / run.size) + min(index, total % run.size)
+}
+
+spec fn share_fits(
+  settings: Settings,
+  band: Band,
+  trials: [Trial],
+  run: [Batch],
+  index: Int,
+) -> Bool {
+  end = share_start(run, index + 1)
+  0 <= index < run.size
+    and 0 < end <= trials.size
+    and batch_bytes(
+      settings,
+      band,
+      end - share_start(run, index),
+      trials[end - 1].dm,
+      run[index].downsample,
+    ) <= settings.memory.batch_mib * 1024 * 1024
+}
+
+// No batch has more trials than an earlier one, or two fewer.
+spec fn finish_together(batches: [Batch]) -> Bool {
+  every index, batch in batches {
+    every earlier in batches[..index] {
+      0 <= (earlier.end - earlier.start) - (batch.end - batch.start) <= 1
+    }
+  }
+}
+
+// The run's trials are shared equally if every share fits in memory. If not, it stays as it was.
+spec fn is_shared(
+  settings: Settings,
+  band: Band,
+  trials: [Trial],
+  run: [Batch],
+  shared: [Batch],
+) -> Bool {
+  shared.size == run.size
+    and if (every index in 0..run.size { share_fits(settings, band, trials, run, index) }) {
+      finish_together(shared) and every index, batch in shared {
+        batch.start == share_start(run, index) and batch.end == share_start(run, index + 1)
+      }
+    } else {
+      shared == run
+    }
+}
+
+spec fn is_balanced(
+  settings: Settings,
+  band: Band,
+  trials: [Trial],
+  full: [Batch],
+  balanced: [Batch],
+) -> Bool {
+  balanced.size == full.size and every first in 0..full.size {
+    every end in first..=full.size {
+      if is_run(full, first, end) {
+        is_shared(settings, band, trials, full[first..end], balanced[first..end])
+      }
+    }
+  }
+}
+
+// Each batch has some trials, and begins where the one before it ends.
+spec fn are_neighbors(batches: [Batch]) -> Bool {
+  (every batch in batches { batch.start < batch.end })
+    and every i in 1..batches.size { batches[i - 1].end == batches[i].start }
+}
+
+// Each of the batch's trials had the same sampling and step in one of the `before` batches.
+spec fn keeps_grid(before: [Batch], batch: Batch) -> Bool {
+  every at in batch.start..batch.end {
+    any holder in before {
+      holder.start <= at < holder.end and have_same_grid(holder, batch)
+    }
+  }
+}
+
 fn balance(estimator: Estimator, trials: [Trial], full: [Batch]) -> List<Batch> {
+  spec settings = estimator.settings
+  spec band = estimator.band
+  proved require split(full, trials.size)
+  proved require every batch in full { fits(estimator.settings, estimator.band, trials, batch) }
+
+  claim split(result, trials.size)
+  claim every batch in result { fits(settings, band, trials, batch) }
+  claim is_balanced(settings, band, trials, full, result)
+  claim every batch in result { keeps_grid(full, batch) }
+  claim terminates
+
   var balanced = List<Batch>()
   while balanced.size < full.size {
-    first = balanced.size
-    run = full[first..end_of_run(full, first)]
-    shares = equal_shares(estimator, trials, run)
-
-    // Higher DMs need a longer window on the input, so a late batch may have no room for its share.
-    if shares.all(share => share.bytes <= estimator.settings.memory.batch_mib * memory.mebibyte) {
-      balanced.extend(shares)
-    } else {
-      balanced.extend(run)
+    invariant balanced.size <= full.size
+    invariant balanced.size == 0
+      or balanced.size == full.size
+      or not have_same_grid(full[balanced.size - 1], full[balanced.size])
+    invariant split(balanced, if balanced.size == 0 { 0 } else { full[balanced.size - 1].end })
+    invariant every batch in balanced {
+      fits(settings, band, trials, batch) and keeps_grid(full, batch)
     }
+
+    invariant every low in 0..balanced.size {
+      every high in low..=balanced.size {
+        if is_run(full, low, high) {
+          is_shared(settings, band, trials, full[low..high], balanced[low..high])
+        }
+      }
+    }
+
+    decreases full.size - balanced.size
+
+    first = balanced.size
+    balanced.append(share(estimator, trials, full[first..end_of_run(full, first)]))
   }
 
   balanced
@@ -22,6 +141,10 @@ fn balance(estimator: Estimator, trials: [Trial], full: [Batch]) -> List<Batch> 
 // A run is all the neighboring batches that have the same sampling and step.
 fn end_of_run(batches: [Batch], first: Size) -> Size {
   require first < batches.size
+
+  claim first < result <= batches.size
+  claim every at in first..result { have_same_grid(batches[first], batches[at]) }
+  claim result == batches.size or not have_same_grid(batches[first], batches[result])
 
   for at in first + 1..batches.size {
     if not are_alike(batches[first], batches[at]) { return at }
@@ -32,14 +155,52 @@ fn end_of_run(batches: [Batch], first: Size) -> Size {
 
 fn are_alike(a: Batch, b: Batch) -> Bool { a.downsample == b.downsample and a.step == b.step }
 
-// The earliest batches take one each of the trials that are left over.
-fn equal_shares(estimator: Estimator, trials: [Trial], run: [Batch]) -> List<Batch> {
+fn share(estimator: Estimator, trials: [Trial], run: [Batch]) -> List<Batch> {
+  proved require run.size > 0 and are_neighbors(run)
+  proved require every batch in run {
+    fits(estimator.settings, estimator.band, trials, batch) and have_same_grid(run[0], batch)
+  }
+
+  claim is_shared(estimator.settings, estimator.band, trials, run, result)
+  claim are_neighbors(result)
+    and result[0].start == run[0].start
+    and result[run.size - 1].end == run[run.size - 1].end
+  claim every batch in result {
+    fits(estimator.settings, estimator.band, trials, batch) and have_same_grid(run[0], batch)
+  }
+
+  claim every batch in result { keeps_grid(run, batch) }
+
+  proof none_is_empty(run)
+  prove every at in run[0].start..run[run.size - 1].end {
+    any holder in run { holder.start <= at < holder.end }
+  } by {
+    some_batch_holds(run, at)
+  }
+
   total = run[run.size - 1].end - run[0].start
   var shares = List<Batch>(), start = run[0].start
   for index, batch in run {
+    invariant start == share_start(run, index) and shares.size == index
+    invariant every i, share in shares {
+      share.start == share_start(run, i)
+        and share.end == share_start(run, i + 1)
+        and share_fits(estimator.settings, estimator.band, trials, run, i)
+        and fits(estimator.settings, estimator.band, trials, share)
+        and have_same_grid(run[0], share)
+    }
+
+    // The earliest batches take one each of the trials that are left over.
     count = total / run.size + if index < total % run.size { 1 } else { 0 }
     end = start + count
     bytes = estimator.bytes_needed(count, trials[end - 1].dm, batch.downsample)
+
+    // Higher DMs need a longer window on the input, so a late batch may have no room for its share.
+    if bytes > estimator.settings.memory.batch_mib * memory.mebibyte {
+      prove not share_fits(estimator.settings, estimator.band, trials, run, index)
+      return copy run
+    }
+
     shares.push(Batch { ..batch, start, end, bytes })
     start = end
   }

@@ -1,7 +1,7 @@
 // Plans one band: places its trials, and groups them into batches that fit in memory.
 must only panic explicitly
 
-part balancing, batching, proofs/planning
+part balancing, batching, proofs/balancing, proofs/planning
 
 import ./blur { Smearing }
 import ./crossing { Crossing }
@@ -124,6 +124,17 @@ pub fn plan_band(settings: Settings, band: Band) -> Plan {
       }
   }
 
+  // The batches are the fullest ones, with each run's trials shared out if the goal asks for that.
+  claim if succeeds {
+    place(allowed, settings.range) returns grid
+      and group(settings, band, grid.trials, grid.steps) returns full
+      and if settings.goal.balance_batches {
+        is_balanced(settings, band, result.trials, full, result.batches)
+      } else {
+        result.batches == full
+      }
+  }
+
   claim if succeeds and settings.goal.step_unit is none {
     result.uneven_count is none and every trial in result.trials {
       trial.dm <= trial.to <= settings.range.max_dm and allowed.is_stretched(trial, settings.range)
@@ -197,7 +208,14 @@ pub fn plan_band(settings: Settings, band: Band) -> Plan {
 
   var batches = group(settings, band, trials, steps)
   if settings.goal.balance_batches {
+    spec full = batches
     batches = balance(Estimator(settings, band), trials, batches)
+    proof one_batch_holds(batches, trials.size)
+    prove every batch in batches {
+      is_coarsest(settings, band, trials, batch) and has_one_step(steps, batch)
+    } by {
+      grid_carries_over(settings, band, trials, steps, full, batch)
+    }
   }
 
   prove every batch in batches { has_room_for_shifts(settings, band, trials, batch) } by {
