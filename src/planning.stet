@@ -130,6 +130,7 @@ pub fn plan_band(settings: Settings, band: Band) -> Plan {
       and group(settings, band, grid.trials, grid.steps) returns full
       and if settings.goal.balance_batches {
         is_balanced(settings, band, result.trials, full, result.batches)
+          and every batch in result.batches { keeps_grid(full, batch) }
       } else {
         result.batches == full
       }
@@ -267,6 +268,35 @@ pub proof fn memory_moves_no_trial(settings: Settings, other: Settings, band: Ba
 
   claim if plan_band(settings, band) returns plan and plan_band(other, band) returns other_plan {
     plan.trials == other_plan.trials
+  }
+}
+
+// A band that's planned without balancing is planned with it, with the same trials in as many
+// batches. Each trial keeps its sampling and its step, and each run is shared out.
+pub proof fn balancing_only_shares(settings: Settings, other: Settings, band: Band) {
+  require differ_only_in_balancing(settings, other)
+  require not settings.goal.balance_batches, other.goal.balance_batches
+
+  claim if plan_band(settings, band) returns _ { not (plan_band(other, band) fails _) }
+  claim if plan_band(settings, band) returns plan and plan_band(other, band) returns balanced {
+    balanced.trials == plan.trials
+      and balanced.batches.size == plan.batches.size
+      and (every batch in balanced.batches { keeps_grid(plan.batches, batch) })
+      and is_balanced(other, band, plan.trials, plan.batches, balanced.batches)
+  }
+
+  if plan_band(settings, band) returns plan {
+    allowed = Allowance(settings.goal, settings.constants.dispersion, band)
+    balancing_keeps_grid(
+      allowed,
+      Allowance(other.goal, other.constants.dispersion, band),
+      settings.range,
+    )
+    balancing_keeps_needs(settings, other, band, plan.trials)
+    if place(allowed, settings.range) returns grid
+        and group(other, band, grid.trials, grid.steps) returns full {
+      balancing_keeps_groups(settings, other, band, grid, plan.batches, full)
+    }
   }
 }
 

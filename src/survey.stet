@@ -45,6 +45,10 @@ pub data Goal {
   balance_batches: Bool = false,
 }
 
+pub spec fn Goal.is_same_but_for_balancing(self, other: Goal) -> Bool {
+  other == Goal { ..self, balance_batches: other.balance_batches }
+}
+
 // log τ = a + b log DM + c (log DM)² - frequency_index log f, with τ in ms and f in GHz.
 pub data Scattering { a: Coefficient, b: Coefficient, c: Coefficient, frequency_index: Coefficient }
 

@@ -43,3 +43,135 @@ proof fn grid_carries_over(
 
   claim is_coarsest(settings, band, trials, batch) and has_one_step(steps, batch)
 }
+
+spec fn differ_only_in_balancing(settings: Settings, other: Settings) -> Bool {
+  settings.goal.is_same_but_for_balancing(other.goal)
+    and other.range == settings.range
+    and other.constants.dispersion == settings.constants.dispersion
+    and other.memory == settings.memory
+}
+
+proof fn balancing_keeps_grid(allowed: Allowance, other: Allowance, range: Range) {
+  require allowed.is_same_but_for_balancing(other)
+  require allowed.goal.step_unit is none or range.has_room_for_steps()
+
+  claim if place(allowed, range) returns grid {
+    place(other, range) returns other_grid and other_grid == grid
+  }
+
+  if place(allowed, range) returns grid {
+    if allowed.goal.step_unit is some(unit) {
+      stepping.balancing_keeps_evenness(allowed, other, range, unit, grid)
+      if place(other, range) returns other_grid {
+        stepping.even_grid_is_unique(other, range, unit, grid, other_grid)
+      }
+    } else {
+      prove other.is_widest(grid.trials, range)
+      if place(other, range) returns other_grid {
+        spacing.widest_is_unique(other, grid.trials, other_grid.trials, range)
+      }
+    }
+  }
+}
+
+// All that `group` claims of each batch.
+spec fn are_fullest(settings: Settings, band: Band, grid: Grid, batches: [Batch]) -> Bool {
+  split(batches, grid.trials.size) and every batch in batches {
+    fits(settings, band, grid.trials, batch)
+      and is_coarsest(settings, band, grid.trials, batch)
+      and has_one_step(grid.steps, batch)
+      and is_full(settings, band, grid.trials, grid.steps, batch)
+  }
+}
+
+proof fn balancing_keeps_needs(settings: Settings, other: Settings, band: Band, trials: [Trial]) {
+  require differ_only_in_balancing(settings, other)
+
+  claim every trial in trials {
+    downsample_for(settings, band, trial) == downsample_for(other, band, trial)
+  } by {
+    sampling.balancing_keeps_sampling(
+      settings.goal,
+      other.goal,
+      settings.constants.dispersion,
+      band,
+      trial.from,
+      1,
+    )
+  }
+
+  claim every count: Int, dm: Dm, downsample: Downsample {
+    batch_bytes(settings, band, count, dm, downsample)
+      == batch_bytes(other, band, count, dm, downsample)
+  }
+}
+
+proof fn more_needs_more(settings: Settings, band: Band, trials: [Trial], batch: Batch, at: Int) {
+  require spacing.tile(trials, settings.range), batch.start <= at < batch.end <= trials.size
+
+  claim batch_bytes(settings, band, at + 1 - batch.start, trials[at].dm, batch.downsample)
+    <= batch_bytes(
+      settings,
+      band,
+      batch.end - batch.start,
+      trials[batch.end - 1].dm,
+      batch.downsample,
+    )
+
+  shifts.no_shift_is_larger(
+    settings.constants.dispersion,
+    band,
+    trials[at].dm,
+    trials[batch.end - 1].dm,
+    batch.downsample,
+  )
+}
+
+proof fn fullest_agree(
+  settings: Settings,
+  band: Band,
+  grid: Grid,
+  batches: [Batch],
+  other: [Batch],
+  at: Int,
+) {
+  require spacing.tile(grid.trials, settings.range)
+  require are_fullest(settings, band, grid, batches), are_fullest(settings, band, grid, other)
+  require 0 <= at < batches.size, at < other.size
+
+  decreases at
+  claim batches[at] == other[at]
+
+  if at > 0 { fullest_agree(settings, band, grid, batches, other, at - 1) }
+  if batches[at].end < other[at].end {
+    more_needs_more(settings, band, grid.trials, other[at], batches[at].end)
+  }
+
+  if other[at].end < batches[at].end {
+    more_needs_more(settings, band, grid.trials, batches[at], other[at].end)
+  }
+}
+
+proof fn balancing_keeps_groups(
+  settings: Settings,
+  other: Settings,
+  band: Band,
+  grid: Grid,
+  full: [Batch],
+  other_full: [Batch],
+) {
+  require differ_only_in_balancing(settings, other), spacing.tile(grid.trials, settings.range)
+  require are_fullest(settings, band, grid, full), are_fullest(other, band, grid, other_full)
+
+  claim other_full == full
+
+  balancing_keeps_needs(settings, other, band, grid.trials)
+  prove are_fullest(other, band, grid, full)
+  prove every at in 0..min(full.size, other_full.size) { full[at] == other_full[at] } by {
+    fullest_agree(other, band, grid, full, other_full, at)
+  }
+
+  spec last = min(full.size, other_full.size) - 1
+  prove full[last].end == grid.trials.size and other_full[last].end == grid.trials.size
+  prove full.size == other_full.size
+}

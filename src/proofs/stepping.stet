@@ -106,3 +106,48 @@ proof fn all_are_sound(
     sound_trial_covers(allowed, range, unit, trial, steps[at])
   }
 }
+
+pub proof fn even_grid_is_unique(
+  allowed: Allowance,
+  range: Range,
+  unit: Step,
+  grid: Grid,
+  other: Grid,
+) {
+  require grid.is_even(allowed, range, unit), other.is_even(allowed, range, unit)
+
+  claim grid == other
+
+  prove every at in 0..min(grid.trials.size, other.trials.size) {
+    grid.trials[at] == other.trials[at] and grid.steps[at] == other.steps[at]
+  } by {
+    grids_agree(allowed, range, unit, grid.trials, grid.steps, other, at)
+  }
+}
+
+pub proof fn balancing_keeps_evenness(
+  allowed: Allowance,
+  other: Allowance,
+  range: Range,
+  unit: Step,
+  grid: Grid,
+) {
+  require allowed.is_same_but_for_balancing(other), grid.is_even(allowed, range, unit)
+
+  claim grid.is_even(other, range, unit)
+
+  prove every trial in grid.trials { sampling_of(allowed, trial) == sampling_of(other, trial) } by {
+    sampling.balancing_keeps_sampling(
+      allowed.goal,
+      other.goal,
+      allowed.constant,
+      allowed.band,
+      trial.from,
+      1,
+    )
+  }
+
+  prove every trial in grid.trials {
+    widest_at(allowed, unit, trial.dm) == widest_at(other, unit, trial.dm)
+  }
+}
