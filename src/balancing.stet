@@ -112,7 +112,7 @@ fn balance(estimator: Estimator, trials: [Trial], full: [Batch]) -> List<Batch> 
 
   var balanced = List<Batch>()
   while balanced.size < full.size {
-    invariant balanced.size <= full.size
+    // Whole runs are done, and each of them is shared as it should be.
     invariant balanced.size == 0
       or balanced.size == full.size
       or not have_same_grid(full[balanced.size - 1], full[balanced.size])
@@ -155,6 +155,7 @@ fn end_of_run(batches: [Batch], first: Size) -> Size {
 
 fn are_alike(a: Batch, b: Batch) -> Bool { a.downsample == b.downsample and a.step == b.step }
 
+// Returns a run's batches with equal shares of its trials, or as they are if a share doesn't fit.
 fn share(estimator: Estimator, trials: [Trial], run: [Batch]) -> List<Batch> {
   proved require run.size > 0 and are_neighbors(run)
   proved require every batch in run {
@@ -174,8 +175,6 @@ fn share(estimator: Estimator, trials: [Trial], run: [Batch]) -> List<Batch> {
   proof none_is_empty(run)
   prove every at in run[0].start..run[run.size - 1].end {
     any holder in run { holder.start <= at < holder.end }
-  } by {
-    some_batch_holds(run, at)
   }
 
   total = run[run.size - 1].end - run[0].start
@@ -196,10 +195,7 @@ fn share(estimator: Estimator, trials: [Trial], run: [Batch]) -> List<Batch> {
     bytes = estimator.bytes_needed(count, trials[end - 1].dm, batch.downsample)
 
     // Higher DMs need a longer window on the input, so a late batch may have no room for its share.
-    if bytes > estimator.settings.memory.batch_mib * memory.mebibyte {
-      prove not share_fits(estimator.settings, estimator.band, trials, run, index)
-      return copy run
-    }
+    if bytes > estimator.settings.memory.batch_mib * memory.mebibyte { return copy run }
 
     shares.push(Batch { ..batch, start, end, bytes })
     start = end

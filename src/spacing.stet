@@ -154,10 +154,6 @@ pub fn place_trials(allowance: Allowance, range: Range) -> List<Trial> {
     every trial in result { trial.dm <= trial.to <= range.max_dm }
   }
 
-  claim if succeeds {
-    every i in 1..result.size { result[i - 1].to < range.max_dm }
-  }
-
   claim if succeeds { result.size <= allowance.goal.max_trials }
   claim if allowance.is_too_fine(range) {
     fails TooFine

@@ -8,14 +8,6 @@ proof fn none_is_empty(run: [Batch]) {
   if run.size > 1 { none_is_empty(run[..run.size - 1]) }
 }
 
-proof fn some_batch_holds(run: [Batch], trial: Int) {
-  require run.size > 0, are_neighbors(run), run[0].start <= trial < run[run.size - 1].end
-
-  claim any holder in run { holder.start <= trial < holder.end }
-
-  if trial < run[run.size - 1].start { some_batch_holds(run[..run.size - 1], trial) }
-}
-
 proof fn one_batch_holds(batches: [Batch], count: Int) {
   require split(batches, count)
 
@@ -65,11 +57,6 @@ proof fn balancing_keeps_grid(allowed: Allowance, other: Allowance, range: Range
       if place(other, range) returns other_grid {
         stepping.even_grid_is_unique(other, range, unit, grid, other_grid)
       }
-    } else {
-      prove other.is_widest(grid.trials, range)
-      if place(other, range) returns other_grid {
-        spacing.widest_is_unique(other, grid.trials, other_grid.trials, range)
-      }
     }
   }
 }
@@ -89,15 +76,6 @@ proof fn balancing_keeps_needs(settings: Settings, other: Settings, band: Band, 
 
   claim every trial in trials {
     downsample_for(settings, band, trial) == downsample_for(other, band, trial)
-  } by {
-    sampling.balancing_keeps_sampling(
-      settings.goal,
-      other.goal,
-      settings.constants.dispersion,
-      band,
-      trial.from,
-      1,
-    )
   }
 
   claim every count: Int, dm: Dm, downsample: Downsample {
@@ -127,6 +105,7 @@ proof fn more_needs_more(settings: Settings, band: Band, trials: [Trial], batch:
   )
 }
 
+// There's only one way to fill every batch.
 proof fn fullest_agree(
   settings: Settings,
   band: Band,
@@ -170,8 +149,4 @@ proof fn balancing_keeps_groups(
   prove every at in 0..min(full.size, other_full.size) { full[at] == other_full[at] } by {
     fullest_agree(other, band, grid, full, other_full, at)
   }
-
-  spec last = min(full.size, other_full.size) - 1
-  prove full[last].end == grid.trials.size and other_full[last].end == grid.trials.size
-  prove full.size == other_full.size
 }

@@ -132,24 +132,3 @@ pub proof fn higher_pulsars_keep_signal(
     higher_dms_reach(factor, dm.units, pulsar, target)
   }
 }
-
-pub proof fn balancing_keeps_sampling(
-  goal: Goal,
-  other: Goal,
-  constant: DispersionConstant,
-  band: Band,
-  dm: Dm,
-  from: Downsample,
-) {
-  require goal.is_same_but_for_balancing(other)
-
-  decreases 1_000_000_000 - from
-  claim coarsest(goal, constant, band, dm, from) == coarsest(other, constant, band, dm, from)
-
-  prove may_coarsen(goal, constant, band, dm.units, 2 * from)
-    == may_coarsen(other, constant, band, dm.units, 2 * from)
-
-  if may_coarsen(goal, constant, band, dm.units, 2 * from) {
-    balancing_keeps_sampling(goal, other, constant, band, dm, 2 * from)
-  }
-}

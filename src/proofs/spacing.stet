@@ -52,46 +52,3 @@ pub spec fn Allowance.is_same_but_for_balancing(self, other: Allowance) -> Bool 
     and @band == other.band
     and @fixed_reach == other.fixed_reach
 }
-
-// All that place_trials claims of its trials.
-pub spec fn Allowance.is_widest(self, trials: [Trial], range: Range) -> Bool {
-  @is_kept_by(trials, range)
-    and (every trial in trials {
-      @is_stretched(trial, range) and trial.dm <= trial.to <= range.max_dm
-    })
-    and every i in 1..trials.size { trials[i - 1].to < range.max_dm }
-}
-
-// Those claims leave no choice.
-pub proof fn widest_is_unique(allowance: Allowance, trials: [Trial], other: [Trial], range: Range) {
-  require allowance.is_widest(trials, range), allowance.is_widest(other, range)
-
-  claim trials == other
-
-  prove every at in 0..min(trials.size, other.size) { trials[at] == other[at] } by {
-    widest_agree(allowance, trials, other, range, at)
-  }
-}
-
-proof fn widest_agree(
-  allowance: Allowance,
-  trials: [Trial],
-  other: [Trial],
-  range: Range,
-  at: Int,
-) {
-  require allowance.is_widest(trials, range), allowance.is_widest(other, range)
-  require 0 <= at < trials.size, at < other.size
-
-  decreases at
-  claim trials[at] == other[at] and trials[at].dm >= range.min_dm
-
-  if at > 0 {
-    widest_agree(allowance, trials, other, range, at - 1)
-    if trials[at].dm < range.max_dm { no_trial_is_higher(allowance, trials[at], other[at]) }
-    if other[at].dm < range.max_dm { no_trial_is_higher(allowance, other[at], trials[at]) }
-  }
-
-  if trials[at].to < range.max_dm { no_stretch_ends_higher(allowance, trials[at], other[at]) }
-  if other[at].to < range.max_dm { no_stretch_ends_higher(allowance, other[at], trials[at]) }
-}

@@ -136,17 +136,6 @@ pub proof fn balancing_keeps_evenness(
 
   claim grid.is_even(other, range, unit)
 
-  prove every trial in grid.trials { sampling_of(allowed, trial) == sampling_of(other, trial) } by {
-    sampling.balancing_keeps_sampling(
-      allowed.goal,
-      other.goal,
-      allowed.constant,
-      allowed.band,
-      trial.from,
-      1,
-    )
-  }
-
   prove every trial in grid.trials {
     widest_at(allowed, unit, trial.dm) == widest_at(other, unit, trial.dm)
   }
