@@ -36,6 +36,7 @@ decimal places, and percentages two.
 | `goal.max_downsample` | Optional. The largest factor to coarsen by. Factors are powers of two. |
 | `goal.max_trials` | Optional, from 1 to 1,000,000,000, and 1,000,000 if it's left out. A band that needs more trials is refused, and never thinned. |
 | `goal.step_unit` | Optional, a DM from 0.000001 to 1,000. Makes each batch's steps even, and a whole number of this unit. With it, `max_dm` may be 999,000 at most. |
+| `goal.balance_batches` | Optional, `true` or `false`, and `false` if it's left out. Shares trials equally between neighboring batches, where memory allows, so that jobs finish together. |
 | `constants.dispersion` | K, in s·MHz²·cm³/pc, such as 4148.808. |
 | `constants.scattering` | Optional, and only charted. log τ = `a` + `b` log DM + `c` (log DM)² − `frequency_index` log f, in ms and GHz. |
 | `memory.batch_mib` | The memory that one batch may use. |
@@ -69,6 +70,20 @@ and ends with:
 
 If not even one unit fits at `min_dm`, the band is refused, and the message names the largest unit
 that would do.
+
+## Balanced batches
+Each batch takes as many trials as fit in memory, so the last of a run may have very few. A run is all
+the neighboring batches of a band that have the same downsampling and, with `step_unit`, the same
+step. If you run jobs side by side, add this to the goal:
+
+    "goal": { "balance_batches": true, "pulse_width_us": 500, … }
+
+Each run then shares its trials equally between as many batches as it had, and the earliest take one
+more each if some are left over. So 252 and 7 become 130 and 129, and 3, 3, 3 and 1 become 3, 3, 2
+and 2.
+
+Memory comes first. Higher DMs need a longer window on the input, so a run's later batches may have no
+room for an equal share. That run then stays as it is, and the others are still shared.
 
 ## Formulas
     sweep          = K · (1/low² − 1/high²)
@@ -105,8 +120,8 @@ Proved, of every plan that's made:
   trial's factor is doubled until one more doubling would cost its lowest pulsar too much, pass
   `max_downsample`, or make a sample longer than the observation.
 - A batch's memory is what the formula gives for the largest shift in its table, with the input and
-  the series each at its own size, and is no more than `batch_mib`. No batch has room for the next
-  trial, if that has the same sampling and, with `step_unit`, the same step.
+  the series each at its own size, and is no more than `batch_mib`. Without `balance_batches`, no
+  batch has room for the next trial, if that has the same sampling and, with `step_unit`, the same step.
 - Shifts are whole samples, and never decrease toward lower frequencies. Each is the nearest to
   K · DM · (1/f² − 1/f₀²), at the exact centers of its channel and of `ch0`. The one exception is a
   delay that's short of a half sample by up to a femtosecond for each unit of DM, which may round up.
@@ -126,6 +141,13 @@ Proved with `step_unit`:
   is only refused for its trials if those rules give more than `max_trials`.
 - The unit that a refusal names is the largest that fits at `min_dm`, or 0 if none does.
 - The number of trials that the band would have without the unit is that of the uneven placing above.
+
+Proved with `balance_batches`, against the plan that the same settings give without it:
+- A band that's planned without it isn't refused with it, and has the same number of batches.
+- The trials are the same, and each keeps its downsampling and its step.
+- Each run keeps its trials, in order, and its number of batches.
+- If a run's equal shares all fit in memory, its batches are exactly those shares. None then has more
+  trials than an earlier one, or two fewer. Any other run stays as it is.
 
 Also proved:
 - A band is refused exactly when one of the five reasons in NOTES.md holds, and for the first that
@@ -147,6 +169,6 @@ Where the proofs stop:
 - src/dispersion.stet checks at run time that it never divides by zero and that each channel's lag is
   in range. That those checks, and the big-integer library, never stop the program is only tested.
 
-test/audit.py runs the built program on the example and 520 generated surveys, 240 of them with a
-unit, and some on either side of each refusal. It compares the refusals, jobs, steps, shifts, summary
-and every point of the charts with test/model.py, which shares no code with the program.
+test/audit.py runs the built program on the example and 640 generated surveys. Some have a unit, 120
+are balanced, and some lie on either side of each refusal. It compares the refusals, jobs, steps,
+shifts, summary and every point of the charts with test/model.py, which shares no code with the program.
