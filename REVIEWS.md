@@ -1,0 +1,37 @@
+# Reviews
+
+## 2027-01-09, at 70dc485
+No bug was found.
+
+### Tried
+- About 15,800 random surveys, half of them with values out to the settings' limits, and half with a
+  `step_unit`. The 11,000 that could be planned were run with and without balancing, and their files
+  were checked in exact fractions by a new script: coverage, blur, coarsening, shifts, memory, the
+  summary's rows, and that balancing keeps every trial. The rest were refused with nothing written.
+  Each chart was well-formed, with no NaN. None was looked at as a picture.
+- About 30 odd settings files: exponents, extra decimals, repeated and unknown names, a byte-order
+  mark, clashing band names, and a file that's cut short, piped in or reached through a link.
+- `--out` through links, with odd and long names, in a group's folder, and made by someone else during
+  the run. Two runs at once, SIGTERM, a hangup under `nohup`, a kill and a rerun, a limit on file size,
+  and a full standard output. Nothing of the user's was touched, and each plan was whole or absent.
+- Size: 100 million trials take 16 s and 2.3 GB, a million batches 2 s, and 10,000 bands 8 s. Writing
+  80,000 batches takes 5 s, and 4 million channels 1 s. Running out of memory (exit 102) wasn't tried.
+
+### For the owner to decide
+1. **At low frequencies, `balance_batches` often leaves the longest run unbalanced, and says nothing.**
+   This is NOTES.md's open question, and it's no rare case. Take the example with `max_dm` 500,
+   `spacing_blur_us` 500, `batch_mib` 3000, `balance_batches` true and this band:
+
+       { "name": "hba", "low_mhz": 119, "high_mhz": 151, "channels": 2592,
+         "sample_us": 491.52, "observation_s": 3600 }
+
+   Its first run has 69 batches that fall from 107 trials to 101, and then one of 6: the idle node
+   that the ticket is about. Of 148 sizes of memory from 256 to 16,384 MiB, 106 left a run unbalanced.
+   With the example's own bands it was none of 149, or one with a `step_unit` of 0.01 (1,050 MiB).
+   Should such a run be as nearly equal as memory allows, or should the summary at least say so?
+2. **Rounding to millionths costs trials at the lowest frequencies,** as NOTES.md says. Over 10 to
+   90 MHz, 150 µs and DMs 0 to 1 take 166,668 trials, where about 136,600 would keep the allowance.
+   That's 22% more work, though no signal is lost. Is that band one that you'd search?
+3. **A sample that's longer than the observation isn't refused.** With `sample_us` mistyped as 64000000
+   and `observation_s` 5, the example's first band is planned with a worst loss of 0.0%, though each
+   series is one sample long. No rule forbids it. Should it be a bad setting?
