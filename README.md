@@ -20,7 +20,8 @@ name a new one inside it. Each band is planned on its own.
 | `BAND/sensitivity.svg` | A chart of the signal that's kept, what the plan sacrifices, and where the blur comes from. The first panel shows the signal that's lost crossing the band, at the DM of each pulsar that's plotted. |
 
 The exit code is 1 if a band can't be planned, 2 for bad settings or options, 3 if the folder
-can't be written, 101 if the summary can't be printed, and 102 if memory runs out.
+can't be written, 101 if the summary can't be printed, and 102 if memory runs out. Only the first band
+that's refused is reported, so a later one may need still more memory, or a smaller `step_unit`.
 
 ## Settings
 Start from [examples/survey.json](examples/survey.json). DMs, frequencies and times may have six
@@ -83,7 +84,8 @@ more each if some are left over. So 252 and 7 become 130 and 129, and 3, 3, 3 an
 and 2.
 
 Memory comes first. Higher DMs need a longer window on the input, so a run's later batches may have no
-room for an equal share. That run then stays as it is, and the others are still shared.
+room for an equal share. That run then stays as it is, with no message, and the others are still shared.
+This is common at low frequencies, so check the summary's "trials" column.
 
 ## Formulas
     sweep          = K · (1/low² − 1/high²)
@@ -106,52 +108,54 @@ each trial and channel, so if you raise `max_trials`, try it without `--out` fir
 
 ## What's proved, and what's only tested
 The claims are about your settings and the formulas above, in exact fractions, with DMs counted in
-millionths. Most are on `plan_band`, in src/planning.stet.
+millionths. Most are on `plan_band`, in src/planning.stet. Each trial answers for a part of the range,
+and a batch's part is its trials' parts together.
 
-Proved, of every plan that's made:
+Proved, of each band's plan:
 - The batches run from `min_dm` to `max_dm`, and each begins exactly where the one before it ends.
 - Each trial is in exactly one batch, and no two trials have the same DM. The first is at `min_dm`.
 - How much memory you state never changes which DMs are tried.
-- There are no more than `max_trials` trials. The rest of this list holds whatever that limit is, so
-  it never thins or shortens a plan.
-- Every DM in the range has a trial that blurs it by no more than the allowance, and that trial is in
-  the batch whose part of the range holds the DM.
-- Coarsening costs no pulsar in a batch's part of the range more than `sampling_loss_percent`. A
-  trial's factor is doubled until one more doubling would cost its lowest pulsar too much, pass
-  `max_downsample`, or make a sample longer than the observation.
-- A batch's memory is what the formula gives for the largest shift in its table, with the input and
-  the series each at its own size, and is no more than `batch_mib`. Without `balance_batches`, no
-  batch has room for the next trial, if that has the same sampling and, with `step_unit`, the same step.
+- There are no more than `max_trials` trials, and that limit never thins or shortens a plan.
+- For every DM in a batch's part, one of that batch's trials keeps the spacing blur within the
+  allowance. The allowance doesn't cover the blur from channels or sampling.
+- Coarsening alone costs no pulsar in a batch's part more than `sampling_loss_percent`. Spacing adds
+  to that, so "worst loss" may be higher.
+- A trial's downsampling is doubled until one more doubling would cost the lowest DM in its part too
+  much, pass `max_downsample`, or make a sample longer than the observation.
+- A batch's memory is what the formula above gives, and is no more than `batch_mib`.
+- Without `balance_batches`, a batch only ends where memory is full, the downsampling or the even step
+  changes, or the trials run out.
 - Shifts are whole samples, and never decrease toward lower frequencies. Each is the nearest to
   K · DM · (1/f² − 1/f₀²), at the exact centers of its channel and of `ch0`. The one exception is a
   delay that's short of a half sample by up to a femtosecond for each unit of DM, which may round up.
 
 Proved without `step_unit`:
 - No trial is above `max_dm`.
-- No trial but the first, or one at `max_dm`, could be a millionth higher and still cover the bottom
-  of its part of the range, and each part reaches as high as the allowance permits. Parts end on
-  whole millionths, so a step may still be slightly narrower than it could be.
-- A band is only refused for its trials if no placing of `max_trials` or fewer, with the first at
-  `min_dm` and parts that end on whole millionths, could keep the allowance over the range.
+- After the first, each trial and the top of its part are as high as the allowance and `max_dm` permit,
+  in whole millionths. That rounding matters where a step is only a few millionths: over 10 to 90 MHz,
+  with an allowance of 150 µs, it adds 22% to the trials.
+- A band is only refused for too many trials if `max_trials` of them couldn't keep the allowance,
+  however they were placed from `min_dm` up, with trials and parts on whole millionths.
 
 Proved with `step_unit`:
 - A batch's first DM, step and count give exactly its trials, and each trial is a whole number of
   units above `min_dm`.
 - The trials, their steps and their parts of the range are the ones that NOTES.md's rules give. A band
-  is only refused for its trials if those rules give more than `max_trials`.
+  is only refused for too many trials if those rules give more than `max_trials`.
 - The unit that a refusal names is the largest that fits at `min_dm`, or 0 if none does.
-- The number of trials that the band would have without the unit is that of the uneven placing above.
+- The count of trials that the band would have without the unit is right, leaving memory aside.
 
 Proved with `balance_batches`, against the plan that the same settings give without it:
 - A band that's planned without it isn't refused with it, and has the same number of batches.
 - The trials are the same, and each keeps its downsampling and its step.
 - Each run keeps its trials, in order, and its number of batches.
-- If a run's equal shares all fit in memory, its batches are exactly those shares. None then has more
-  trials than an earlier one, or two fewer. Any other run stays as it is.
+- If a run's equal shares all fit in memory, its batches differ by one trial at most, and the larger
+  ones come first.
+- Any other run stays as it is.
 
 Also proved:
 - A band is refused exactly when one of the five reasons in NOTES.md holds, and for the first that
-  does. The memory that a refusal names is the least that would do.
+  does. The memory that a refusal names is the least that would do for that band.
 - Whether crossing the band takes more than a tenth of the observation is decided exactly.
 - Planning ends, and its own arithmetic never overflows. Its time and memory aren't proved. That a
   refusal for too many trials is quick is only tested.
@@ -159,8 +163,9 @@ Also proved:
   to replace one, and never after a band has been refused.
 
 Where the proofs stop:
-- They end at the plan and its rows of shifts. That the files, including `steps.csv`, and the summary
-  say the same is only tested, and so is reading the settings.
+- They end at the plan, and at working out a row of shifts for a given DM and downsampling. That the
+  summary, the messages and the files, including the shift tables and `steps.csv`, match the plan is
+  only tested. So is reading the settings.
 - "Worst loss", the figures for crossing the band and the chart are worked out in floats, and are only
   tested. So is the rule that the chart never counts the crossing time as kept. They decide nothing.
 - That the folder is whole or absent, and leaves your files alone, is tested with Ctrl-C, simulated
