@@ -576,6 +576,93 @@ test "any other value for balance_batches exits with 2" with scenarios {
   })
 }
 
+// The example's goal, for one band of two and a half octaves. `goal` says what coarsening may lose.
+fn wide_band(goal: Str) -> Text {
+  """
+    \{
+      "range": \{ "min_dm": 0, "max_dm": 2000 },
+      "goal": \{ "pulse_width_us": 500, "spacing_blur_us": 150, "spacing_blur_percent": 30, {goal} },
+      "constants": \{ "dispersion": 4148.808 },
+      "memory": \{ "batch_mib": 65536 },
+      "bands": [\{ "name": "wide", "low_mhz": 704, "high_mhz": 4032, "channels": 3328,
+        "sample_us": 64, "observation_s": 600 }]
+    }
+    """
+}
+
+test "a wide band is only coarsened as far as the smear at its middle allows" with scenarios {
+  with_settings(wide_band(`"sampling_loss_percent": 3`), () => {
+    stdout = """
+      wide: 18,182 trials in 6 batches, over 704 to 4032 MHz
+      batch      from DM        to DM  trials  widest step  downsample    MiB  worst loss
+          1     0.000000   135.011010    3653     0.036964           2  65523        4.1%
+          2   135.011010   281.223532    3647     0.050692           2  65533        3.5%
+          3   281.223532   541.579042    3635     0.097622           2  65527        3.5%
+          4   541.579042  1038.846550    3613     0.187258           2  65533        3.4%
+          5  1038.846550  1329.661965    1369     0.239678           2  25584        2.9%
+          6  1329.661965  2000.000000    2265     0.360492           4  21112        5.0%
+
+      """
+    expect run_command("survey.json") == CommandResult { stdout }
+  })
+}
+
+test "a wide band's even steps follow that sampling" with scenarios {
+  with_settings(wide_band(`"sampling_loss_percent": 10, "step_unit": 0.01`), () => {
+    stdout = """
+      wide: 22,798 trials in 8 batches, over 704 to 4032 MHz
+      batch      from DM        to DM  trials     first DM      step  downsample    MiB  worst loss
+          1     0.000000   218.955000    7299     0.000000  0.030000           4  65532       10.1%
+          2   218.955000   277.335000    1946   218.970000  0.030000           4  17560        9.3%
+          3   277.335000   443.725000    3328   277.350000  0.050000           4  30018        9.6%
+          4   443.725000   665.630000    2774   443.750000  0.080000           4  25140        9.0%
+          5   665.630000   998.370000    2773   665.670000  0.120000           4  25265        7.8%
+          6   998.370000  1363.920000    2031   998.430000  0.180000           4  18759        6.2%
+          7  1363.920000  1996.770000    2637  1364.010000  0.240000           8  12257       11.7%
+          8  1996.770000  2000.000000      10  1996.890000  0.360000           8    447        8.0%
+      Without step_unit, this band would have 18,182 trials.
+
+      """
+    expect run_command("survey.json") == CommandResult { stdout }
+  })
+}
+
+const around_an_octave: Str = """
+  \{
+    "range": \{ "min_dm": 0, "max_dm": 100 },
+    "goal": \{ "pulse_width_us": 500, "spacing_blur_us": 150, "spacing_blur_percent": 30,
+      "sampling_loss_percent": 3 },
+    "constants": \{ "dispersion": 4148.808 },
+    "memory": \{ "batch_mib": 131072 },
+    "bands": [
+      \{ "name": "octave", "low_mhz": 400, "high_mhz": 800, "channels": 1024, "sample_us": 81.92,
+        "observation_s": 600 },
+      \{ "name": "just-over", "low_mhz": 400, "high_mhz": 800.000001, "channels": 1024,
+        "sample_us": 81.92, "observation_s": 600 }
+    ]
+  }
+  """
+
+test "a band is wide from just over an octave" with scenarios {
+  with_settings(around_an_octave, () => {
+    stdout = """
+      octave: 3,985 trials in 3 batches, over 400 to 800 MHz
+      batch    from DM       to DM  trials  widest step  downsample    MiB  worst loss
+          1   0.000000   11.469231     744     0.015426           1  20804        2.0%
+          2  11.469231   59.821275    2364     0.035030           2  33071        4.5%
+          3  59.821275  100.000000     877     0.058562           4   6156        4.5%
+
+      just-over: 3,985 trials in 3 batches, over 400 to 800.000001 MHz
+      batch    from DM       to DM  trials  widest step  downsample    MiB  worst loss
+          1   0.000000   14.508153     941     0.015426           1  26313        2.0%
+          2  14.508153   75.709392    2569     0.044334           2  35944        4.4%
+          3  75.709392  100.000000     475     0.058562           4   3345        4.7%
+
+      """
+    expect run_command("survey.json") == CommandResult { stdout }
+  })
+}
+
 test "if a later band is refused, nothing is printed or written for the others" with scenarios {
   with_settings(example.replace(`"observation_s": 300`, `"observation_s": 3`), () => {
     expect run_command("survey.json --out plan") == refusal(
