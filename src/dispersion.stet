@@ -43,6 +43,23 @@ pub spec fn true_sweep(constant: DispersionConstant, band: Band) -> Fraction {
   true_lag(constant, band.low_mhz.units, band.high_mhz.units, 1)
 }
 
+// The sweep whose share in one channel is the smear that coarsening is judged by. Over more than an
+// octave, it's 2 · K · (high - low) / middle³, as if every channel were at the middle frequency.
+pub spec fn true_judged_sweep(constant: DispersionConstant, band: Band) -> Fraction {
+  opaque
+
+  claim result.numerator > 0 and result.denominator > 0
+
+  low = band.low_mhz.units
+  high = band.high_mhz.units
+  if high <= 2 * low { return true_sweep(constant, band) }
+  twice_middle = low + high
+  Fraction {
+    numerator: 2 * constant.units * 1_000_000_000_000_000_000_000 * (high - low) * 8,
+    denominator: twice_middle * twice_middle * twice_middle,
+  }
+}
+
 // Channel 0 is the highest. A center is counted in 1/(2 · channels) of a hertz, so that it's whole.
 spec fn true_center(band: Band, channel: Int) -> Int {
   band.low_mhz.units * (2 * channel + 1) + band.high_mhz.units * (2 * (band.channels - channel) - 1)

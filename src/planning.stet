@@ -5,7 +5,7 @@ part balancing, batching, proofs/balancing, proofs/planning
 
 import ./blur { Smearing }
 import ./crossing { Crossing }
-import ./dispersion { sweeps_within }
+import ./dispersion { sweeps_within, true_judged_sweep, true_sweep }
 import ./memory { Estimator, batch_bytes }
 import ./sampling { Coarsener, coarsest, keeps_signal }
 import ./shifts { largest_table_shift, table_shift }
@@ -92,11 +92,15 @@ pub fn plan_band(settings: Settings, band: Band) -> Plan {
     every batch in result.batches { is_coarsest(settings, band, result.trials, batch) }
   }
 
-  // No pulsar loses more to its batch's coarsening than the goal allows.
+  // No pulsar loses more to its batch's coarsening than the goal allows, by the smear that applies
+  // to its band, or by the average channel's.
+  spec judged = true_judged_sweep(settings.constants.dispersion, band)
+  spec average = true_sweep(settings.constants.dispersion, band)
   claim if succeeds {
     every batch in result.batches {
       every pulsar in result.bottom_of(batch).units..=result.top_of(batch).units {
-        keeps_signal(settings.goal, settings.constants.dispersion, band, pulsar, batch.downsample)
+        keeps_signal(settings.goal, judged, band, pulsar, batch.downsample)
+          and keeps_signal(settings.goal, average, band, pulsar, batch.downsample)
       }
     }
   }
@@ -231,7 +235,8 @@ pub fn plan_band(settings: Settings, band: Band) -> Plan {
 
   prove every batch in batches {
     every pulsar in trials[batch.start].from.units..=trials[batch.end - 1].to.units {
-      keeps_signal(settings.goal, constant, band, pulsar, batch.downsample)
+      keeps_signal(settings.goal, judged, band, pulsar, batch.downsample)
+        and keeps_signal(settings.goal, average, band, pulsar, batch.downsample)
     }
   } by {
     sampling.higher_pulsars_keep_signal(

@@ -4,23 +4,17 @@ must only panic explicitly
 part proofs/sampling
 
 import big { Integer }
-import ./dispersion { beyond_any_dm, squared, true_sweep, zeptoseconds }
+import ./dispersion { Fraction, beyond_any_dm, squared, true_sweep, zeptoseconds }
 import ./survey { Band, DispersionConstant, Dm, Downsample, Goal }
 
 // Doubling this many times passes the largest Downsample.
 const doublings = 30
 
-// pulse² + 2 · sample² + channel smear², for a DM in millionths. The times are in zeptoseconds, and
-// are multiplied by `scale` to keep them whole.
-spec fn width_squared(
-  goal: Goal,
-  constant: DispersionConstant,
-  band: Band,
-  dm: Int,
-  downsample: Int,
-) -> Int {
+// pulse² + 2 · sample² + channel smear², for a DM in millionths, where a channel smears by its
+// share of `sweep`. The times are in zeptoseconds, and are multiplied by `scale` to keep them
+// whole.
+spec fn width_squared(goal: Goal, sweep: Fraction, band: Band, dm: Int, downsample: Int) -> Int {
   opaque
-  sweep = true_sweep(constant, band)
   scale = sweep.denominator * band.channels
   pulse = goal.pulse_width_us.units * 1_000_000_000
   sample = band.sample_us.units * 1_000_000_000 * downsample
@@ -32,15 +26,15 @@ spec fn width_squared(
 // as the fourth root of width², and shares are in ten-thousandths.
 pub spec fn keeps_signal(
   goal: Goal,
-  constant: DispersionConstant,
+  sweep: Fraction,
   band: Band,
   dm: Int,
   downsample: Int,
 ) -> Bool {
   opaque
   kept = 10_000 - goal.sampling_loss_percent.units
-  width_squared(goal, constant, band, dm, downsample) * (kept * kept * kept * kept)
-    <= width_squared(goal, constant, band, dm, 1) * 10_000_000_000_000_000
+  width_squared(goal, sweep, band, dm, downsample) * (kept * kept * kept * kept)
+    <= width_squared(goal, sweep, band, dm, 1) * 10_000_000_000_000_000
 }
 
 pub spec fn may_coarsen(
@@ -52,7 +46,7 @@ pub spec fn may_coarsen(
 ) -> Bool {
   downsample <= goal.max_downsample
     and band.sample_us.units * downsample <= band.observation_s.units * 1_000_000
-    and keeps_signal(goal, constant, band, dm, downsample)
+    and keeps_signal(goal, true_sweep(constant, band), band, dm, downsample)
 }
 
 // Doubles `from` for as long as that's allowed.
@@ -131,10 +125,10 @@ fn lowest_dm_for(goal: Goal, constant: DispersionConstant, band: Band, downsampl
   factor = smear.mul_int(whole_fourth - kept_fourth)
   target = coarse.mul_int(kept_fourth).sub(fine.mul_int(whole_fourth))
   prove every dm in 0..beyond_any_dm {
-    keeps_signal(goal, constant, band, dm, downsample)
+    keeps_signal(goal, true_sweep(constant, band), band, dm, downsample)
       == reaches(factor.value(), dm, target.value())
   } by {
-    rule_rearranged(goal, constant, band, dm, downsample)
+    rule_rearranged(goal, true_sweep(constant, band), band, dm, downsample)
   }
 
   lowest_dm_reaching(factor, target)

@@ -49,6 +49,14 @@ class Model:
     def channel_smear(self, dm):
         return dm * self.sweep / self.channels
 
+    def judged_smear(self, dm):
+        """The smear that coarsening is judged by."""
+        low, high = Fraction(self.band["low_mhz"]), Fraction(self.band["high_mhz"])
+        if high <= 2 * low:
+            return self.channel_smear(dm)
+        middle = (low + high) / 2
+        return 2 * self.constants["dispersion"] * 10**6 * dm * (high - low) / (self.channels * middle**3)
+
     def crossing(self, dm):
         return self.sweep * dm / (self.band["observation_s"] * 10**6)
 
@@ -57,16 +65,21 @@ class Model:
         percent = self.goal.get("spacing_blur_percent", 0)
         return blur <= self.goal["spacing_blur_us"] or 100 * blur <= percent * self.channel_smear(pulsar)
 
-    def width_squared(self, dm, downsample):
+    def width_squared(self, smear, downsample):
         sample = self.band["sample_us"] * downsample
-        return self.goal["pulse_width_us"] ** 2 + 2 * sample**2 + self.channel_smear(dm) ** 2
+        return self.goal["pulse_width_us"] ** 2 + 2 * sample**2 + smear**2
+
+    def coarsening_widens(self, dm, downsample):
+        """The factor by which coarsening is judged to raise width²."""
+        smear = self.judged_smear(dm)
+        return Fraction(self.width_squared(smear, downsample), self.width_squared(smear, 1))
 
     def may_coarsen(self, dm, downsample):
         kept = 1 - Fraction(self.goal["sampling_loss_percent"]) / 100
         return (
             downsample <= self.goal.get("max_downsample", 10**9)
             and self.band["sample_us"] * downsample <= self.band["observation_s"] * 10**6
-            and self.width_squared(dm, downsample) * kept**4 <= self.width_squared(dm, 1)
+            and self.coarsening_widens(dm, downsample) * kept**4 <= 1
         )
 
     def coarsest(self, dm):
@@ -92,8 +105,9 @@ class Model:
     def loss(self, pulsar, trial):
         """The share of the recorded signal that spacing and coarsening lose together."""
         blur = (pulsar - trial.dm) * self.sweep
-        planned = self.width_squared(pulsar, trial.downsample) + blur**2
-        return 1 - float(self.width_squared(pulsar, 1) / planned) ** 0.25
+        coarsened = self.width_squared(self.channel_smear(pulsar), trial.downsample)
+        spacing_widens = (coarsened + blur**2) / coarsened
+        return 1 - float(self.coarsening_widens(pulsar, trial.downsample) * spacing_widens) ** -0.25
 
     def scattering(self, dm):
         formula = {name: float(value) for name, value in self.constants["scattering"].items()}

@@ -70,7 +70,9 @@ def curves_at(model, pulsar, trial):
     def signal(*blurs):
         return 100 * math.sqrt(pulse / math.hypot(pulse, smear, *blurs))
 
-    recorded, coarsened, kept = signal(sample, sample), signal(sampling), signal(sampling, blur)
+    recorded = signal(sample, sample)
+    coarsened = recorded * float(model.coarsening_widens(pulsar, trial.downsample)) ** -0.25
+    kept = coarsened * signal(sampling, blur) / signal(sampling)
     after_crossing = math.sqrt(1 - model.crossing(pulsar))
     shares = {
         "lost in the telescope": 100,
@@ -91,7 +93,8 @@ def curves_at(model, pulsar, trial):
     }
     if "scattering" in model.constants:
         widths["scattering"] = model.scattering(pulsar)
-        shares["kept, if scattered"] = signal(sampling, blur, widths["scattering"]) * after_crossing
+        scattered = coarsened * signal(sampling, blur, widths["scattering"]) / signal(sampling)
+        shares["kept, if scattered"] = scattered * after_crossing
     return shares, losses, widths
 
 

@@ -28,48 +28,33 @@ spec fn unsmeared(goal: Goal, band: Band, downsample: Int, scale: Int) -> Int {
 }
 
 // The terms of `keeps_signal` that have dm² in them, once they're gathered on one side.
-spec fn gathered_factor(goal: Goal, constant: DispersionConstant, band: Band) -> Int {
+spec fn gathered_factor(goal: Goal, sweep: Fraction) -> Int {
   claim result >= 0
 
-  smear = true_sweep(constant, band).numerator * true_sweep(constant, band).numerator
+  smear = sweep.numerator * sweep.numerator
   smear * (fourth(10_000) - fourth(10_000 - goal.sampling_loss_percent.units))
 }
 
-spec fn gathered_target(
-  goal: Goal,
-  constant: DispersionConstant,
-  band: Band,
-  downsample: Int,
-) -> Int {
-  scale = true_sweep(constant, band).denominator * band.channels
+spec fn gathered_target(goal: Goal, sweep: Fraction, band: Band, downsample: Int) -> Int {
+  scale = sweep.denominator * band.channels
   unsmeared(goal, band, downsample, scale) * fourth(10_000 - goal.sampling_loss_percent.units)
     - unsmeared(goal, band, 1, scale) * fourth(10_000)
 }
 
-proof fn rule_rearranged(
-  goal: Goal,
-  constant: DispersionConstant,
-  band: Band,
-  dm: Int,
-  downsample: Int,
-) {
-  claim keeps_signal(goal, constant, band, dm, downsample) == reaches(
-    gathered_factor(goal, constant, band),
-    dm,
-    gathered_target(goal, constant, band, downsample),
-  )
+proof fn rule_rearranged(goal: Goal, sweep: Fraction, band: Band, dm: Int, downsample: Int) {
+  claim keeps_signal(goal, sweep, band, dm, downsample)
+    == reaches(gathered_factor(goal, sweep), dm, gathered_target(goal, sweep, band, downsample))
 
-  sweep = true_sweep(constant, band)
   scale = sweep.denominator * band.channels
-  width_in_parts(goal, constant, band, dm, downsample)
-  width_in_parts(goal, constant, band, dm, 1)
+  width_in_parts(goal, sweep, band, dm, downsample)
+  width_in_parts(goal, sweep, band, dm, 1)
   kept = fourth(10_000 - goal.sampling_loss_percent.units)
   prove fourth(10_000) == 10_000_000_000_000_000
-  prove keeps_signal(goal, constant, band, dm, downsample)
-    == (width_squared(goal, constant, band, dm, downsample) * kept
-      <= width_squared(goal, constant, band, dm, 1) * fourth(10_000))
+  prove keeps_signal(goal, sweep, band, dm, downsample)
+    == (width_squared(goal, sweep, band, dm, downsample) * kept
+      <= width_squared(goal, sweep, band, dm, 1) * fourth(10_000))
   multiply_both_sides(
-    width_squared(goal, constant, band, dm, downsample),
+    width_squared(goal, sweep, band, dm, downsample),
     unsmeared(goal, band, downsample, scale) + sweep.numerator * sweep.numerator * (dm * dm),
     kept,
   )
@@ -83,15 +68,8 @@ proof fn rule_rearranged(
   )
 }
 
-proof fn width_in_parts(
-  goal: Goal,
-  constant: DispersionConstant,
-  band: Band,
-  dm: Int,
-  downsample: Int,
-) {
-  spec sweep = true_sweep(constant, band)
-  claim width_squared(goal, constant, band, dm, downsample)
+proof fn width_in_parts(goal: Goal, sweep: Fraction, band: Band, dm: Int, downsample: Int) {
+  claim width_squared(goal, sweep, band, dm, downsample)
     == unsmeared(goal, band, downsample, sweep.denominator * band.channels)
       + sweep.numerator * sweep.numerator * (dm * dm)
 }
@@ -111,15 +89,16 @@ pub proof fn higher_pulsars_keep_signal(
 ) {
   require dm.units <= pulsar
 
-  claim keeps_signal(goal, constant, band, pulsar, coarsest(goal, constant, band, dm, 1))
+  spec sweep = true_sweep(constant, band)
+  claim keeps_signal(goal, sweep, band, pulsar, coarsest(goal, constant, band, dm, 1))
 
   downsample = coarsest(goal, constant, band, dm, 1)
-  factor = gathered_factor(goal, constant, band)
-  target = gathered_target(goal, constant, band, downsample)
-  rule_rearranged(goal, constant, band, dm.units, downsample)
-  rule_rearranged(goal, constant, band, pulsar, downsample)
+  factor = gathered_factor(goal, sweep)
+  target = gathered_target(goal, sweep, band, downsample)
+  rule_rearranged(goal, sweep, band, dm.units, downsample)
+  rule_rearranged(goal, sweep, band, pulsar, downsample)
   if downsample == 1 {
-    scale = true_sweep(constant, band).denominator * band.channels
+    scale = sweep.denominator * band.channels
     prove unsmeared(goal, band, 1, scale) >= 0
     mul_monotonic(
       fourth(10_000 - goal.sampling_loss_percent.units),
