@@ -16,7 +16,8 @@
    the rounding of DMs to millionths.
 4. Channel shifts are whole samples, and never decrease toward lower frequencies.
 5. Every batch fits in the memory that I stated, with the input and the series each at its own size.
-6. Coarser sampling never costs more sensitivity than I agreed to lose.
+6. Coarser sampling never costs more sensitivity than I agreed to lose, by the smear that applies to
+   that band: the middle frequency's if the band is more than an octave, and otherwise the average.
 7. A plan's folder is whole or absent, and never replaces or mixes with files or folders that I
    already have.
 8. No band's plan has more than `max_trials` trials, and the limit never thins or shortens a plan, or

@@ -102,6 +102,19 @@ cross the band can't be searched. No choice of trials avoids that loss, so it de
 isn't part of "worst loss". Memory holds each trial's time series and shifts, and one window on the
 input.
 
+A band is wide if `high_mhz` is more than twice `low_mhz`. Most of its channels smear far less than
+the average one, so coarsening is judged by the smear at the middle frequency instead:
+
+    middle         = (low + high) / 2
+    channel smear  = 2 · K · DM · (high − low) / (channels · middle³)
+
+That smear decides the downsampling, and gives coarsening's cost in "worst loss" and the chart. All
+else keeps the average smear: the spacing allowance, the telescope's own loss, the chart's third panel,
+and what spacing and scattering further cost the coarsened pulse. The shares that are kept multiply.
+
+It's an estimate. The true loss depends on the pulsar's spectrum, and a real pulse may lose more. Over
+704 to 4032 MHz, with 3% allowed, a simulated flat-spectrum pulse loses 3.7% to coarsening.
+
 Planning takes about 25 bytes for each trial, or twice that with `step_unit`, and stops at
 `max_trials`. The summary takes about 500 for each batch. The tables take about 5 bytes of disk for
 each trial and channel, so if you raise `max_trials`, try it without `--out` first.
@@ -118,8 +131,9 @@ Proved, of each band's plan:
 - There are no more than `max_trials` trials, and that limit never thins or shortens a plan.
 - For every DM in a batch's part, one of that batch's trials keeps the spacing blur within the
   allowance. The allowance doesn't cover the blur from channels or sampling.
-- Coarsening alone costs no pulsar in a batch's part more than `sampling_loss_percent`. Spacing adds
-  to that, so "worst loss" may be higher.
+- Coarsening alone costs no pulsar in a batch's part more than `sampling_loss_percent`, by the
+  average smear, and in a wide band by the middle frequency's too. Spacing adds to that, so "worst
+  loss" may be higher.
 - A trial's downsampling is doubled until one more doubling would cost the lowest DM in its part too
   much, pass `max_downsample`, or make a sample longer than the observation.
 - A batch's memory is what the formula above gives, and is no more than `batch_mib`.

@@ -4,19 +4,31 @@ import ./dispersion
 import ./survey { Band, DispersionConstant, Downsample, Goal }
 
 // The smearing of the goal's pulse in one band.
-pub type Smearing { pub readonly pulse: F64, sample: F64, sweep: F64, channels: F64 }
+pub type Smearing {
+  pub readonly pulse: F64,
+  sample: F64,
+  sweep: F64,
+  judged_sweep: F64,
+  is_wide: Bool,
+  channels: F64,
+}
 
 pub fn Smearing.new(goal: Goal, constant: DispersionConstant, band: Band) -> Smearing {
   Smearing {
     pulse: F64(goal.pulse_width_us),
     sample: F64(band.sample_us),
     sweep: dispersion.sweep(constant, band).microseconds(),
+    judged_sweep: dispersion.judged_sweep(constant, band).microseconds(),
+    is_wide: dispersion.is_wide(band),
     channels: F64(band.channels),
   }
 }
 
 // The delay across an average channel, which no shift can undo.
 pub fn Smearing.channel(self, dm: F64) -> F64 { dm * @sweep / @channels }
+
+// The same for the channel that coarsening is judged by, which in a wide band is the middle one.
+pub fn Smearing.judged_channel(self, dm: F64) -> F64 { dm * @judged_sweep / @channels }
 
 // A sample counts twice: once for its width, and once because shifts are rounded to whole samples.
 pub fn Smearing.sampling(self, downsample: Downsample) -> F64 {
@@ -36,8 +48,24 @@ pub fn Smearing.coarsening(self, downsample: Downsample) -> F64 {
   @sampling(1) * F64(downsample * downsample - 1).sqrt()
 }
 
+fn Smearing.kept_by_coarsening(self, dm: F64, downsample: Downsample) -> F64 {
+  judged = @pulse.hypot(@sampling(1)).hypot(@judged_channel(dm))
+  (judged / judged.hypot(@coarsening(downsample))).sqrt()
+}
+
+// The share of the coarsened pulse's signal that's kept if its trial misses it by `error`.
+fn Smearing.kept_by_spacing(self, dm: F64, error: F64, downsample: Downsample) -> F64 {
+  coarsened = @recorded_width(dm).hypot(@coarsening(downsample))
+  (coarsened / coarsened.hypot(@spacing(error))).sqrt()
+}
+
 // The share of the signal that the plan loses, for a pulsar whose trial misses it by `error`.
 pub fn Smearing.plan_loss(self, dm: F64, error: F64, downsample: Downsample) -> F64 {
+  if @is_wide {
+    return 1.0 - @kept_by_coarsening(dm, downsample) * @kept_by_spacing(dm, error, downsample)
+  }
+
+  // With the same smear in both shares, the coarsened width cancels.
   recorded = @recorded_width(dm)
   1.0 - (recorded / recorded.hypot(@coarsening(downsample)).hypot(@spacing(error))).sqrt()
 }

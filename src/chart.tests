@@ -7,6 +7,7 @@ test "the panels show what's kept, and what each choice sacrifices" {
     pulse: 1.0,
     sampling: 0.0,
     channel: F64(15).sqrt(),
+    judged_channel: F64(15).sqrt(),
     coarsening: 3.0,
     spacing: 12.0,
     scattering: 0.0,
@@ -19,6 +20,13 @@ test "the panels show what's kept, and what each choice sacrifices" {
   expect heights(sacrifice_panel([widths])) == "44.5 10.6"
   expect heights(blur_panel([Widths { ..widths, sampling: 4.0 }], 12.0, false))
     == "1.0 3.9 5.0 12.0"
+
+  // Where coarsening is judged to take the width from 1 to √10, nothing else costs any more.
+  wide = Widths { ..widths, judged_channel: 0.0 }
+  expect heights(signal_panel([Point { widths: wide, after_crossing: 1.0 }], true))
+    == "100.0 50.0 50.0 28.1 17.4 17.4"
+  expect heights(sacrifice_panel([wide])) == "65.1 43.8"
+  expect heights(blur_panel([Widths { ..wide, sampling: 4.0 }], 12.0, false)) == "1.0 3.9 5.0 12.0"
 }
 
 fn heights(panel: Panel) -> Text {

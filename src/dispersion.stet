@@ -115,6 +115,21 @@ pub fn sweep(constant: DispersionConstant, band: Band) -> Lag {
   Lag.between(constant, band.low_mhz.units, band.high_mhz.units, 1)
 }
 
+// Most channels of a wide band smear far less than the average one, so coarsening costs them more.
+pub fn is_wide(band: Band) -> Bool { band.high_mhz.units > 2 * band.low_mhz.units }
+
+pub fn judged_sweep(constant: DispersionConstant, band: Band) -> Lag {
+  claim result.value() == true_judged_sweep(constant, band)
+
+  if not is_wide(band) { return sweep(constant, band) }
+  scale = Integer.from_i128(i128(constant.units) * 1_000_000_000_000_000_000_000)
+  twice_middle = Integer.from_i128(band.low_mhz.units + band.high_mhz.units)
+  Lag {
+    numerator: scale.mul_int(16 * (band.high_mhz.units - band.low_mhz.units)),
+    denominator: squared(twice_middle).mul(twice_middle),
+  }
+}
+
 pub fn Lag.microseconds(self) -> F64 {
   @numerator.divide_to_float(@denominator.mul_int(1_000_000_000)) else panic("a lag is finite")
 }

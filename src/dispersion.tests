@@ -16,6 +16,13 @@ test "the widest and the narrowest band both have a sweep" {
     .is_near(2e-15, 1e-26)
 }
 
+test "coarsening is judged at the middle of a band that's more than an octave" {
+  expect judged_sweep(4000, octave()).microseconds() == 3000.0
+
+  // 2 · 4000 s · 2000 / 2000³ is 2 ms.
+  expect judged_sweep(4000, Band { ..octave(), high_mhz: 3000 }).microseconds() == 2000.0
+}
+
 test "a DM that sweeps in exactly the time given is within it" {
   expect highest_dm_within(4000, high_octave(), zeptoseconds(400)) == 300_000
   expect highest_dm_within(4000, high_octave(), zeptoseconds(400) - 1) == 299_999

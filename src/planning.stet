@@ -246,6 +246,7 @@ pub fn plan_band(settings: Settings, band: Band) -> Plan {
       trials[batch.start].from,
       pulsar,
     )
+    sampling.average_channel_keeps_signal(settings.goal, constant, band, pulsar, batch.downsample)
   }
 
   var uneven_count: Size? = none

@@ -4,7 +4,9 @@ must only panic explicitly
 part proofs/sampling
 
 import big { Integer }
-import ./dispersion { Fraction, beyond_any_dm, squared, true_sweep, zeptoseconds }
+import ./dispersion {
+  Fraction, beyond_any_dm, squared, true_judged_sweep, true_sweep, zeptoseconds,
+}
 import ./survey { Band, DispersionConstant, Dm, Downsample, Goal }
 
 // Doubling this many times passes the largest Downsample.
@@ -46,7 +48,7 @@ pub spec fn may_coarsen(
 ) -> Bool {
   downsample <= goal.max_downsample
     and band.sample_us.units * downsample <= band.observation_s.units * 1_000_000
-    and keeps_signal(goal, true_sweep(constant, band), band, dm, downsample)
+    and keeps_signal(goal, true_judged_sweep(constant, band), band, dm, downsample)
 }
 
 // Doubles `from` for as long as that's allowed.
@@ -115,7 +117,7 @@ fn lowest_dm_for(goal: Goal, constant: DispersionConstant, band: Band, downsampl
   if downsample > min(samples, goal.max_downsample) { return beyond_any_dm }
 
   // The rule is (coarse + smear · dm²) · kept⁴ <= (fine + smear · dm²) · whole⁴.
-  sweep = dispersion.sweep(constant, band)
+  sweep = dispersion.judged_sweep(constant, band)
   scale = sweep.denominator.mul_int(band.channels)
   coarse = unsmeared_width_squared(goal, band, downsample, scale)
   fine = unsmeared_width_squared(goal, band, 1, scale)
@@ -125,10 +127,10 @@ fn lowest_dm_for(goal: Goal, constant: DispersionConstant, band: Band, downsampl
   factor = smear.mul_int(whole_fourth - kept_fourth)
   target = coarse.mul_int(kept_fourth).sub(fine.mul_int(whole_fourth))
   prove every dm in 0..beyond_any_dm {
-    keeps_signal(goal, true_sweep(constant, band), band, dm, downsample)
+    keeps_signal(goal, true_judged_sweep(constant, band), band, dm, downsample)
       == reaches(factor.value(), dm, target.value())
   } by {
-    rule_rearranged(goal, true_sweep(constant, band), band, dm, downsample)
+    rule_rearranged(goal, true_judged_sweep(constant, band), band, dm, downsample)
   }
 
   lowest_dm_reaching(factor, target)

@@ -10,6 +10,7 @@ pub data Widths {
   pulse: F64,
   sampling: F64,
   channel: F64,
+  judged_channel: F64,  // It stands in for `channel`, but only in what coarsening costs.
   coarsening: F64,
   spacing: F64,
   scattering: F64,
@@ -26,11 +27,14 @@ pub fn Widths.shares(self) -> Shares {
   recorded = @pulse.hypot(@sampling).hypot(@channel)
   coarsened = recorded.hypot(@coarsening)
   spaced = coarsened.hypot(@spacing)
+  judged = @pulse.hypot(@sampling).hypot(@judged_channel)
+  after_recording = (@pulse / recorded).sqrt()
+  after_coarsening = after_recording * (judged / judged.hypot(@coarsening)).sqrt()
   Shares {
-    recorded: (@pulse / recorded).sqrt(),
-    coarsened: (@pulse / coarsened).sqrt(),
-    spaced: (@pulse / spaced).sqrt(),
-    scattered: (@pulse / spaced.hypot(@scattering)).sqrt(),
+    recorded: after_recording,
+    coarsened: after_coarsening,
+    spaced: after_coarsening * (coarsened / spaced).sqrt(),
+    scattered: after_coarsening * (coarsened / spaced.hypot(@scattering)).sqrt(),
   }
 }
 
@@ -55,6 +59,7 @@ pub fn profile(plan: Plan, slices: Size) -> List<Point> {
       pulse: smearing.pulse,
       sampling: smearing.sampling(1),
       channel: smearing.channel(dm),
+      judged_channel: smearing.judged_channel(dm),
       coarsening: smearing.coarsening(pulsar.downsample),
       spacing: smearing.spacing(pulsar.error),
       scattering: formula.map(constants => scattering_us(constants, plan.band, dm)) else 0.0,

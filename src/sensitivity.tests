@@ -15,6 +15,7 @@ test "a pulse that's four times as wide gives half the signal" {
     pulse: 1.0,
     sampling: 0.0,
     channel: F64(15).sqrt(),
+    judged_channel: F64(15).sqrt(),
     coarsening: 3.0,
     spacing: 12.0,
     scattering: 0.0,

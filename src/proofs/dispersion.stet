@@ -23,8 +23,41 @@ pub proof fn lower_channels_lag_more(
   )
 }
 
-spec fn is_at_most(a: Fraction, b: Fraction) -> Bool {
+pub spec fn is_at_most(a: Fraction, b: Fraction) -> Bool {
   a.numerator * b.denominator <= b.numerator * a.denominator
+}
+
+pub proof fn judged_sweep_is_at_most_average(constant: DispersionConstant, band: Band) {
+  claim is_at_most(true_judged_sweep(constant, band), true_sweep(constant, band))
+
+  middle_smears_less(
+    constant.units * 1_000_000_000_000_000_000_000,
+    band.low_mhz.units,
+    band.high_mhz.units,
+  )
+}
+
+// The mean of two frequencies is at least their geometric mean.
+proof fn middle_smears_less(scale: Int, low: Int, high: Int) {
+  require 0 <= scale, 0 <= low <= high
+
+  spec sum = low + high
+  claim 2 * scale * (high - low) * 8 * ((low * low) * (high * high))
+    <= scale * (high * high - low * low) * (sum * sum * sum)
+
+  prove 4 * low * high <= sum * sum
+  squares_keep_order(4 * low * high, sum * sum)
+  mul_monotonic(
+    (4 * low * high) * (4 * low * high),
+    (sum * sum) * (sum * sum),
+    scale * (high - low),
+  )
+}
+
+pub proof fn squares_keep_order(a: Int, b: Int) {
+  require 0 <= a <= b
+
+  claim a * a <= b * b
 }
 
 proof fn lower_frequencies_lag_more(

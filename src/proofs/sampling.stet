@@ -89,7 +89,7 @@ pub proof fn higher_pulsars_keep_signal(
 ) {
   require dm.units <= pulsar
 
-  spec sweep = true_sweep(constant, band)
+  spec sweep = true_judged_sweep(constant, band)
   claim keeps_signal(goal, sweep, band, pulsar, coarsest(goal, constant, band, dm, 1))
 
   downsample = coarsest(goal, constant, band, dm, 1)
@@ -109,5 +109,72 @@ pub proof fn higher_pulsars_keep_signal(
     higher_dms_reach(factor, 0, pulsar, target)
   } else {
     higher_dms_reach(factor, dm.units, pulsar, target)
+  }
+}
+
+// The average channel smears at least as much as the one that's judged, and so loses no more.
+pub proof fn average_channel_keeps_signal(
+  goal: Goal,
+  constant: DispersionConstant,
+  band: Band,
+  dm: Int,
+  downsample: Int,
+) {
+  spec judged = true_judged_sweep(constant, band)
+  spec average = true_sweep(constant, band)
+  claim if keeps_signal(goal, judged, band, dm, downsample) {
+    keeps_signal(goal, average, band, dm, downsample)
+  }
+
+  dispersion.judged_sweep_is_at_most_average(constant, band)
+  rule_rearranged(goal, judged, band, dm, downsample)
+  rule_rearranged(goal, average, band, dm, downsample)
+  target_scales(goal, judged, band, downsample)
+  target_scales(goal, average, band, downsample)
+  more_smear_reaches(
+    judged,
+    average,
+    fourth(10_000) - fourth(10_000 - goal.sampling_loss_percent.units),
+    dm,
+    gathered_target(goal, Fraction { numerator: 1, denominator: 1 }, band, downsample),
+  )
+}
+
+proof fn target_scales(goal: Goal, sweep: Fraction, band: Band, downsample: Int) {
+  claim gathered_target(goal, sweep, band, downsample)
+    == gathered_target(goal, Fraction { numerator: 1, denominator: 1 }, band, downsample)
+      * (sweep.denominator * sweep.denominator)
+
+  square = sweep.denominator * sweep.denominator
+  scale = sweep.denominator * band.channels
+  kept = fourth(10_000 - goal.sampling_loss_percent.units)
+  unsmeared_scales(goal, band, downsample, sweep.denominator)
+  unsmeared_scales(goal, band, 1, sweep.denominator)
+  multiply_both_sides(
+    unsmeared(goal, band, downsample, scale),
+    unsmeared(goal, band, downsample, band.channels) * square,
+    kept,
+  )
+}
+
+proof fn unsmeared_scales(goal: Goal, band: Band, downsample: Int, factor: Int) {
+  claim unsmeared(goal, band, downsample, factor * band.channels)
+    == unsmeared(goal, band, downsample, band.channels) * (factor * factor)
+}
+
+proof fn more_smear_reaches(less: Fraction, more: Fraction, spare: Int, dm: Int, target: Int) {
+  require less.numerator >= 0, less.denominator > 0, more.denominator > 0, spare >= 0
+  require dispersion.is_at_most(less, more)
+
+  spec (a, b, c, d) = (less.numerator, less.denominator, more.numerator, more.denominator)
+  claim if reaches(a * a * spare, dm, target * (b * b)) {
+    reaches(c * c * spare, dm, target * (d * d))
+  }
+
+  if reaches(a * a * spare, dm, target * (b * b)) {
+    dispersion.squares_keep_order(a * d, c * b)
+    mul_monotonic((a * d) * (a * d), (c * b) * (c * b), spare * (dm * dm))
+    mul_monotonic(target * (b * b), a * a * spare * dm * dm, d * d)
+    prove target * (d * d) * (b * b) <= c * c * spare * dm * dm * (b * b)
   }
 }
