@@ -1,7 +1,13 @@
 // How much a pulse is widened, and what that costs. Widths are in µs and add in quadrature, and the
 // signal-to-noise ratio falls as the square root of the width.
 import ./dispersion
-import ./survey { Band, DispersionConstant, Downsample, Goal }
+import ./survey { Band, DispersionConstant, Dm, Downsample, Goal }
+
+// The search for the worst pulsar may miss one that loses this much more. That's too little to see.
+const loss_tolerance = 1e-8
+
+// A pulsar at `dm`, whose trial misses it by `error`.
+pub data Pulsar { dm: Dm, error: F64, downsample: Downsample, loss: F64 }
 
 // The smearing of the goal's pulse in one band.
 pub type Smearing {
@@ -68,4 +74,34 @@ pub fn Smearing.plan_loss(self, dm: F64, error: F64, downsample: Downsample) -> 
   // With the same smear in both shares, the coarsened width cancels.
   recorded = @recorded_width(dm)
   1.0 - (recorded / recorded.hypot(@coarsening(downsample)).hypot(@spacing(error))).sqrt()
+}
+
+fn Smearing.pulsar_at(self, dm: Dm, trial: Dm, downsample: Downsample) -> Pulsar {
+  error = F64(dm - trial).abs()
+  Pulsar { dm, error, downsample, loss: @plan_loss(F64(dm), error, downsample) }
+}
+
+fn worse(a: Pulsar, b: Pulsar) -> Pulsar {
+  if b.loss > a.loss { b } else { a }
+}
+
+// Of the pulsars from `low` to `high`, the one that loses most to a trial at `trial`. It's at an
+// end, except in a wide band, whose two smears can make the loss peak partway above the trial.
+pub fn Smearing.worst_pulsar(self, low: Dm, high: Dm, trial: Dm, downsample: Downsample) -> Pulsar {
+  worst = worse(@pulsar_at(low, trial, downsample), @pulsar_at(high, trial, downsample))
+  if @is_wide { @search_above(trial, max(low, trial), high, worst) } else { worst }
+}
+
+// Returns the worst pulsar between `low` and `high`, or `worst` if none loses more than that.
+fn Smearing.search_above(self, trial: Dm, low: Dm, high: Dm, worst: Pulsar) -> Pulsar {
+  if high.units - low.units <= 1 { return worst }
+
+  // Above the trial, coarsening only costs less as the DM grows, and spacing only costs more.
+  least_kept = @kept_by_coarsening(F64(low), worst.downsample)
+    * @kept_by_spacing(F64(high), F64(high - trial), worst.downsample)
+  if 1.0 - least_kept <= worst.loss + loss_tolerance { return worst }
+
+  middle = Dm.units((low.units + high.units) / 2)
+  so_far = worse(worst, @pulsar_at(middle, trial, worst.downsample))
+  @search_above(trial, middle, high, @search_above(trial, low, middle, so_far))
 }

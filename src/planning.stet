@@ -359,16 +359,13 @@ pub fn Plan.crossing_at(self, dm: Dm) -> Crossing {
 }
 
 // The largest share of any pulsar's signal that a batch's spacing and coarsening lose together.
-// Within a trial's stretch, the loss is always greatest at one of the two ends.
 pub fn Plan.worst_loss(self, batch: Batch) -> F64 {
   require batch.start < batch.end <= @trials.size
 
   smearing = @smearing()
   var worst = 0.0
   for trial in @trials_of(batch) {
-    for end in [trial.from, trial.to] {
-      worst = max(worst, smearing.plan_loss(F64(end), F64(end - trial.dm).abs(), batch.downsample))
-    }
+    worst = max(worst, smearing.worst_pulsar(trial.from, trial.to, trial.dm, batch.downsample).loss)
   }
 
   worst

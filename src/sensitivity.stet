@@ -1,9 +1,7 @@
 // What a plan sacrifices across its range, as numbers for the chart.
+import ./blur { Pulsar }
 import ./planning { Plan }
-import ./survey { Band, Dm, Downsample, Scattering }
-
-// A pulsar at `dm`, whose trial misses it by `error`.
-data Pulsar { dm: Dm, error: F64, downsample: Downsample, loss: F64 }
+import ./survey { Band, Dm, Scattering }
 
 // What each cause adds to a pulse's width, in µs. Sampling is as recorded, before any coarsening.
 pub data Widths {
@@ -77,7 +75,7 @@ fn worst_pulsars(plan: Plan, slices: Size) -> List<Pulsar> {
   })
 }
 
-// `low` and `high` are in millionths. The worst is at an end of the slice, or of a trial's stretch.
+// `low` and `high` are in millionths.
 fn worst_between(plan: Plan, low: Int, high: Int) -> Pulsar {
   smearing = plan.smearing()
   var candidates = List<Pulsar>()
@@ -85,12 +83,9 @@ fn worst_between(plan: Plan, low: Int, high: Int) -> Pulsar {
     trial = plan.trials[at]
     if trial.from.units > high { break }
     downsample = plan.batches[plan.batches.partition_point(batch => batch.end <= at)].downsample
-    for end in [max(low, trial.from.units), min(high, trial.to.units)] {
-      dm = Dm.units(end)
-      error = F64((end - trial.dm.units).abs()) / 1e6
-      loss = smearing.plan_loss(F64(dm), error, downsample)
-      candidates.push(Pulsar { dm, error, downsample, loss })
-    }
+    from = Dm.units(max(low, trial.from.units))
+    to = Dm.units(min(high, trial.to.units))
+    candidates.push(smearing.worst_pulsar(from, to, trial.dm, downsample))
   }
 
   candidates.max_by(pulsar => pulsar.loss) else panic("the trials cover the range")

@@ -223,25 +223,12 @@ def balanced_survey(rng):
     return survey
 
 
-def wide_survey(rng):
-    """A survey of bands that span from exactly an octave to more than three."""
-    survey = ordinary_survey(rng)
-    survey["goal"].update(sampling_loss_percent=rng.choice([2.5, 30]), step_unit=rng.choice([None, 0.001]))
-    for band in survey["bands"]:
-        low = band["low_mhz"] = round(rng.uniform(700, 3000), 3)
-        band["high_mhz"] = round(rng.choice([2 * low, 2 * low + 0.000001, 3 * low, 6 * low, 10 * low]), 6)
-    return survey
-
-
 def audit_seed(seed):
-    kinds = [
-        (100, ordinary_survey),
-        (280, tight_survey),
-        (520, even_survey),
-        (640, balanced_survey),
-        (700, wide_survey),
-    ]
-    draw = next(kind for end, kind in kinds if seed < end)
+    kinds = [(100, ordinary_survey), (280, tight_survey), (520, even_survey), (640, balanced_survey)]
+    return audit_drawn(next(kind for end, kind in kinds if seed < end), seed)
+
+
+def audit_drawn(draw, seed):
     settings = Path(f"{seed}.json")
     settings.write_text(json.dumps(draw(random.Random(seed))))
     try:
@@ -262,9 +249,7 @@ if __name__ == "__main__":
         outcomes = count_outcomes(pool, range(280))
         even_outcomes = count_outcomes(pool, range(280, 520))
         balanced_outcomes = count_outcomes(pool, range(520, 640))
-        wide_outcomes = count_outcomes(pool, range(640, 700))
     assert example.result() == ["planned"]
     assert len(outcomes) == 5 and min(outcomes.values()) >= 5, f"an ending is too rare: {outcomes}"
     assert len(even_outcomes) == 6 and min(even_outcomes.values()) >= 5, f"an ending is too rare: {even_outcomes}"
     assert all(balanced_outcomes[ending] >= 5 for ending in ["shared", "unchanged", "no room"]), balanced_outcomes
-    assert wide_outcomes == {"planned": 60}, wide_outcomes

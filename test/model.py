@@ -3,6 +3,7 @@
 It works from README.md's formulas, in exact fractions, and shares nothing with the program. It finds
 trials by searching, where the program solves for them. Times are in µs.
 """
+import functools
 import itertools
 import math
 from collections import namedtuple
@@ -37,6 +38,7 @@ class Model:
         self.series_bytes = survey["memory"].get("series_bytes_per_sample", max(4, self.input_bytes))
         self.channels = channels = band["channels"]
         self.run_endings = []  # What balancing did with each run.
+        self.peaks = functools.cache(self.find_peaks)
 
         def delay(frequency):  # For each unit of DM.
             return self.constants["dispersion"] * 10**6 / frequency**2
@@ -46,16 +48,13 @@ class Model:
         self.sweep = delay(low) - delay(high)
         self.lags = [delay(center) - delay(centers[0]) for center in centers]
 
+        # The smear that coarsening is judged by, for each unit of DM.
+        self.is_wide, middle = high > 2 * low, (low + high) / 2
+        middle_smear = 2 * self.constants["dispersion"] * 10**6 * (high - low) / (channels * middle**3)
+        self.judged_smear = middle_smear if self.is_wide else self.channel_smear(1)
+
     def channel_smear(self, dm):
         return dm * self.sweep / self.channels
-
-    def judged_smear(self, dm):
-        """The smear that coarsening is judged by."""
-        low, high = Fraction(self.band["low_mhz"]), Fraction(self.band["high_mhz"])
-        if high <= 2 * low:
-            return self.channel_smear(dm)
-        middle = (low + high) / 2
-        return 2 * self.constants["dispersion"] * 10**6 * dm * (high - low) / (self.channels * middle**3)
 
     def crossing(self, dm):
         return self.sweep * dm / (self.band["observation_s"] * 10**6)
@@ -71,7 +70,7 @@ class Model:
 
     def coarsening_widens(self, dm, downsample):
         """The factor by which coarsening is judged to raise width²."""
-        smear = self.judged_smear(dm)
+        smear = self.judged_smear * dm
         return Fraction(self.width_squared(smear, downsample), self.width_squared(smear, 1))
 
     def may_coarsen(self, dm, downsample):
@@ -102,12 +101,34 @@ class Model:
         window = self.shift(-1, last.dm, last.downsample) + 1
         return count * per_trial + self.channels * window * self.input_bytes
 
-    def loss(self, pulsar, trial):
-        """The share of the recorded signal that spacing and coarsening lose together."""
+    def plan_widens(self, pulsar, trial):
         blur = (pulsar - trial.dm) * self.sweep
         coarsened = self.width_squared(self.channel_smear(pulsar), trial.downsample)
-        spacing_widens = (coarsened + blur**2) / coarsened
-        return 1 - float(self.coarsening_widens(pulsar, trial.downsample) * spacing_widens) ** -0.25
+        return self.coarsening_widens(pulsar, trial.downsample) * (coarsened + blur**2) / coarsened
+
+    def loss(self, pulsar, trial):
+        """The share of the recorded signal that spacing and coarsening lose together."""
+        return 1 - float(self.plan_widens(pulsar, trial)) ** -0.25
+
+    def find_peaks(self, trial):
+        """The DMs above a wide band's trial where the loss stops rising, looked for every 10%."""
+
+        def is_rising(dm):
+            return self.plan_widens(dm - MILLIONTH, trial) < self.plan_widens(dm, trial)
+
+        marks = [trial.dm + MILLIONTH]
+        while marks[-1] < trial.top:
+            marks.append(min(math.ceil(marks[-1] * 1_100_000) * MILLIONTH, trial.top))
+        return [
+            highest(below, above, is_rising)
+            for below, above in itertools.pairwise(marks)
+            if not is_rising(above) and is_rising(below)
+        ]
+
+    def candidates(self, trial, low, high):
+        """The DMs from low to high at which a trial's loss may be greatest."""
+        peaks = self.peaks(trial) if self.is_wide else []
+        return [low, high] + [peak for peak in peaks if low < peak < high]
 
     def scattering(self, dm):
         formula = {name: float(value) for name, value in self.constants["scattering"].items()}

@@ -57,7 +57,9 @@ def audit_summary(model, text):
             batch[0].downsample,
             math.ceil(Fraction(model.memory(len(batch), batch[-1]), MEBIBYTE)),
         ], row
-        worst = max(model.loss(end, trial) for trial in batch for end in (trial.bottom, trial.top))
+        worst = max(
+            model.loss(pulsar, trial) for trial in batch for pulsar in model.candidates(trial, trial.bottom, trial.top)
+        )
         assert abs(float(loss.removesuffix("%")) - 100 * worst) <= 0.05 + 1e-9, row
 
 
@@ -109,7 +111,7 @@ def worst_pulsars(model, slice_index, slices):
     losses = {
         (pulsar, trial): model.loss(pulsar, trial)
         for trial in model.trials[first:end]
-        for pulsar in (max(low, trial.bottom), min(high, trial.top))
+        for pulsar in model.candidates(trial, max(low, trial.bottom), min(high, trial.top))
     }
     return [place for place, loss in losses.items() if loss >= max(losses.values()) - 1e-12]
 
