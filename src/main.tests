@@ -688,6 +688,42 @@ test "settings that are missing or wrong exit with 2" with scenarios {
   })
 }
 
+// The example's first band, observed for 5 s.
+fn sampled_every(sample_us: Str) -> Text {
+  l_band(1000, `"batch_mib": 4096`, `, "spacing_blur_percent": 30`)
+    .replace(`64, "observation_s": 540`, sample_us + `, "observation_s": 5`)
+}
+
+const sample_too_long = "sample_us must be no longer than observation_s"
+
+test "a sample that's longer than the observation exits with 2" with scenarios {
+  with_settings(sampled_every(each("64000000", "5000000.000001")), () => {
+    expect run_command("survey.json --out plan") == refusal(2, `"bands[0]": ` + sample_too_long)
+    expect read_file("plan/summary.txt") is none
+  })
+}
+
+test "too long a sample is reported before an earlier band's refusal" with scenarios {
+  too_short = `"bands": [{ "name": "short", "low_mhz": 1182, "high_mhz": 1582, "channels": 1024,`
+    + `"sample_us": 64, "observation_s": 1 },`
+  with_settings(sampled_every("5000000.000001").replace(`"bands": [`, too_short), () => {
+    expect run_command("survey.json") == refusal(2, `"bands[1]": ` + sample_too_long)
+  })
+}
+
+test "a sample that's exactly as long as the observation is planned" with scenarios {
+  with_settings(sampled_every("5000000"), () => {
+    stdout = """
+      l-band: 3,313 trials in 1 batch, over 1182 to 1582 MHz
+      batch   from DM        to DM  trials  widest step  downsample  MiB  worst loss
+          1  0.000000  1000.000000    3313     0.585634           1   26        0.0%
+      At max_dm, crossing the band takes 26.2% of the observation and costs 14.1% of the signal.
+
+      """
+    expect run_command("survey.json") == CommandResult { stdout }
+  })
+}
+
 const last_job: Str = """
   \{
     "band": \{
