@@ -92,6 +92,13 @@ pub fn plan_band(settings: Settings, band: Band) -> Plan {
     every batch in result.batches { is_coarsest(settings, band, result.trials, batch) }
   }
 
+  // Every batch has at least one whole sample to search, whether or not it's coarsened.
+  claim if succeeds {
+    every batch in result.batches {
+      band.sample_us.units * batch.downsample <= band.observation_s.units * 1_000_000
+    }
+  }
+
   // No pulsar loses more to its batch's coarsening than the goal allows, by the smear that applies
   // to its band, or by the average channel's.
   spec judged = true_judged_sweep(settings.constants.dispersion, band)
