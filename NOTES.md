@@ -28,6 +28,7 @@
 11. How much memory I state never changes which DMs are tried.
 12. Balancing never changes which DMs are tried, or any trial's downsampling or step.
 13. A band that's planned without balancing is also planned with it, in the same number of batches.
+14. No band is planned with a sample that's longer than its observation, coarsened or not.
 
 ## Other rules
 - The first trial is at `min_dm` itself, since searchers look at DM 0 for interference. Without
@@ -48,8 +49,7 @@
   - Jobs also have `first_dm`, `step` and `count`, and each band has `steps.csv`. The summary has
     "first DM" and "step" in place of "widest step", and ends each band with the number of trials that
     it would have without the unit. That number takes no account of memory.
-- A batch has one downsampling factor, and with `step_unit`, one step. A coarsened sample is never
-  longer than the observation.
+- A batch has one downsampling factor, and with `step_unit`, one step.
 - Each batch takes as many trials as fit in memory. Then, with `balance_batches`:
   - A run is all the neighboring batches of a band that have the same downsampling and step. It keeps
     its trials, in order, and its number of batches.
@@ -73,6 +73,8 @@
   half rounds up.
 - An unknown setting, or a number with too many decimal places, is refused and never ignored or
   rounded. src/survey.stet has each number's range.
+- Every bad setting, such as too long a sample, is reported before any band's refusal. The message
+  shows the band by its place in the list, from `bands[0]`.
 - `step_unit`, `series_bytes_per_sample` or `scattering` may be `null`, which is the same as leaving
   it out. `balance_batches` may only be `true` or `false`.
 - Band names are letters, digits, `-` and `_`, and must differ by more than case.

@@ -43,7 +43,7 @@ decimal places, and percentages two.
 | `memory.batch_mib` | The memory that one batch may use. |
 | `memory.bytes_per_sample` | Optional, and 4 if it's left out. The size of a sample of the input. |
 | `memory.series_bytes_per_sample` | Optional. The size of a sample of the summed time series, from 1 to 16. Most searches sum into floats, so if it's left out, it's the larger of 4 and `bytes_per_sample`. |
-| `bands` | Each has a `name`, its outer edges `low_mhz` and `high_mhz`, its number of `channels`, its `sample_us` and its `observation_s`. |
+| `bands` | Each has a `name`, its outer edges `low_mhz` and `high_mhz`, its number of `channels`, its `sample_us` and its `observation_s`. A sample may be no longer than the observation. |
 
 ## Even steps
 Common dedispersion tools take a first DM, a step and a count. To plan for one, add a unit to the
@@ -136,6 +136,7 @@ Proved, of each band's plan:
   loss" may be higher.
 - A trial's downsampling is doubled until one more doubling would cost the lowest DM in its part too
   much, pass `max_downsample`, or make a sample longer than the observation.
+- No batch's sample, coarsened or not, is longer than the observation.
 - A batch's memory is what the formula above gives, and is no more than `batch_mib`.
 - Without `balance_batches`, a batch only ends where memory is full, the downsampling or the even step
   changes, or the trials run out.

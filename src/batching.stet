@@ -51,6 +51,10 @@ spec fn is_coarsest(settings: Settings, band: Band, trials: [Trial], batch: Batc
   }
 }
 
+spec fn has_whole_sample(band: Band, batch: Batch) -> Bool {
+  band.sample_us.units * batch.downsample <= band.observation_s.units * 1_000_000
+}
+
 // Each of the batch's trials takes the batch's step. Uneven trials and their batches have none.
 spec fn has_one_step(steps: [Step], batch: Batch) -> Bool {
   every at in batch.start..batch.end { steps.get(at) == batch.step }

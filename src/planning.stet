@@ -94,9 +94,7 @@ pub fn plan_band(settings: Settings, band: Band) -> Plan {
 
   // Every batch has at least one whole sample to search, whether or not it's coarsened.
   claim if succeeds {
-    every batch in result.batches {
-      band.sample_us.units * batch.downsample <= band.observation_s.units * 1_000_000
-    }
+    every batch in result.batches { has_whole_sample(band, batch) }
   }
 
   // No pulsar loses more to its batch's coarsening than the goal allows, by the smear that applies
@@ -232,6 +230,10 @@ pub fn plan_band(settings: Settings, band: Band) -> Plan {
 
   prove every batch in batches { has_room_for_shifts(settings, band, trials, batch) } by {
     last_trial_shifts_most(settings, band, trials, batch)
+  }
+
+  prove every batch in batches { has_whole_sample(band, batch) } by {
+    coarsest_has_whole_sample(settings, band, trials, batch)
   }
 
   prove every batch in batches {

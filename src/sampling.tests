@@ -14,7 +14,7 @@ test "sampling gets coarser as the channels smear more" {
 }
 
 test "a goal that may lose nothing never coarsens" (sample_us: Microseconds, dm: Dm) {
-  expect downsample_at(plain_goal(), Band { ..octave(), sample_us }, dm) == 1
+  expect downsample_at(plain_goal(), Band { ..octave(), sample_us, observation_s: 2000 }, dm) == 1
 }
 
 test "coarsening stops at the goal's limit, and at the observation's length" {

@@ -73,7 +73,10 @@ pub data Band {
   channels: Channels,
   sample_us: Microseconds,
   observation_s: Seconds,
-} where low_mhz < high_mhz, "low_mhz must be below high_mhz"
+}
+  where low_mhz < high_mhz, "low_mhz must be below high_mhz",
+    sample_us.units <= observation_s.units * 1_000_000,
+    "sample_us must be no longer than observation_s"
 
 pub type Bands = List<Band>
   where not it.is_empty() and have_distinct_names(it), "needs one or more bands, named differently"

@@ -17,6 +17,14 @@ proof fn last_trial_shifts_most(settings: Settings, band: Band, trials: [Trial],
   }
 }
 
+proof fn coarsest_has_whole_sample(settings: Settings, band: Band, trials: [Trial], batch: Batch) {
+  require batch.start < batch.end, is_coarsest(settings, band, trials, batch)
+
+  claim has_whole_sample(band, batch)
+
+  prove batch.downsample == downsample_for(settings, band, trials[batch.start])
+}
+
 proof fn own_trials_find_all(allowed: Allowance, trials: [Trial], range: Range, batch: Batch) {
   require spacing.tile(trials, range), every trial in trials { allowed.covers(trial) }
   require batch.start < batch.end <= trials.size
