@@ -1,5 +1,6 @@
 """Checks the numbers that a person reads, in the summary and the chart, for audit.py."""
 import bisect
+import itertools
 import math
 import re
 import xml.etree.ElementTree
@@ -34,6 +35,17 @@ def crossing_line(crossing):
     )
 
 
+def unbalanced_lines(model, rows):
+    """A line for each run that isn't shared equally, as a person would find them in the table."""
+    lines = []
+    for _, run in itertools.groupby(map(str.split, rows), lambda cells: (cells[-3], model.unit and cells[-4])):
+        numbers, counts = zip(*((cells[0], int(cells[3])) for cells in run))
+        if max(counts) - min(counts) > 1:
+            batches = f"Batches {numbers[0]} to {numbers[-1]}"
+            lines.append(f"{batches} aren't balanced, since equal shares wouldn't fit in memory.")
+    return lines
+
+
 def audit_summary(model, text):
     title, _, *rows = text.splitlines()
     if model.unit:
@@ -41,6 +53,9 @@ def audit_summary(model, text):
         assert rows.pop() == f"Without step_unit, this band would have {trials}."
     if (crossing := model.crossing(model.max_dm)) > Fraction(1, 10):
         assert rows.pop() == crossing_line(crossing)
+    rows, named = rows[: len(model.batches)], rows[len(model.batches) :]
+    assert named == (unbalanced_lines(model, rows) if model.goal.get("balance_batches") else []), named
+    assert len(named) == model.run_endings.count("no room"), "memory isn't the reason"
     assert title == headline(model) and len(rows) == len(model.batches)
     last_dm = []
     for number, (row, batch) in enumerate(zip(rows, model.batches), 1):
