@@ -1,12 +1,7 @@
 # Notes
 
 ## Open questions
-- **What should `balance_batches` do where equal shares wouldn't fit in memory?** Higher DMs need a
-  longer window on the input, so a run's later batches may hold fewer trials than its earlier ones.
-  If memory cuts a run into 5, 3 and 1, the last batch may have no room for 3. Rule 5 outranks the
-  sharing, and rule 13 allows neither a refusal nor another batch. So that run stays as it is without
-  balancing, with no message, and the band's other runs are still shared. The alternative is to make
-  it as nearly equal as memory allows.
+None.
 
 ## Rules that always hold
 1. The batches cover the range that I asked for, with no gap and no overlap.
@@ -29,6 +24,7 @@
 12. Balancing never changes which DMs are tried, or any trial's downsampling or step.
 13. A band that's planned without balancing is also planned with it, in the same number of batches.
 14. No band is planned with a sample that's longer than its observation, coarsened or not.
+15. With `balance_batches`, each run is either shared equally or named in the summary, and never both.
 
 ## Other rules
 - The first trial is at `min_dm` itself, since searchers look at DM 0 for interference. Without
@@ -54,7 +50,8 @@
   - A run is all the neighboring batches of a band that have the same downsampling and step. It keeps
     its trials, in order, and its number of batches.
   - Its trials are shared equally, and the earliest batches take one more each if some are left over.
-  - If any of those shares wouldn't fit in memory, the whole run stays as it was.
+  - If any of those shares wouldn't fit in memory, the whole run stays as it was. The summary has a line
+    for each such run, in order, directly below its band's table and before the other lines there.
 - A delay of exactly half a sample rounds up. So may one that's short of that by up to a femtosecond
   for each unit of DM.
 - A band is refused if a pulse at `max_dm` takes longer than the observation to cross it, if the

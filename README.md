@@ -84,8 +84,10 @@ more each if some are left over. So 252 and 7 become 130 and 129, and 3, 3, 3 an
 and 2.
 
 Memory comes first. Higher DMs need a longer window on the input, so a run's later batches may have no
-room for an equal share. That run then stays as it is, with no message, and the others are still shared.
-This is common at low frequencies, so check the summary's "trials" column.
+room for an equal share. That run then stays as it is, and the others are still shared. This is common
+at low frequencies, and the summary says so below the band's table:
+
+    Batches 1 to 70 aren't balanced, since equal shares wouldn't fit in memory.
 
 ## Formulas
     sweep          = K · (1/low² − 1/high²)

@@ -203,3 +203,30 @@ fn share(estimator: Estimator, trials: [Trial], run: [Batch]) -> List<Batch> {
 
   shares
 }
+
+// The batches at first..end in the plan's list.
+pub data Run { first: Size, end: Size }
+
+// The runs that the goal asked to balance, and that memory left as they were.
+pub fn Plan.unbalanced_runs(self) -> List<Run> {
+  if not @settings.goal.balance_batches { return [] }
+  var runs = List<Run>(), first: Size = 0
+  while first < @batches.size {
+    end = end_of_run(@batches, first)
+    if not has_equal_shares(@batches[first..end]) { runs.push(Run { first, end }) }
+    first = end
+  }
+
+  runs
+}
+
+fn has_equal_shares(run: [Batch]) -> Bool {
+  for at in 1..run.size {
+    count = run[at].count()
+    if count > run[at - 1].count() or count < run[0].count() - 1 { return false }
+  }
+
+  true
+}
+
+fn Batch.count(self) -> Int { @end - @start }

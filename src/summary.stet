@@ -18,7 +18,7 @@ fn band_text(plan: Plan) -> Text {
   var rows: List<List<Text>> = [headings(plan)]
   for index, batch in plan.batches { rows.push(row(plan, index, batch)) }
   table_text = unicode.format_table(rows, List.filled(rows[0].size, unicode.Align.right))
-  "{headline(plan)}\n{table_text}{crossing_line(plan)}{evenness_line(plan)}"
+  "{headline(plan)}\n{table_text}{unbalanced_lines(plan)}{crossing_line(plan)}{evenness_line(plan)}"
 }
 
 fn headings(plan: Plan) -> List<Text> {
@@ -50,6 +50,16 @@ fn row(plan: Plan, index: Int, batch: Batch) -> List<Text> {
     "{memory.whole_mebibytes(batch.bytes)}",
     "{(100.0 * plan.worst_loss(batch)).to_fixed(1)}%",
   ]
+}
+
+fn unbalanced_lines(plan: Plan) -> Text {
+  var lines = ""
+  for run in plan.unbalanced_runs() {
+    batches = "Batches {run.first + 1} to {run.end}"
+    lines.add("{batches} aren't balanced, since equal shares wouldn't fit in memory.\n")
+  }
+
+  lines
 }
 
 // It's empty unless crossing the band takes enough of the observation to warn about.
