@@ -169,6 +169,8 @@ Proved with `balance_batches`, against the plan that the same settings give with
 - If a run's equal shares all fit in memory, its batches differ by one trial at most, and the larger
   ones come first.
 - Any other run stays as it is.
+- The runs that are listed as unbalanced are exactly those that aren't shared equally, each once and
+  in order, and each has a share that wouldn't fit in memory. Without `balance_batches`, none is listed.
 
 Also proved:
 - A band is refused exactly when one of the five reasons in NOTES.md holds, and for the first that

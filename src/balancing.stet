@@ -74,13 +74,15 @@ spec fn is_balanced(
   full: [Batch],
   balanced: [Batch],
 ) -> Bool {
-  balanced.size == full.size and every first in 0..full.size {
-    every end in first..=full.size {
-      if is_run(full, first, end) {
-        is_shared(settings, band, trials, full[first..end], balanced[first..end])
+  balanced.size == full.size
+    and (every at in 0..full.size { have_same_grid(full[at], balanced[at]) })
+    and every first in 0..full.size {
+      every end in first..=full.size {
+        if is_run(full, first, end) {
+          is_shared(settings, band, trials, full[first..end], balanced[first..end])
+        }
       }
     }
-  }
 }
 
 // Each batch has some trials, and begins where the one before it ends.
@@ -121,6 +123,7 @@ fn balance(estimator: Estimator, trials: [Trial], full: [Batch]) -> List<Batch> 
       fits(settings, band, trials, batch) and keeps_grid(full, batch)
     }
 
+    invariant every at in 0..balanced.size { have_same_grid(full[at], balanced[at]) }
     invariant every low in 0..balanced.size {
       every high in low..=balanced.size {
         if is_run(full, low, high) {
@@ -209,9 +212,46 @@ pub data Run { first: Size, end: Size }
 
 // The runs that the goal asked to balance, and that memory left as they were.
 pub fn Plan.unbalanced_runs(self) -> List<Run> {
+  // Each run is either shared equally or listed, and never both.
+  claim every run in result {
+    is_run(@batches, run.first, run.end) and not finish_together(@batches[run.first..run.end])
+  }
+
+  claim if @settings.goal.balance_batches {
+    every low in 0..@batches.size {
+      every high in low..=@batches.size {
+        if is_run(@batches, low, high) and not finish_together(@batches[low..high]) {
+          any run in result { run.first == low and run.end == high }
+        }
+      }
+    }
+  } else {
+    result.is_empty()
+  }
+
+  claim every i in 1..result.size { result[i - 1].end <= result[i].first }
+
   if not @settings.goal.balance_batches { return [] }
   var runs = List<Run>(), first: Size = 0
   while first < @batches.size {
+    // Whole runs are done, and the unbalanced ones among them are listed.
+    invariant first == 0
+      or first == @batches.size
+      or first < @batches.size and not have_same_grid(@batches[first - 1], @batches[first])
+    invariant every run in runs {
+      run.end <= first
+        and is_run(@batches, run.first, run.end)
+        and not finish_together(@batches[run.first..run.end])
+    }
+
+    invariant every low in 0..first {
+      every high in low..=@batches.size {
+        if is_run(@batches, low, high) and not finish_together(@batches[low..high]) {
+          any run in runs { run.first == low and run.end == high }
+        }
+      }
+    }
+
     end = end_of_run(@batches, first)
     if not has_equal_shares(@batches[first..end]) { runs.push(Run { first, end }) }
     first = end
@@ -221,7 +261,13 @@ pub fn Plan.unbalanced_runs(self) -> List<Run> {
 }
 
 fn has_equal_shares(run: [Batch]) -> Bool {
+  require run.size > 0
+
+  claim result == finish_together(run)
+
   for at in 1..run.size {
+    invariant finish_together(run[..at])
+
     count = run[at].count()
     if count > run[at - 1].count() or count < run[0].count() - 1 { return false }
   }

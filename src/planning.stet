@@ -315,6 +315,23 @@ pub proof fn balancing_only_shares(settings: Settings, other: Settings, band: Ba
   }
 }
 
+// A run is only left unbalanced because one of its equal shares wouldn't fit in memory.
+pub proof fn only_memory_unbalances(settings: Settings, band: Band, run: Run) {
+  claim if plan_band(settings, band) returns plan and plan.unbalanced_runs().has(run) {
+    not every index in 0..run.end - run.first {
+      share_fits(settings, band, plan.trials, plan.batches[run.first..run.end], index)
+    }
+  }
+
+  if plan_band(settings, band) returns plan and plan.unbalanced_runs().has(run) {
+    allowed = Allowance(settings.goal, settings.constants.dispersion, band)
+    if place(allowed, settings.range) returns grid
+        and group(settings, band, grid.trials, grid.steps) returns full {
+      unequal_run_lacks_room(settings, band, plan.trials, full, plan.batches, run)
+    }
+  }
+}
+
 // This isn't told the memory, so that can't change which DMs are tried.
 fn place(allowance: Allowance, range: Range) -> Grid {
   require allowance.goal.step_unit is none or range.has_room_for_steps()

@@ -150,3 +150,23 @@ proof fn balancing_keeps_groups(
     fullest_agree(other, band, grid, full, other_full, at)
   }
 }
+
+proof fn unequal_run_lacks_room(
+  settings: Settings,
+  band: Band,
+  trials: [Trial],
+  full: [Batch],
+  balanced: [Batch],
+  run: Run,
+) {
+  require is_balanced(settings, band, trials, full, balanced)
+  require is_run(balanced, run.first, run.end), not finish_together(balanced[run.first..run.end])
+
+  claim not every index in 0..run.end - run.first {
+    share_fits(settings, band, trials, balanced[run.first..run.end], index)
+  }
+
+  prove is_run(full, run.first, run.end)
+  prove is_shared(settings, band, trials, full[run.first..run.end], balanced[run.first..run.end])
+  prove balanced[run.first..run.end] == full[run.first..run.end]
+}
