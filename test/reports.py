@@ -169,9 +169,13 @@ class Panel:
         return True
 
 
+def title_lines(root):
+    return root.findall(SVG + "text[@font-weight='bold']")
+
+
 def audit_chart(model, path):
     root = xml.etree.ElementTree.parse(path).getroot()
-    assert root.find(SVG + "text").text == headline(model)
+    assert "".join(line.text for line in title_lines(root)) == headline(model)
     panels = [Panel(group) for group in root.findall(SVG + "g")]
     points = panels[0].curves["kept"]
     for index in range(len(points)):
