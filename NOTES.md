@@ -79,5 +79,7 @@ None.
   empty, since the plan could only appear there whole by replacing it.
 - Ctrl-C, SIGTERM or a closed terminal removes an unfinished plan. A kill or a power cut leaves it
   beside `--out`, in the hidden folder `.partial-tree-of-NAME`, until the next run to the same place.
+- A chart's title wraps if it would come near the right edge in DejaVu Sans, and the chart grows to
+  hold it. It breaks between words, or inside a name that's longer than a line.
 - Below the DM where the scattering formula is least, the chart holds it at that least value. DM 0
   itself has no scattering.

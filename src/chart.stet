@@ -4,9 +4,11 @@ import ./planning { Plan }
 import ./plot { Panel, Series, Span }
 import ./sensitivity { Point, Widths }
 import ./summary
+import ./title
 
 const slices = 320
-const first_panel_top = 100
+const title_left = 80
+const title_room = plot.page_width - title_left - 10
 const panel_pitch = plot.panel_height + 66
 
 // Each cause has the same color in every panel.
@@ -101,6 +103,19 @@ fn batch_strip(plan: Plan, span: Span, top: Int) -> Html {
   "<text x='72' y='{top + 14}' text-anchor='end'>batch</text>{blocks}"
 }
 
+// Returns the title's lines, and the baseline of the last.
+fn draw_title(headline: Str) -> (List<Html>, Int) {
+  var drawn = List<Html>(), y = 10
+  for line in title.wrap(headline, title_room) {
+    y += title.line_height
+    drawn.push("""
+      <text x="{title_left}" y="{y}" font-size="{title.font_size}" font-weight="bold">{line}</text>
+      """)
+  }
+
+  (drawn, y)
+}
+
 pub fn svg(plan: Plan) -> Text {
   points = sensitivity.profile(plan, slices)
   profile = points.map(point => point.widths)
@@ -111,6 +126,10 @@ pub fn svg(plan: Plan) -> Text {
     sacrifice_panel(profile),
     blur_panel(profile, F64(plan.settings.goal.spacing_blur_us), has_scattering),
   ]
+
+  // Everything below the title moves down to make room for it.
+  (heading, baseline) = draw_title(summary.headline(plan))
+  first_panel_top = baseline + 66
   var drawn = List<Html>()
   for i, panel in panels {
     drawn.push(panel.draw(span, first_panel_top + i * panel_pitch))
@@ -122,8 +141,8 @@ pub fn svg(plan: Plan) -> Text {
   page: Html = """
     <svg xmlns="http://www.w3.org/2000/svg" viewBox="0 0 {plot.page_width} {height}" width="{plot.page_width}" font-family="sans-serif" font-size="12" fill="#222">
     <rect width="100%" height="100%" fill="#fff"/>
-    <text x="80" y="34" font-size="19" font-weight="bold">{summary.headline(plan)}</text>
-    <text x="80" y="55" font-size="13" fill="#555">For a {pulse} µs pulse, from the pulsar near each DM that the plan serves worst</text>
+    {heading}
+    <text x="{title_left}" y="{baseline + 21}" font-size="13" fill="#555">For a {pulse} µs pulse, from the pulsar near each DM that the plan serves worst</text>
     {drawn}
     {batch_strip(plan, span, strip_top)}
     <text x="400" y="{strip_top + 44}" font-size="13" text-anchor="middle">Dispersion measure (pc/cm³)</text>
