@@ -54,15 +54,20 @@ pub fn Smearing.coarsening(self, downsample: Downsample) -> F64 {
   @sampling(1) * F64(downsample * downsample - 1).sqrt()
 }
 
+// A wide band needs this several times for each trial, where `hypot` would be too slow.
+fn Smearing.width_squared(self, smear: F64, downsample: Downsample) -> F64 {
+  @pulse.powi(2) + @sampling(downsample).powi(2) + smear.powi(2)
+}
+
 fn Smearing.kept_by_coarsening(self, dm: F64, downsample: Downsample) -> F64 {
-  judged = @pulse.hypot(@sampling(1)).hypot(@judged_channel(dm))
-  (judged / judged.hypot(@coarsening(downsample))).sqrt()
+  smear = @judged_channel(dm)
+  (@width_squared(smear, 1) / @width_squared(smear, downsample)).sqrt().sqrt()
 }
 
 // The share of the coarsened pulse's signal that's kept if its trial misses it by `error`.
 fn Smearing.kept_by_spacing(self, dm: F64, error: F64, downsample: Downsample) -> F64 {
-  coarsened = @recorded_width(dm).hypot(@coarsening(downsample))
-  (coarsened / coarsened.hypot(@spacing(error))).sqrt()
+  coarsened = @width_squared(@channel(dm), downsample)
+  (coarsened / (coarsened + @spacing(error).powi(2))).sqrt().sqrt()
 }
 
 // The share of the signal that the plan loses, for a pulsar whose trial misses it by `error`.

@@ -1,6 +1,6 @@
 #!/bin/sh
 # Plans a search with half a million trials, and writes every file for it. Then refuses a far
-# larger one. It does both with even steps too, and balances the first.
+# larger one. It does both with even steps too, balances the first, and plans it over a wide band.
 set -eu
 
 cat > large.json <<'END'
@@ -26,6 +26,12 @@ sed 's/"goal": {/& "balance_batches": true,/' large.json > balanced.json
 [ "$(cksum < balanced-summary)" != "$(cksum < summary)" ]
 [ "$(grep -hv '^dm' balanced/wide/*.shifts.csv | cksum)" = "$(grep -hv '^dm' plan/wide/*.shifts.csv | cksum)" ]
 awk 'NR > 2 && $7 > 1024 { exit 1 }' balanced-summary
+
+# Over a wide band, the summary and the chart also search each trial's stretch for its worst pulsar.
+sed 's/"high_mhz": 2000/"high_mhz": 6000/' large.json > wider.json
+"$PROGRAM" wider.json --out wider > summary
+grep -q '^wide: 648,173 trials' summary
+[ "$(cat wider/wide/*.shifts.csv | grep -vc '^dm')" = 648173 ]
 
 # This would need half a trillion trials, so it only ends if planning stops at the limit.
 sed 's/"max_dm": 10000/"max_dm": 1000000/; s/"spacing_blur_us": 30/"spacing_blur_us": 0.003/
