@@ -66,6 +66,8 @@ None.
 - The signal that's lost crossing the band is only in the chart's first panel, and has no part in
   choosing which pulsar is plotted near each DM. It's charted at that pulsar's DM, so the right edge
   is usually a little below `max_dm`.
+- "Worst loss" and the chart look at every DM that a trial answers for. In a wide band, the worst may
+  lie partway above the trial, and is found to within a hundred-millionth of the signal.
 - The summary's line on crossing the band is left out at exactly a tenth. In its figures, an exact
   half rounds up.
 - An unknown setting, or a number with too many decimal places, is refused and never ignored or
@@ -77,8 +79,9 @@ None.
 - Band names are letters, digits, `-` and `_`, and must differ by more than case.
 - The folder that's to hold `--out` must exist. `--out` itself is refused if it does, even if it's
   empty, since the plan could only appear there whole by replacing it.
-- Ctrl-C, SIGTERM or a closed terminal removes an unfinished plan. A kill or a power cut leaves it
-  beside `--out`, in the hidden folder `.partial-tree-of-NAME`, until the next run to the same place.
+- Ctrl-C, SIGTERM or a closed terminal removes an unfinished plan. A kill, a power cut or running out
+  of memory while writing may leave it beside `--out`, in the hidden folder `.partial-tree-of-NAME`,
+  until the next run to the same place.
 - A chart's title wraps if it would come near the right edge in DejaVu Sans, and the chart grows to
   hold it. It breaks between words, or inside a name that's longer than a line.
 - Below the DM where the scattering formula is least, the chart holds it at that least value. DM 0

@@ -137,7 +137,8 @@ Proved, of each band's plan:
   average smear, and in a wide band by the middle frequency's too. Spacing adds to that, so "worst
   loss" may be higher.
 - A trial's downsampling is doubled until one more doubling would cost the lowest DM in its part too
-  much, pass `max_downsample`, or make a sample longer than the observation.
+  much, by the smear that applies to the band, or would pass `max_downsample`, or make a sample longer
+  than the observation.
 - No batch's sample, coarsened or not, is longer than the observation.
 - A batch's memory is what the formula above gives, and is no more than `batch_mib`.
 - Without `balance_batches`, a batch only ends where memory is full, the downsampling or the even step
@@ -183,8 +184,8 @@ Also proved:
 
 Where the proofs stop:
 - They end at the plan, and at working out a row of shifts for a given DM and downsampling. That the
-  summary, the messages and the files, including the shift tables and `steps.csv`, match the plan is
-  only tested. So is reading the settings.
+  summary, the messages and the files, including the shift tables, `steps.csv` and the lines on
+  unbalanced runs, match the plan is only tested. So is reading the settings.
 - "Worst loss", the figures for crossing the band and the chart are worked out in floats, and are only
   tested. So is the rule that the chart never counts the crossing time as kept. They decide nothing.
 - That the folder is whole or absent, and leaves your files alone, is tested with Ctrl-C, simulated
@@ -196,3 +197,5 @@ Where the proofs stop:
 test/audit.py runs the built program on the example and 640 generated surveys. Some have a unit, 120
 are balanced, and some lie on either side of each refusal. It compares the refusals, jobs, steps,
 shifts, summary and every point of the charts with test/model.py, which shares no code with the program.
+test/wide.py does the same for 60 surveys of an octave or more. test/titles.py checks that titles fit
+and cover nothing, by DejaVu Sans's measures, for names of up to 255 characters.
