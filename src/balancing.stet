@@ -123,7 +123,6 @@ fn balance(estimator: Estimator, trials: [Trial], full: [Batch]) -> List<Batch> 
       fits(settings, band, trials, batch) and keeps_grid(full, batch)
     }
 
-    invariant every at in 0..balanced.size { have_same_grid(full[at], balanced[at]) }
     invariant every low in 0..balanced.size {
       every high in low..=balanced.size {
         if is_run(full, low, high) {
@@ -266,8 +265,6 @@ fn has_equal_shares(run: [Batch]) -> Bool {
   claim result == finish_together(run)
 
   for at in 1..run.size {
-    invariant finish_together(run[..at])
-
     count = run[at].count()
     if count > run[at - 1].count() or count < run[0].count() - 1 { return false }
   }

@@ -167,6 +167,4 @@ proof fn unequal_run_lacks_room(
   }
 
   prove is_run(full, run.first, run.end)
-  prove is_shared(settings, band, trials, full[run.first..run.end], balanced[run.first..run.end])
-  prove balanced[run.first..run.end] == full[run.first..run.end]
 }

@@ -45,19 +45,11 @@ proof fn middle_smears_less(scale: Int, low: Int, high: Int) {
   claim 2 * scale * (high - low) * 8 * ((low * low) * (high * high))
     <= scale * (high * high - low * low) * (sum * sum * sum)
 
-  prove 4 * low * high <= sum * sum
-  squares_keep_order(4 * low * high, sum * sum)
   mul_monotonic(
     (4 * low * high) * (4 * low * high),
     (sum * sum) * (sum * sum),
     scale * (high - low),
   )
-}
-
-pub proof fn squares_keep_order(a: Int, b: Int) {
-  require 0 <= a <= b
-
-  claim a * a <= b * b
 }
 
 proof fn lower_frequencies_lag_more(

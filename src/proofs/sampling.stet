@@ -45,38 +45,13 @@ proof fn rule_rearranged(goal: Goal, sweep: Fraction, band: Band, dm: Int, downs
   claim keeps_signal(goal, sweep, band, dm, downsample)
     == reaches(gathered_factor(goal, sweep), dm, gathered_target(goal, sweep, band, downsample))
 
-  scale = sweep.denominator * band.channels
   width_in_parts(goal, sweep, band, dm, downsample)
-  width_in_parts(goal, sweep, band, dm, 1)
-  kept = fourth(10_000 - goal.sampling_loss_percent.units)
-  prove fourth(10_000) == 10_000_000_000_000_000
-  prove keeps_signal(goal, sweep, band, dm, downsample)
-    == (width_squared(goal, sweep, band, dm, downsample) * kept
-      <= width_squared(goal, sweep, band, dm, 1) * fourth(10_000))
-  multiply_both_sides(
-    width_squared(goal, sweep, band, dm, downsample),
-    unsmeared(goal, band, downsample, scale) + sweep.numerator * sweep.numerator * (dm * dm),
-    kept,
-  )
-  terms_gathered(
-    unsmeared(goal, band, downsample, scale),
-    unsmeared(goal, band, 1, scale),
-    sweep.numerator * sweep.numerator,
-    dm,
-    kept,
-    fourth(10_000),
-  )
 }
 
 proof fn width_in_parts(goal: Goal, sweep: Fraction, band: Band, dm: Int, downsample: Int) {
   claim width_squared(goal, sweep, band, dm, downsample)
     == unsmeared(goal, band, downsample, sweep.denominator * band.channels)
       + sweep.numerator * sweep.numerator * (dm * dm)
-}
-
-proof fn terms_gathered(coarse: Int, fine: Int, smear: Int, dm: Int, kept: Int, whole: Int) {
-  claim ((coarse + smear * (dm * dm)) * kept <= (fine + smear * (dm * dm)) * whole)
-    == reaches(smear * (whole - kept), dm, coarse * kept - fine * whole)
 }
 
 // The factor that's chosen for one DM keeps the signal of every pulsar at or above it.
@@ -126,6 +101,7 @@ pub proof fn average_channel_keeps_signal(
     keeps_signal(goal, average, band, dm, downsample)
   }
 
+  // Once their denominators are cleared, the two rules only differ in the size of the smear.
   dispersion.judged_sweep_is_at_most_average(constant, band)
   rule_rearranged(goal, judged, band, dm, downsample)
   rule_rearranged(goal, average, band, dm, downsample)
@@ -145,16 +121,7 @@ proof fn target_scales(goal: Goal, sweep: Fraction, band: Band, downsample: Int)
     == gathered_target(goal, Fraction { numerator: 1, denominator: 1 }, band, downsample)
       * (sweep.denominator * sweep.denominator)
 
-  square = sweep.denominator * sweep.denominator
-  scale = sweep.denominator * band.channels
-  kept = fourth(10_000 - goal.sampling_loss_percent.units)
   unsmeared_scales(goal, band, downsample, sweep.denominator)
-  unsmeared_scales(goal, band, 1, sweep.denominator)
-  multiply_both_sides(
-    unsmeared(goal, band, downsample, scale),
-    unsmeared(goal, band, downsample, band.channels) * square,
-    kept,
-  )
 }
 
 proof fn unsmeared_scales(goal: Goal, band: Band, downsample: Int, factor: Int) {
@@ -172,9 +139,6 @@ proof fn more_smear_reaches(less: Fraction, more: Fraction, spare: Int, dm: Int,
   }
 
   if reaches(a * a * spare, dm, target * (b * b)) {
-    dispersion.squares_keep_order(a * d, c * b)
-    mul_monotonic((a * d) * (a * d), (c * b) * (c * b), spare * (dm * dm))
     mul_monotonic(target * (b * b), a * a * spare * dm * dm, d * d)
-    prove target * (d * d) * (b * b) <= c * c * spare * dm * dm * (b * b)
   }
 }
