@@ -144,8 +144,8 @@ Proved, of each band's plan:
 - Without `balance_batches`, a batch only ends where memory is full, the downsampling or the even step
   changes, or the trials run out.
 - Shifts are whole samples, and never decrease toward lower frequencies. Each is the nearest to
-  K · DM · (1/f² − 1/f₀²), at the exact centers of its channel and of `ch0`. The one exception is a
-  delay that's short of a half sample by up to a femtosecond for each unit of DM, which may round up.
+  K · DM · (1/f² − 1/f₀²), at the exact centers of its channel and of `ch0`. A delay of exactly half a
+  sample rounds up, and so may one that's short of that by up to a femtosecond for each unit of DM.
 
 Proved without `step_unit`:
 - No trial is above `max_dm`.
