@@ -1,17 +1,59 @@
-// How much a pulse is widened, and what that costs. Widths are in µs and add in quadrature, and the
-// signal-to-noise ratio falls as the square root of the width.
+// How much a pulse is widened, and what that costs. Widths are in µs and add in quadrature.
+//
+// Every share of the signal that a plan loses, in the summary or the chart, is worked out here.
+// `Widths.shares` is the rule, and `Smearing.plan_loss` is its shortcut for going through trials.
 import ./dispersion
 import ./survey { Band, DispersionConstant, Dm, Downsample, Goal }
 
 // The search for the worst pulsar may miss one that loses this much more. That's too little to see.
 const loss_tolerance = 1e-8
 
-// A pulsar at `dm`, whose trial misses it by `error`.
-pub data Pulsar { dm: Dm, error: F64, downsample: Downsample, loss: F64 }
+// What each cause adds to one pulsar's width. Sampling is as recorded, before any coarsening.
+pub data Widths {
+  pulse: F64,
+  sampling: F64,
+  channel: F64,
+  judged_channel: F64,  // It stands in for `channel`, but only in what coarsening costs.
+  coarsening: F64,
+  spacing: F64,
+  scattering: F64 = 0.0,
+}
+
+// The share of a perfect telescope's signal that's left as each width is added in turn.
+pub data Shares { recorded: F64, coarsened: F64, spaced: F64, scattered: F64 }
+
+// The signal-to-noise ratio falls as the square root of the width.
+fn signal_kept(width: F64, widened: F64) -> F64 { (width / widened).sqrt() }
+
+// The width that the telescope gives the pulse, if a channel smears it by `smear`.
+fn Widths.recorded_with(self, smear: F64) -> F64 { @pulse.hypot(@sampling).hypot(smear) }
+
+// Each cause keeps a share of the signal that's left, and those shares multiply.
+pub fn Widths.shares(self) -> Shares {
+  recorded = @recorded_with(@channel)
+  judged = @recorded_with(@judged_channel)
+  coarsened = recorded.hypot(@coarsening)
+  spaced = coarsened.hypot(@spacing)
+
+  after_recording = signal_kept(@pulse, recorded)
+  after_coarsening = after_recording * signal_kept(judged, judged.hypot(@coarsening))
+  Shares {
+    recorded: after_recording,
+    coarsened: after_coarsening,
+    spaced: after_coarsening * signal_kept(coarsened, spaced),
+    scattered: after_coarsening * signal_kept(coarsened, spaced.hypot(@scattering)),
+  }
+}
+
+// The share of the recorded signal that coarsening loses.
+pub fn Shares.coarsening_loss(self) -> F64 { 1.0 - @coarsened / @recorded }
+
+// The share of the recorded signal that coarsening and spacing lose together.
+pub fn Shares.plan_loss(self) -> F64 { 1.0 - @spaced / @recorded }
 
 // The smearing of the goal's pulse in one band.
 pub type Smearing {
-  pub readonly pulse: F64,
+  pulse: F64,
   sample: F64,
   sweep: F64,
   judged_sweep: F64,
@@ -30,56 +72,72 @@ pub fn Smearing.new(goal: Goal, constant: DispersionConstant, band: Band) -> Sme
   }
 }
 
+// The widths of a pulsar at `dm`, whose trial misses it by `error`, before any scattering.
+pub fn Smearing.widths(self, dm: F64, error: F64, downsample: Downsample) -> Widths {
+  Widths {
+    pulse: @pulse,
+    sampling: @sampling(1),
+    channel: @channel(dm),
+    judged_channel: @judged_channel(dm),
+    coarsening: @coarsening(downsample),
+    spacing: @spacing(error),
+  }
+}
+
 // The delay across an average channel, which no shift can undo.
-pub fn Smearing.channel(self, dm: F64) -> F64 { dm * @sweep / @channels }
+fn Smearing.channel(self, dm: F64) -> F64 { dm * @sweep / @channels }
 
 // The same for the channel that coarsening is judged by, which in a wide band is the middle one.
-pub fn Smearing.judged_channel(self, dm: F64) -> F64 { dm * @judged_sweep / @channels }
+fn Smearing.judged_channel(self, dm: F64) -> F64 { dm * @judged_sweep / @channels }
 
 // A sample counts twice: once for its width, and once because shifts are rounded to whole samples.
-pub fn Smearing.sampling(self, downsample: Downsample) -> F64 {
+fn Smearing.sampling(self, downsample: Downsample) -> F64 {
   F64(2).sqrt() * @sample * F64(downsample)
 }
 
-// The blur from a trial that misses the pulsar's DM by `error`.
-pub fn Smearing.spacing(self, error: F64) -> F64 { error * @sweep }
-
-// The width that the telescope gives the pulse, before the plan adds anything.
-pub fn Smearing.recorded_width(self, dm: F64) -> F64 {
-  @pulse.hypot(@sampling(1)).hypot(@channel(dm))
-}
-
 // What coarsening adds to the recorded width, in quadrature.
-pub fn Smearing.coarsening(self, downsample: Downsample) -> F64 {
+fn Smearing.coarsening(self, downsample: Downsample) -> F64 {
   @sampling(1) * F64(downsample * downsample - 1).sqrt()
 }
 
-// A wide band needs this several times for each trial, where `hypot` would be too slow.
-fn Smearing.width_squared(self, smear: F64, downsample: Downsample) -> F64 {
-  @pulse.powi(2) + @sampling(downsample).powi(2) + smear.powi(2)
-}
+// The blur from a trial that misses the pulsar's DM by `error`.
+fn Smearing.spacing(self, error: F64) -> F64 { error * @sweep }
 
-fn Smearing.kept_by_coarsening(self, dm: F64, downsample: Downsample) -> F64 {
-  smear = @judged_channel(dm)
-  (@width_squared(smear, 1) / @width_squared(smear, downsample)).sqrt().sqrt()
-}
-
-// The share of the coarsened pulse's signal that's kept if its trial misses it by `error`.
-fn Smearing.kept_by_spacing(self, dm: F64, error: F64, downsample: Downsample) -> F64 {
-  coarsened = @width_squared(@channel(dm), downsample)
-  (coarsened / (coarsened + @spacing(error).powi(2))).sqrt().sqrt()
-}
-
-// The share of the signal that the plan loses, for a pulsar whose trial misses it by `error`.
+// A quicker `@widths(dm, error, downsample).shares().plan_loss()`, since every trial needs it.
+// src/blur.tests checks that the two agree.
+//
+// They only differ in how they round, but that picks the chart's pulsar where two nearly tie, and
+// its axis where a loss is a round number. So using one form in another's place changes some
+// charts.
 pub fn Smearing.plan_loss(self, dm: F64, error: F64, downsample: Downsample) -> F64 {
   if @is_wide {
     return 1.0 - @kept_by_coarsening(dm, downsample) * @kept_by_spacing(dm, error, downsample)
   }
 
-  // With the same smear in both shares, the coarsened width cancels.
-  recorded = @recorded_width(dm)
-  1.0 - (recorded / recorded.hypot(@coarsening(downsample)).hypot(@spacing(error))).sqrt()
+  // With only one smear, coarsening and spacing simply widen the recorded pulse.
+  widths = @widths(dm, error, downsample)
+  recorded = widths.recorded_with(widths.channel)
+  1.0 - signal_kept(recorded, recorded.hypot(widths.coarsening).hypot(widths.spacing))
 }
+
+// This and `kept_by_spacing` are the two middle steps of `Widths.shares`, in squares. A wide band's
+// search needs them several times for each trial, and takes three times as long with `hypot`.
+fn Smearing.kept_by_coarsening(self, dm: F64, downsample: Downsample) -> F64 {
+  smear = @judged_channel(dm)
+  signal_kept(@width_squared(smear, 1), @width_squared(smear, downsample)).sqrt()
+}
+
+fn Smearing.kept_by_spacing(self, dm: F64, error: F64, downsample: Downsample) -> F64 {
+  coarsened = @width_squared(@channel(dm), downsample)
+  signal_kept(coarsened, coarsened + @spacing(error).powi(2)).sqrt()
+}
+
+fn Smearing.width_squared(self, smear: F64, downsample: Downsample) -> F64 {
+  @pulse.powi(2) + @sampling(downsample).powi(2) + smear.powi(2)
+}
+
+// A pulsar at `dm`, whose trial misses it by `error`.
+pub data Pulsar { dm: Dm, error: F64, downsample: Downsample, loss: F64 }
 
 fn Smearing.pulsar_at(self, dm: Dm, trial: Dm, downsample: Downsample) -> Pulsar {
   error = F64(dm - trial).abs()

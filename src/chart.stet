@@ -1,8 +1,9 @@
 // The sensitivity chart for one band.
 import markup
+import ./blur { Widths }
 import ./planning { Plan }
 import ./plot { Panel, Series, Span }
-import ./sensitivity { Point, Widths }
+import ./sensitivity { Point }
 import ./summary
 import ./title
 
@@ -51,8 +52,8 @@ fn signal_panel(points: [Point], has_scattering: Bool) -> Panel {
 
 fn sacrifice_panel(profile: [Widths]) -> Panel {
   shares = profile.map(widths => widths.shares())
-  both = shares.map(s => 100.0 * (1.0 - s.spaced / s.recorded))
-  coarsening = shares.map(s => 100.0 * (1.0 - s.coarsened / s.recorded))
+  both = shares.map(s => 100.0 * s.plan_loss())
+  coarsening = shares.map(s => 100.0 * s.coarsening_loss())
   Panel {
     title: "What this plan sacrifices, of the signal that the telescope records",
     axis: plot.percent_axis(both.max() else panic("a profile has slices")),

@@ -1,18 +1,8 @@
-import ./helpers { high_octave, octave, octave_settings, plain_goal }
+import ./helpers { high_octave, octave, octave_settings, plain_goal, whole_widths }
 import ./survey { Band, Constants, Dm, Goal, Memory, Microseconds, Range, Scattering, Settings }
 
 test "the panels show what's kept, and what each choice sacrifices" {
-  // The widths are 4, then 5 with coarsening, and 13 with spacing.
-  widths = Widths {
-    pulse: 1.0,
-    sampling: 0.0,
-    channel: F64(15).sqrt(),
-    judged_channel: F64(15).sqrt(),
-    coarsening: 3.0,
-    spacing: 12.0,
-    scattering: 0.0,
-  }
-
+  widths = whole_widths()
   expect heights(signal_panel([Point { widths, after_crossing: 1.0 }], false))
     == "100.0 50.0 50.0 44.7 27.7"
   expect heights(signal_panel([Point { widths, after_crossing: 0.5 }], true))

@@ -1,3 +1,4 @@
+import ./blur { Widths }
 import ./survey { Band, Constants, Dm, Goal, Mebibytes, Memory, Range, Settings }
 
 // With a dispersion constant of 4000, each unit of DM sweeps across this band in exactly 3 ms.
@@ -32,4 +33,16 @@ pub fn octave_settings(goal: Goal, max_dm: Dm, batch_mib: Mebibytes) -> Settings
 // Leaves out the goal's unit if the range is too high for one, which the settings would refuse.
 pub fn goal_for(goal: Goal, range: Range) -> Goal {
   Goal { ..goal, step_unit: if range.has_room_for_steps() { goal.step_unit } else { none } }
+}
+
+// A pulse of 1 µs that's 4 as it's recorded, 5 with coarsening, and 13 with spacing.
+pub fn whole_widths() -> Widths {
+  Widths {
+    pulse: 1.0,
+    sampling: 0.0,
+    channel: F64(15).sqrt(),
+    judged_channel: F64(15).sqrt(),
+    coarsening: 3.0,
+    spacing: 12.0,
+  }
 }

@@ -1,42 +1,13 @@
 // What a plan sacrifices across its range, as numbers for the chart.
-import ./blur { Pulsar }
+import ./blur { Pulsar, Shares, Widths }
 import ./planning { Plan }
 import ./survey { Band, Dm, Scattering }
-
-// What each cause adds to a pulse's width, in µs. Sampling is as recorded, before any coarsening.
-pub data Widths {
-  pulse: F64,
-  sampling: F64,
-  channel: F64,
-  judged_channel: F64,  // It stands in for `channel`, but only in what coarsening costs.
-  coarsening: F64,
-  spacing: F64,
-  scattering: F64,
-}
 
 // One pulsar on the chart. Crossing the band widens nothing, and leaves `after_crossing` of
 // whatever signal the widths do.
 pub data Point { widths: Widths, after_crossing: F64 }
 
-// The share of a perfect telescope's signal that's left as each width is added in turn.
-pub data Shares { recorded: F64, coarsened: F64, spaced: F64, scattered: F64 }
-
-pub fn Widths.shares(self) -> Shares {
-  recorded = @pulse.hypot(@sampling).hypot(@channel)
-  coarsened = recorded.hypot(@coarsening)
-  spaced = coarsened.hypot(@spacing)
-  judged = @pulse.hypot(@sampling).hypot(@judged_channel)
-  after_recording = (@pulse / recorded).sqrt()
-  after_coarsening = after_recording * (judged / judged.hypot(@coarsening)).sqrt()
-  Shares {
-    recorded: after_recording,
-    coarsened: after_coarsening,
-    spaced: after_coarsening * (coarsened / spaced).sqrt(),
-    scattered: after_coarsening * (coarsened / spaced.hypot(@scattering)).sqrt(),
-  }
-}
-
-// The same, once the time that's spent crossing the band is left out.
+// The shares of the signal that are left, once the time that's spent crossing the band is left out.
 pub fn Point.searchable_shares(self) -> Shares {
   shares = @widths.shares()
   Shares {
@@ -54,12 +25,7 @@ pub fn profile(plan: Plan, slices: Size) -> List<Point> {
   worst_pulsars(plan, slices).map(pulsar => {
     dm = F64(pulsar.dm)
     widths = Widths {
-      pulse: smearing.pulse,
-      sampling: smearing.sampling(1),
-      channel: smearing.channel(dm),
-      judged_channel: smearing.judged_channel(dm),
-      coarsening: smearing.coarsening(pulsar.downsample),
-      spacing: smearing.spacing(pulsar.error),
+      ..smearing.widths(dm, pulsar.error, pulsar.downsample),
       scattering: formula.map(constants => scattering_us(constants, plan.band, dm)) else 0.0,
     }
 

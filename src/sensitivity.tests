@@ -10,21 +10,6 @@ test "scattering follows the formula, and never grows toward DM 0" {
   expect scattering_us(bhat, octave(), 0.0) == 0.0
 }
 
-test "a pulse that's four times as wide gives half the signal" {
-  widths = Widths {
-    pulse: 1.0,
-    sampling: 0.0,
-    channel: F64(15).sqrt(),
-    judged_channel: F64(15).sqrt(),
-    coarsening: 3.0,
-    spacing: 12.0,
-    scattering: 0.0,
-  }
-
-  expect widths.shares().recorded.is_near(0.5, 1e-12)
-  expect widths.shares().spaced.is_near(F64(1.0 / 13.0).sqrt(), 1e-12)
-}
-
 test "each slice shows the pulsar that's furthest from its trial" {
   plan = planning.plan_band(octave_settings(plain_goal(), 0.2, 100), octave())
   expect profile(plan, 4).map(point => point.widths.spacing.round()) == [150.0, 300.0, 300.0, 150.0]
@@ -39,8 +24,7 @@ test "the profile hides no batch's worst loss" (
 ) {
   goal = Goal { ..plain_goal(), spacing_blur_percent, sampling_loss_percent }
   plan = planning.plan_band(octave_settings(goal, max_dm, 20), octave())
-  charted =
-    profile(plan, 7).map(point => point.widths.shares()).map(s => 1.0 - s.spaced / s.recorded)
+  charted = profile(plan, 7).map(point => point.widths.shares().plan_loss())
   worst = plan.batches.map(batch => plan.worst_loss(batch))
   expect (charted.max() else panic("no slices")).is_near(worst.max() else panic("no batches"), 1e-9)
 }
