@@ -40,7 +40,7 @@ spec fn has_room_for_shifts(settings: Settings, band: Band, trials: [Trial], bat
   }
 }
 
-// Coarsening costs most at the bottom of a trial's stretch, where pulses are sharpest.
+// Coarsening costs most at the bottom of a trial's part, where pulses are sharpest.
 spec fn downsample_for(settings: Settings, band: Band, trial: Trial) -> Downsample {
   coarsest(settings.goal, settings.constants.dispersion, band, trial.from, 1)
 }

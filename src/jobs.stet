@@ -46,7 +46,7 @@ pub fn job_text(plan: Plan, index: Int) -> Text {
     to_dm: plan.top_of(batch),
     first_dm: batch.step.map(_ => plan.first_dm_of(batch)),
     step: batch.step,
-    count: batch.step.map(_ => batch.end - batch.start),
+    count: batch.step.map(_ => batch.count()),
     downsample: batch.downsample,
     series_samples: memory.series_samples(plan.band, batch.downsample),
     memory_bytes: Int(batch.bytes),
@@ -62,8 +62,7 @@ pub fn steps_text(plan: Plan) -> Text {
   var text = "batch,first_dm,step,count,downsample\n"
   for index, batch in plan.batches {
     step = batch.step else panic("an even plan's batches have steps")
-    count = batch.end - batch.start
-    text.add("{index + 1},{plan.first_dm_of(batch)},{step},{count},{batch.downsample}\n")
+    text.add("{index + 1},{plan.first_dm_of(batch)},{step},{batch.count()},{batch.downsample}\n")
   }
 
   text

@@ -17,6 +17,8 @@ import ./survey { Band, Dm, Downsample, Range, Settings, Step, TrialCount }
 // they also have the same step.
 pub data Batch { start: Size, end: Size, step: Step?, downsample: Downsample, bytes: i128 }
 
+pub fn Batch.count(self) -> Int { @end - @start }
+
 pub type Plan {
   pub readonly settings: Settings,
   pub readonly band: Band,
@@ -139,7 +141,7 @@ pub fn plan_band(settings: Settings, band: Band) -> Plan {
       and group(settings, band, grid.trials, grid.steps) returns full
       and if settings.goal.balance_batches {
         is_balanced(settings, band, result.trials, full, result.batches)
-          and every batch in result.batches { keeps_grid(full, batch) }
+          and every batch in result.batches { keeps_sampling_and_step(full, batch) }
       } else {
         result.batches == full
       }
@@ -147,7 +149,7 @@ pub fn plan_band(settings: Settings, band: Band) -> Plan {
 
   claim if succeeds and settings.goal.step_unit is none {
     result.uneven_count is none and every trial in result.trials {
-      trial.dm <= trial.to <= settings.range.max_dm and allowed.is_stretched(trial, settings.range)
+      trial.dm <= trial.to <= settings.range.max_dm and allowed.is_highest(trial, settings.range)
     }
   }
 
@@ -224,7 +226,7 @@ pub fn plan_band(settings: Settings, band: Band) -> Plan {
     prove every batch in batches {
       is_coarsest(settings, band, trials, batch) and has_one_step(steps, batch)
     } by {
-      grid_carries_over(settings, band, trials, steps, full, batch)
+      sampling_and_step_carry_over(settings, band, trials, steps, full, batch)
     }
   }
 
@@ -296,7 +298,7 @@ pub proof fn balancing_only_shares(settings: Settings, other: Settings, band: Ba
   claim if plan_band(settings, band) returns plan and plan_band(other, band) returns balanced {
     balanced.trials == plan.trials
       and balanced.batches.size == plan.batches.size
-      and (every batch in balanced.batches { keeps_grid(plan.batches, batch) })
+      and (every batch in balanced.batches { keeps_sampling_and_step(plan.batches, batch) })
       and is_balanced(other, band, plan.trials, plan.batches, balanced.batches)
   }
 
@@ -357,7 +359,7 @@ pub fn Plan.trials_of(self, batch: Batch) -> [Trial] {
   @trials[batch.start..batch.end]
 }
 
-// The lowest DM that a batch is responsible for.
+// A batch's part of the range is its trials' parts together.
 pub fn Plan.bottom_of(self, batch: Batch) -> Dm {
   require batch.start < batch.end <= @trials.size
 

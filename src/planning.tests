@@ -4,7 +4,7 @@ import ./survey { BlurPercent, Goal, LossPercent, Megahertz }
 // Each batch as its first trial, its number of trials and its downsampling.
 fn outline(settings: Settings) -> List<(Int, Int, Int)> {
   batches = plan_band(settings, octave()).batches
-  batches.map(batch => (Int(batch.start), batch.end - batch.start, Int(batch.downsample)))
+  batches.map(batch => (Int(batch.start), batch.count(), Int(batch.downsample)))
 }
 
 test "batches are as full as memory allows" {
@@ -14,7 +14,7 @@ test "batches are as full as memory allows" {
 }
 
 test "a batch ends where the sampling changes" {
-  // Doubling loses 1% from DM 0.892, and the first stretch above that starts at 0.9.
+  // Doubling loses 1% from DM 0.892, and the first part above that starts at 0.9.
   goal = Goal { ..plain_goal(), sampling_loss_percent: 1 }
   expect outline(octave_settings(goal, 1.2, 100)) == [(0, 5, 1), (5, 2, 2)]
 }
@@ -103,7 +103,7 @@ test "every trial is in one batch, with its own sampling, and no batch has room 
     }
 
     if plan.batches.get(index + 1) is some(next) and next.downsample == batch.downsample {
-      count = batch.end - batch.start + 1
+      count = batch.count() + 1
       dm = plan.trials[next.start].dm
       expect Estimator(settings, octave()).bytes_needed(count, dm, batch.downsample)
         > batch_mib * 1024 * 1024
@@ -132,7 +132,7 @@ test "a batch's first DM, step and count give its trials, whatever the memory" (
   plan = plan_band(Settings { ..octave_settings(goal, 0, batch_mib), range }, octave())
   dms = plan.batches.flat_map(batch => {
     step = batch.step else panic("an even batch has a step")
-    List.filled_by(batch.end - batch.start, i => plan.trials[batch.start].dm.units + i * step.units)
+    List.filled_by(batch.count(), i => plan.trials[batch.start].dm.units + i * step.units)
   })
 
   roomy = plan_band(Settings { ..octave_settings(goal, 0, 1_000_000), range }, octave())
@@ -147,7 +147,7 @@ fn with_balance(settings: Settings) -> Settings {
 fn many_channels() -> Band { Band { ..octave(), channels: 1000 } }
 
 fn counts(settings: Settings) -> List<Int> {
-  plan_band(settings, many_channels()).batches.map(batch => batch.end - batch.start)
+  plan_band(settings, many_channels()).batches.map(batch => batch.count())
 }
 
 test "a run whose shares wouldn't fit in memory stays as it is, and the next is still shared" {
@@ -214,7 +214,7 @@ test "no pulsar loses more than its batch's worst loss" (pulsar: SmallDm, percen
 }
 
 // One trial at DM 0 answers for the whole range, in a band of one channel.
-test "a wide band's worst loss may be inside a trial's stretch" {
+test "a wide band's worst loss may be inside a trial's part" {
   goal = Goal { pulse_width_us: 500, spacing_blur_us: 20_000, sampling_loss_percent: 10 }
   band = Band { ..octave(), low_mhz: 704, high_mhz: 4032, channels: 1, sample_us: 64 }
   plan = plan_band(octave_settings(goal, 2, 20), band)

@@ -6,7 +6,7 @@ part proofs/spacing
 import ./dispersion { beyond_any_dm, sweeps_within, zeptoseconds }
 import ./survey { Band, DispersionConstant, Dm, Goal, Range }
 
-// A trial is responsible for the pulsars whose DM lies between `from` and `to`.
+// A trial answers for the pulsars whose DM lies from `from` to `to`. That's its part of the range.
 pub data Trial { from: Dm, dm: Dm, to: Dm }
 
 // The blur that spacing may add in one band: the goal's fixed time, or its share of the smearing
@@ -51,15 +51,15 @@ pub spec fn Allowance.permits(self, trial: Int, pulsar: Int) -> Bool {
     or error * @band.channels * 10_000 <= pulsar * @goal.spacing_blur_percent.units
 }
 
-// The trial may lie above its stretch, as the last of an even plan's can.
+// The trial may lie above its part, as the last of an even plan's can.
 pub spec fn Allowance.covers(self, trial: Trial) -> Bool {
   trial.from <= trial.dm
     and trial.from <= trial.to
     and every pulsar in trial.from.units..=trial.to.units { @permits(trial.dm.units, pulsar) }
 }
 
-// Neither the trial nor the top of its stretch could be a millionth higher.
-pub spec fn Allowance.is_stretched(self, trial: Trial, range: Range) -> Bool {
+// Neither the trial nor the top of its part could be a millionth higher.
+pub spec fn Allowance.is_highest(self, trial: Trial, range: Range) -> Bool {
   is_pinned = trial.dm == range.min_dm or trial.dm == range.max_dm
   (is_pinned or not @permits(trial.dm.units + 1, trial.from.units))
     and (trial.to == range.max_dm or not @permits(trial.dm.units, trial.to.units + 1))
@@ -147,7 +147,7 @@ pub fn place_trials(allowance: Allowance, range: Range) -> List<Trial> {
   }
 
   claim if succeeds {
-    every trial in result { allowance.is_stretched(trial, range) }
+    every trial in result { allowance.is_highest(trial, range) }
   }
 
   claim if succeeds {
@@ -193,7 +193,7 @@ pub fn place_trials(allowance: Allowance, range: Range) -> List<Trial> {
   }
 }
 
-// No pulsar falls between the trials' stretches.
+// No pulsar falls between the trials' parts.
 pub proof fn some_trial_finds(allowance: Allowance, trials: [Trial], range: Range, pulsar: Int) {
   require tile(trials, range), every trial in trials { allowance.covers(trial) }
   require range.min_dm.units <= pulsar <= range.max_dm.units

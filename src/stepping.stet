@@ -158,7 +158,7 @@ pub fn place_evenly(allowance: Allowance, range: Range, unit: Step) -> Grid {
   Grid { trials, steps }
 }
 
-// Its stretch ends halfway to the next trial, or at the top of the range.
+// Its part ends halfway to the next trial, or at the top of the range.
 fn even_trial(from: Dm, dm: Dm, step: Step, range: Range) -> Trial {
   Trial { from, dm, to: Dm.units(min(dm.units + step.units / 2, range.max_dm.units)) }
 }

@@ -37,7 +37,7 @@ fn row(plan: Plan, index: Int, batch: Batch) -> List<Text> {
     "{index + 1}",
     "{plan.bottom_of(batch)}",
     "{plan.top_of(batch)}",
-    "{batch.end - batch.start}",
+    "{batch.count()}",
   ]
   if batch.step is some(step) {
     cells.append(["{plan.first_dm_of(batch)}", "{step}"])

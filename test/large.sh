@@ -27,7 +27,7 @@ sed 's/"goal": {/& "balance_batches": true,/' large.json > balanced.json
 [ "$(grep -hv '^dm' balanced/wide/*.shifts.csv | cksum)" = "$(grep -hv '^dm' plan/wide/*.shifts.csv | cksum)" ]
 awk 'NR > 2 && $7 > 1024 { exit 1 }' balanced-summary
 
-# Over a wide band, the summary and the chart also search each trial's stretch for its worst pulsar.
+# Over a wide band, the summary and the chart also search each trial's part for its worst pulsar.
 sed 's/"high_mhz": 2000/"high_mhz": 6000/' large.json > wider.json
 "$PROGRAM" wider.json --out wider > summary
 grep -q '^wide: 648,173 trials' summary

@@ -1,11 +1,11 @@
 part of planning
 
-proof fn none_is_empty(run: [Batch]) {
-  require run.size > 0, are_neighbors(run)
+proof fn none_is_empty(batches: [Batch]) {
+  require batches.size > 0, are_neighbors(batches)
 
-  claim run[run.size - 1].end - run[0].start >= run.size
+  claim batches[batches.size - 1].end - batches[0].start >= batches.size
 
-  if run.size > 1 { none_is_empty(run[..run.size - 1]) }
+  if batches.size > 1 { none_is_empty(batches[..batches.size - 1]) }
 }
 
 proof fn one_batch_holds(batches: [Batch], count: Int) {
@@ -19,7 +19,7 @@ proof fn one_batch_holds(batches: [Batch], count: Int) {
   if batches.last() is some(last) { one_batch_holds(batches[..batches.size - 1], last.start) }
 }
 
-proof fn grid_carries_over(
+proof fn sampling_and_step_carry_over(
   settings: Settings,
   band: Band,
   trials: [Trial],
@@ -31,7 +31,7 @@ proof fn grid_carries_over(
     is_coarsest(settings, band, trials, holder) and has_one_step(steps, holder)
   }
 
-  require batch.end <= trials.size, keeps_grid(full, batch)
+  require batch.end <= trials.size, keeps_sampling_and_step(full, batch)
 
   claim is_coarsest(settings, band, trials, batch) and has_one_step(steps, batch)
 }

@@ -1,6 +1,7 @@
 part of spacing
 
-// Trial for trial, no other placing gets further up the range than one that stretches every trial.
+// Trial for trial, no other placing gets further up the range than one that puts every trial
+// highest.
 proof fn none_reach_further(
   allowance: Allowance,
   trials: [Trial],
@@ -16,7 +17,7 @@ proof fn none_reach_further(
   }
 
   require every trial in trials {
-    trial.from <= trial.dm <= trial.to < range.max_dm and allowance.is_stretched(trial, range)
+    trial.from <= trial.dm <= trial.to < range.max_dm and allowance.is_highest(trial, range)
   }
 
   decreases at
@@ -27,10 +28,10 @@ proof fn none_reach_further(
     no_trial_is_higher(allowance, trials[at], other[at])
   }
 
-  no_stretch_ends_higher(allowance, trials[at], other[at])
+  no_part_ends_higher(allowance, trials[at], other[at])
 }
 
-// A higher trial would miss the pulsar at the bottom of this one's stretch.
+// A higher trial would miss the pulsar at the bottom of this one's part.
 proof fn no_trial_is_higher(allowance: Allowance, trial: Trial, other: Trial) {
   require other.from <= trial.from <= trial.dm, allowance.covers(other)
   require not allowance.permits(trial.dm.units + 1, trial.from.units)
@@ -39,7 +40,7 @@ proof fn no_trial_is_higher(allowance: Allowance, trial: Trial, other: Trial) {
 }
 
 // A lower trial can't find a pulsar that's too high for this one.
-proof fn no_stretch_ends_higher(allowance: Allowance, trial: Trial, other: Trial) {
+proof fn no_part_ends_higher(allowance: Allowance, trial: Trial, other: Trial) {
   require other.dm <= trial.dm <= trial.to, allowance.covers(other)
   require not allowance.permits(trial.dm.units, trial.to.units + 1)
 
