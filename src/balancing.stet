@@ -90,12 +90,6 @@ spec fn is_balanced(
     }
 }
 
-// Each batch has some trials, and begins where the one before it ends.
-spec fn are_neighbors(batches: [Batch]) -> Bool {
-  (every batch in batches { batch.start < batch.end })
-    and every i in 1..batches.size { batches[i - 1].end == batches[i].start }
-}
-
 // Each of the batch's trials had the same sampling and step in one of the `before` batches.
 spec fn keeps_sampling_and_step(before: [Batch], batch: Batch) -> Bool {
   every at in batch.start..batch.end {
@@ -204,7 +198,7 @@ fn share(estimator: Estimator, trials: [Trial], full: [Batch]) -> List<Batch> {
     bytes = estimator.bytes_needed(count, trials[end - 1].dm, batch.downsample)
 
     // Higher DMs need a longer window on the input, so a late batch may have no room for its share.
-    if bytes > estimator.settings.memory.batch_mib * memory.mebibyte { return copy full }
+    if not estimator.has_room_for(bytes) { return copy full }
 
     shares.push(Batch { ..batch, start, end, bytes })
     start = end

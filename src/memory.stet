@@ -5,7 +5,7 @@ import ./dispersion { Rate, rounded_lag }
 import ./shifts { largest_table_shift }
 import ./survey { Band, Dm, Downsample, Settings }
 
-pub const mebibyte = 1 << 20
+const mebibyte = 1 << 20
 const bytes_per_shift = 8
 
 // README.md's formula for a batch, whose highest trial is at `dm`.
@@ -67,6 +67,10 @@ pub fn Estimator.bytes_needed(
   per_trial = series_samples(@band, downsample) * series_bytes + @band.channels * bytes_per_shift
   window = @largest_shift(highest_dm, downsample) + 1
   per_trial * trial_count + window * input_bytes * @band.channels
+}
+
+pub fn Estimator.has_room_for(self, bytes: i128) -> Bool {
+  bytes <= @settings.memory.batch_mib * mebibyte
 }
 
 pub fn whole_mebibytes(bytes: i128) -> i128 {

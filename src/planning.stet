@@ -13,12 +13,6 @@ import ./spacing { Allowance, TooFine, TooMany, Trial }
 import ./stepping { Grid, UnitTooLarge }
 import ./survey { Band, Dm, Downsample, Range, Settings, Step, TrialCount }
 
-// The trials at start..end in the plan's list, which all have the same sampling. With a step_unit,
-// they also have the same step.
-pub data Batch { start: Size, end: Size, step: Step?, downsample: Downsample, bytes: i128 }
-
-pub fn Batch.count(self) -> Int { @end - @start }
-
 pub type Plan {
   pub readonly settings: Settings,
   pub readonly band: Band,
@@ -130,15 +124,14 @@ pub fn plan_band(settings: Settings, band: Band) -> Plan {
       })
       and every batch in result.batches {
         has_one_step(grid.steps, batch)
-          and (settings.goal.balance_batches
-            or is_full(settings, band, result.trials, grid.steps, batch))
+          and (settings.goal.balance_batches or is_full(settings, band, grid, batch))
       }
   }
 
   // The batches are the fullest ones, with each run's trials shared out if the goal asks for that.
   claim if succeeds {
     place(allowed, settings.range) returns grid
-      and group(settings, band, grid.trials, grid.steps) returns full
+      and group(settings, band, grid) returns full
       and if settings.goal.balance_batches {
         is_balanced(settings, band, result.trials, full, result.batches)
           and every batch in result.batches { keeps_sampling_and_step(full, batch) }
@@ -210,7 +203,8 @@ pub fn plan_band(settings: Settings, band: Band) -> Plan {
   }
 
   allowance = Allowance(settings.goal, constant, band)
-  Grid { trials, steps } = place(allowance, settings.range)
+  grid = place(allowance, settings.range)
+  spec (trials, steps) = (grid.trials, grid.steps)
 
   prove every pulsar in settings.range.min_dm.units..=settings.range.max_dm.units {
     any trial in trials { allowance.permits(trial.dm.units, pulsar) }
@@ -218,17 +212,8 @@ pub fn plan_band(settings: Settings, band: Band) -> Plan {
     spacing.some_trial_finds(allowance, trials, settings.range, pulsar)
   }
 
-  var batches = group(settings, band, trials, steps)
-  if settings.goal.balance_batches {
-    spec full = batches
-    batches = balance(Estimator(settings, band), trials, batches)
-    proof one_batch_holds(batches, trials.size)
-    prove every batch in batches {
-      is_coarsest(settings, band, trials, batch) and has_one_step(steps, batch)
-    } by {
-      sampling_and_step_carry_over(settings, band, trials, steps, full, batch)
-    }
-  }
+  batches = make_batches(settings, band, grid)
+  proof one_batch_holds(batches, trials.size)
 
   prove every batch in batches { has_room_for_shifts(settings, band, trials, batch) } by {
     last_trial_shifts_most(settings, band, trials, batch)
@@ -275,7 +260,7 @@ pub fn plan_band(settings: Settings, band: Band) -> Plan {
     uneven_count = uneven.size
   }
 
-  Plan { settings, band, trials, batches, uneven_count }
+  Plan { settings, band, trials: grid.trials, batches, uneven_count }
 }
 
 // However much memory is stated, the same DMs are tried.
@@ -310,8 +295,7 @@ pub proof fn balancing_only_shares(settings: Settings, other: Settings, band: Ba
       settings.range,
     )
     balancing_keeps_needs(settings, other, band, plan.trials)
-    if place(allowed, settings.range) returns grid
-        and group(other, band, grid.trials, grid.steps) returns full {
+    if place(allowed, settings.range) returns grid and group(other, band, grid) returns full {
       balancing_keeps_groups(settings, other, band, grid, plan.batches, full)
     }
   }
@@ -327,8 +311,7 @@ pub proof fn only_memory_unbalances(settings: Settings, band: Band, run: Run) {
 
   if plan_band(settings, band) returns plan and plan.unbalanced_runs().has(run) {
     allowed = Allowance(settings.goal, settings.constants.dispersion, band)
-    if place(allowed, settings.range) returns grid
-        and group(settings, band, grid.trials, grid.steps) returns full {
+    if place(allowed, settings.range) returns grid and group(settings, band, grid) returns full {
       unequal_run_lacks_room(settings, band, plan.trials, full, plan.batches, run)
     }
   }

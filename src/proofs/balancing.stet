@@ -61,16 +61,6 @@ proof fn balancing_keeps_grid(allowed: Allowance, other: Allowance, range: Range
   }
 }
 
-// All that `group` claims of each batch.
-spec fn are_fullest(settings: Settings, band: Band, grid: Grid, batches: [Batch]) -> Bool {
-  split(batches, grid.trials.size) and every batch in batches {
-    fits(settings, band, grid.trials, batch)
-      and is_coarsest(settings, band, grid.trials, batch)
-      and has_one_step(grid.steps, batch)
-      and is_full(settings, band, grid.trials, grid.steps, batch)
-  }
-}
-
 proof fn balancing_keeps_needs(settings: Settings, other: Settings, band: Band, trials: [Trial]) {
   require differ_only_in_balancing(settings, other)
 
