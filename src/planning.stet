@@ -1,10 +1,8 @@
 // Plans one band: places its trials, and groups them into batches that fit in memory.
 must only panic explicitly
 
-part balancing, batching, proofs/balancing, proofs/planning
+part balancing, batching, refusals, theorems, proofs/balancing, proofs/planning
 
-import ./blur { Smearing }
-import ./crossing { Crossing }
 import ./dispersion { sweeps_within, true_judged_sweep, true_sweep }
 import ./memory { Estimator, batch_bytes }
 import ./sampling { Coarsener, coarsest, keeps_signal }
@@ -22,43 +20,6 @@ pub type Plan {
 }
   claim spacing.tile(@trials, @settings.range)
   claim split(@batches, @trials.size)
-
-spec fn is_observation_too_short(settings: Settings, band: Band) -> Bool {
-  observation = band.observation_s.units * 1_000_000_000_000_000
-  not sweeps_within(settings.constants.dispersion, band, settings.range.max_dm.units, observation)
-}
-
-spec fn is_unit_too_large(allowed: Allowance, range: Range) -> Bool {
-  allowed.goal.step_unit is some(unit) and stepping.is_unit_too_large(allowed, range, unit)
-}
-
-spec fn needs_too_many(allowed: Allowance, range: Range) -> Bool {
-  unit = allowed.goal.step_unit else return allowed.needs_too_many(range)
-  stepping.needs_too_many(allowed, range, unit)
-}
-
-// Why a band can't be planned.
-pub type Refusal =
-  | observation_too_short
-  | allowance_too_fine
-  | unit_too_large(largest: Dm)
-  | too_many_trials(limit: TrialCount)
-  | needs_memory(mebibytes: i128)
-
-const raise_allowance = "spacing_blur_us must be at least the blur from missing a DM by 0.000001"
-
-pub fn Refusal.message(self) -> Text {
-  match self {
-    :observation_too_short => "at max_dm, a pulse takes longer than observation_s to cross the band"
-    :allowance_too_fine => raise_allowance
-    :unit_too_large(largest) if largest == 0 =>
-      "step_unit would have to be {largest}, so {raise_allowance}"
-    :unit_too_large(largest) =>
-      "step_unit must be at most {largest} to keep the allowance at min_dm"
-    :too_many_trials(limit) => "max_trials is {limit}, but this range and allowance need more"
-    :needs_memory(mebibytes) => "batch_mib must be at least {mebibytes} to hold a single trial"
-  }
-}
 
 pub fn plan_band(settings: Settings, band: Band) -> Plan {
   claim if succeeds { result.band == band and identical(result.settings, settings) }
@@ -263,60 +224,6 @@ pub fn plan_band(settings: Settings, band: Band) -> Plan {
   Plan { settings, band, trials: grid.trials, batches, uneven_count }
 }
 
-// However much memory is stated, the same DMs are tried.
-pub proof fn memory_moves_no_trial(settings: Settings, other: Settings, band: Band) {
-  require other.range == settings.range, other.goal == settings.goal
-  require other.constants.dispersion == settings.constants.dispersion
-
-  claim if plan_band(settings, band) returns plan and plan_band(other, band) returns other_plan {
-    plan.trials == other_plan.trials
-  }
-}
-
-// A band that's planned without balancing is planned with it, with the same trials in as many
-// batches. Each trial keeps its sampling and its step, and each run is shared out.
-pub proof fn balancing_only_shares(settings: Settings, other: Settings, band: Band) {
-  require differ_only_in_balancing(settings, other)
-  require not settings.goal.balance_batches, other.goal.balance_batches
-
-  claim if plan_band(settings, band) returns _ { not (plan_band(other, band) fails _) }
-  claim if plan_band(settings, band) returns plan and plan_band(other, band) returns balanced {
-    balanced.trials == plan.trials
-      and balanced.batches.size == plan.batches.size
-      and (every batch in balanced.batches { keeps_sampling_and_step(plan.batches, batch) })
-      and is_balanced(other, band, plan.trials, plan.batches, balanced.batches)
-  }
-
-  if plan_band(settings, band) returns plan {
-    allowed = Allowance(settings.goal, settings.constants.dispersion, band)
-    balancing_keeps_grid(
-      allowed,
-      Allowance(other.goal, other.constants.dispersion, band),
-      settings.range,
-    )
-    balancing_keeps_needs(settings, other, band, plan.trials)
-    if place(allowed, settings.range) returns grid and group(other, band, grid) returns full {
-      balancing_keeps_groups(settings, other, band, grid, plan.batches, full)
-    }
-  }
-}
-
-// A run is only left unbalanced because one of its equal shares wouldn't fit in memory.
-pub proof fn only_memory_unbalances(settings: Settings, band: Band, run: Run) {
-  claim if plan_band(settings, band) returns plan and plan.unbalanced_runs().has(run) {
-    not every index in 0..run.end - run.first {
-      share_fits(settings, band, plan.trials, plan.batches[run.first..run.end], index)
-    }
-  }
-
-  if plan_band(settings, band) returns plan and plan.unbalanced_runs().has(run) {
-    allowed = Allowance(settings.goal, settings.constants.dispersion, band)
-    if place(allowed, settings.range) returns grid and group(settings, band, grid) returns full {
-      unequal_run_lacks_room(settings, band, plan.trials, full, plan.batches, run)
-    }
-  }
-}
-
 // This isn't told the memory, so that can't change which DMs are tried.
 fn place(allowance: Allowance, range: Range) -> Grid {
   require allowance.goal.step_unit is none or range.has_room_for_steps()
@@ -359,25 +266,4 @@ pub fn Plan.first_dm_of(self, batch: Batch) -> Dm {
   require batch.start < batch.end <= @trials.size
 
   @trials[batch.start].dm
-}
-
-pub fn Plan.smearing(self) -> Smearing {
-  Smearing(@settings.goal, @settings.constants.dispersion, @band)
-}
-
-pub fn Plan.crossing_at(self, dm: Dm) -> Crossing {
-  Crossing(@settings.constants.dispersion, @band, dm)
-}
-
-// The largest share of any pulsar's signal that a batch's spacing and coarsening lose together.
-pub fn Plan.worst_loss(self, batch: Batch) -> F64 {
-  require batch.start < batch.end <= @trials.size
-
-  smearing = @smearing()
-  var worst = 0.0
-  for trial in @trials_of(batch) {
-    worst = max(worst, smearing.worst_pulsar(trial.from, trial.to, trial.dm, batch.downsample).loss)
-  }
-
-  worst
 }

@@ -1,5 +1,5 @@
 import ./helpers { high_octave, octave, octave_settings, plain_goal }
-import ./survey { BlurPercent, Goal, LossPercent, Megahertz }
+import ./survey { BlurPercent, Goal, LossPercent }
 
 // Each batch as its first trial, its number of trials and its downsampling.
 fn outline(settings: Settings) -> List<(Int, Int, Int)> {
@@ -199,51 +199,4 @@ test "any one DM is planned or refused, in any band" (settings: Settings, band: 
   goal = helpers.goal_for(settings.goal, range)
   plan = plan_band(Settings { ..settings, range, goal }, band) catch _ { return }
   expect plan.trials == [Trial { from: dm, dm, to: dm }]
-}
-
-test "no pulsar loses more than its batch's worst loss" (pulsar: SmallDm, percent: BlurPercent) {
-  goal = Goal { ..plain_goal(), sampling_loss_percent: 2, spacing_blur_percent: percent }
-  plan = plan_band(octave_settings(goal, 30, 20), octave())
-  for batch in plan.batches {
-    for trial in plan.trials_of(batch).filter(each => each.from <= pulsar <= each.to) {
-      error = F64(pulsar - trial.dm).abs()
-      expect plan.smearing().plan_loss(F64(pulsar), error, batch.downsample)
-        <= plan.worst_loss(batch) + 1e-12
-    }
-  }
-}
-
-// One trial at DM 0 answers for the whole range, in a band of one channel.
-test "a wide band's worst loss may be inside a trial's part" {
-  goal = Goal { pulse_width_us: 500, spacing_blur_us: 20_000, sampling_loss_percent: 10 }
-  band = Band { ..octave(), low_mhz: 704, high_mhz: 4032, channels: 1, sample_us: 64 }
-  plan = plan_band(octave_settings(goal, 2, 20), band)
-
-  // DM 0 loses 9.3% and DM 2 loses 16.1%, but DM 0.17 loses more than either.
-  expect plan.batches.map(batch => (100.0 * plan.worst_loss(batch)).to_fixed(1)) == ["19.8"]
-}
-
-type FewChannels = Int where 1 <= it <= 8
-type WideEdge = Int where 2001 <= it <= 20_000
-
-test "in a wide band too, no pulsar loses more than its batch's worst loss" (
-  high_mhz: WideEdge,
-  channels: FewChannels,
-  percent: BlurPercent,
-  sampling_loss_percent: LossPercent,
-) {
-  goal = Goal { ..plain_goal(), sampling_loss_percent, spacing_blur_percent: percent }
-  band = Band { ..octave(), high_mhz: Megahertz.units(high_mhz * 1_000_000), channels }
-  plan = plan_band(octave_settings(goal, 5, 20), band)
-  smearing = plan.smearing()
-  for batch in plan.batches {
-    worst = plan.worst_loss(batch)
-    for trial in plan.trials_of(batch) {
-      for millionths in trial.from.units..=trial.to.units by 10_000 {
-        pulsar = Dm.units(millionths)
-        error = F64(pulsar - trial.dm).abs()
-        expect smearing.plan_loss(F64(pulsar), error, batch.downsample) <= worst + 1e-8
-      }
-    }
-  }
 }

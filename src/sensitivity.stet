@@ -1,6 +1,7 @@
-// What a plan sacrifices across its range, as numbers for the chart.
-import ./blur { Pulsar, Shares, Widths }
-import ./planning { Plan }
+// What a plan sacrifices across its range, as numbers for the summary and the chart.
+import ./blur { Pulsar, Shares, Smearing, Widths }
+import ./crossing { Crossing }
+import ./planning { Batch, Plan }
 import ./survey { Band, Dm, Scattering }
 
 // One pulsar on the chart. Crossing the band widens nothing, and leaves `after_crossing` of
@@ -18,9 +19,28 @@ pub fn Point.searchable_shares(self) -> Shares {
   }
 }
 
+fn smearing_of(plan: Plan) -> Smearing {
+  Smearing(plan.settings.goal, plan.settings.constants.dispersion, plan.band)
+}
+
+pub fn crossing_at(plan: Plan, dm: Dm) -> Crossing {
+  Crossing(plan.settings.constants.dispersion, plan.band, dm)
+}
+
+// The largest share of any pulsar's signal that a batch's spacing and coarsening lose together.
+pub fn worst_loss(plan: Plan, batch: Batch) -> F64 {
+  smearing = smearing_of(plan)
+  var worst = 0.0
+  for trial in plan.trials_of(batch) {
+    worst = max(worst, smearing.worst_pulsar(trial.from, trial.to, trial.dm, batch.downsample).loss)
+  }
+
+  worst
+}
+
 // Cuts the range into equal slices, and describes the pulsar in each that the plan serves worst.
 pub fn profile(plan: Plan, slices: Size) -> List<Point> {
-  smearing = plan.smearing()
+  smearing = smearing_of(plan)
   formula = plan.settings.constants.scattering
   worst_pulsars(plan, slices).map(pulsar => {
     dm = F64(pulsar.dm)
@@ -29,7 +49,7 @@ pub fn profile(plan: Plan, slices: Size) -> List<Point> {
       scattering: formula.map(constants => scattering_us(constants, plan.band, dm)) else 0.0,
     }
 
-    Point { widths, after_crossing: plan.crossing_at(pulsar.dm).signal_left(1) }
+    Point { widths, after_crossing: crossing_at(plan, pulsar.dm).signal_left(1) }
   })
 }
 
@@ -43,7 +63,7 @@ fn worst_pulsars(plan: Plan, slices: Size) -> List<Pulsar> {
 
 // `low` and `high` are in millionths.
 fn worst_between(plan: Plan, low: Int, high: Int) -> Pulsar {
-  smearing = plan.smearing()
+  smearing = smearing_of(plan)
   var candidates = List<Pulsar>()
   for at in plan.trials.partition_point(trial => trial.to.units < low)..plan.trials.size {
     trial = plan.trials[at]

@@ -2,6 +2,7 @@
 import unicode
 import ./memory
 import ./planning { Batch, Plan }
+import ./sensitivity
 import ./survey { Dm }
 
 pub fn text(plans: [Plan]) -> Text { plans.map(plan => band_text(plan)).join("\n") }
@@ -48,7 +49,7 @@ fn row(plan: Plan, index: Int, batch: Batch) -> List<Text> {
   cells + [
     "{batch.downsample}",
     "{memory.whole_mebibytes(batch.bytes)}",
-    "{(100.0 * plan.worst_loss(batch)).to_fixed(1)}%",
+    "{(100.0 * sensitivity.worst_loss(plan, batch)).to_fixed(1)}%",
   ]
 }
 
@@ -64,7 +65,7 @@ fn unbalanced_lines(plan: Plan) -> Text {
 
 // It's empty unless crossing the band takes enough of the observation to warn about.
 fn crossing_line(plan: Plan) -> Text {
-  crossing = plan.crossing_at(plan.settings.range.max_dm)
+  crossing = sensitivity.crossing_at(plan, plan.settings.range.max_dm)
   if not crossing.is_over_a_tenth() { return "" }
   time = "{crossing.percent_of_time().to_fixed(1)}% of the observation"
   signal = "{crossing.percent_of_signal().to_fixed(1)}% of the signal"

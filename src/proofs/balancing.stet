@@ -36,13 +36,6 @@ proof fn sampling_and_step_carry_over(
   claim is_coarsest(settings, band, trials, batch) and has_one_step(steps, batch)
 }
 
-spec fn differ_only_in_balancing(settings: Settings, other: Settings) -> Bool {
-  settings.goal.is_same_but_for_balancing(other.goal)
-    and other.range == settings.range
-    and other.constants.dispersion == settings.constants.dispersion
-    and other.memory == settings.memory
-}
-
 proof fn balancing_keeps_grid(allowed: Allowance, other: Allowance, range: Range) {
   require allowed.is_same_but_for_balancing(other)
   require allowed.goal.step_unit is none or range.has_room_for_steps()
