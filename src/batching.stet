@@ -36,9 +36,15 @@ spec fn fits(settings: Settings, band: Band, trials: [Trial], batch: Batch) -> B
 }
 
 // Every pulsar from `bottom` to `top` is within the allowance of one of the batch's own trials.
-spec fn finds_all(allowed: Allowance, trials: [Trial], batch: Batch, bottom: Dm, top: Dm) -> Bool {
+spec fn finds_all(
+  allowance: Allowance,
+  trials: [Trial],
+  batch: Batch,
+  bottom: Dm,
+  top: Dm,
+) -> Bool {
   batch.end <= trials.size and every pulsar in bottom.units..=top.units {
-    any at in batch.start..batch.end { allowed.permits(trials[at].dm.units, pulsar) }
+    any at in batch.start..batch.end { allowance.permits(trials[at].dm.units, pulsar) }
   }
 }
 
@@ -62,6 +68,17 @@ spec fn downsample_for(settings: Settings, band: Band, trial: Trial) -> Downsamp
 spec fn is_coarsest(settings: Settings, band: Band, trials: [Trial], batch: Batch) -> Bool {
   batch.end <= trials.size and every at in batch.start..batch.end {
     batch.downsample == downsample_for(settings, band, trials[at])
+  }
+}
+
+// No pulsar from `bottom` to `top` loses more to the batch's coarsening than the goal allows, by
+// the smear that applies to its band, or by the average channel's.
+spec fn all_keep_signal(settings: Settings, band: Band, batch: Batch, bottom: Dm, top: Dm) -> Bool {
+  judged = true_judged_sweep(settings.constants.dispersion, band)
+  average = true_sweep(settings.constants.dispersion, band)
+  every pulsar in bottom.units..=top.units {
+    keeps_signal(settings.goal, judged, band, pulsar, batch.downsample)
+      and keeps_signal(settings.goal, average, band, pulsar, batch.downsample)
   }
 }
 

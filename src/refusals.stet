@@ -29,11 +29,11 @@ spec fn is_observation_too_short(settings: Settings, band: Band) -> Bool {
   not sweeps_within(settings.constants.dispersion, band, settings.range.max_dm.units, observation)
 }
 
-spec fn is_unit_too_large(allowed: Allowance, range: Range) -> Bool {
-  allowed.goal.step_unit is some(unit) and stepping.is_unit_too_large(allowed, range, unit)
+spec fn is_unit_too_large(allowance: Allowance, range: Range) -> Bool {
+  allowance.goal.step_unit is some(unit) and stepping.is_unit_too_large(allowance, range, unit)
 }
 
-spec fn needs_too_many(allowed: Allowance, range: Range) -> Bool {
-  unit = allowed.goal.step_unit else return allowed.needs_too_many(range)
-  stepping.needs_too_many(allowed, range, unit)
+spec fn needs_too_many(allowance: Allowance, range: Range) -> Bool {
+  unit = allowance.goal.step_unit else return allowance.needs_too_many(range)
+  stepping.needs_too_many(allowance, range, unit)
 }

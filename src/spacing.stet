@@ -192,15 +192,3 @@ pub fn place_trials(allowance: Allowance, range: Range) -> List<Trial> {
     dm = allowance.highest_trial(from, range.max_dm)
   }
 }
-
-// No pulsar falls between the trials' parts.
-pub proof fn some_trial_finds(allowance: Allowance, trials: [Trial], range: Range, pulsar: Int) {
-  require tile(trials, range), every trial in trials { allowance.covers(trial) }
-  require range.min_dm.units <= pulsar <= range.max_dm.units
-
-  claim any trial in trials { allowance.permits(trial.dm.units, pulsar) }
-
-  if pulsar > trials[0].to.units {
-    some_trial_finds(allowance, trials[1..], Range { ..range, min_dm: trials[0].to }, pulsar)
-  }
-}

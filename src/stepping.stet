@@ -16,36 +16,46 @@ pub data Grid { trials: List<Trial>, steps: List<Step> }
 pub data UnitTooLarge { largest: Dm }
 
 // The largest multiple of the unit, in millionths, that exceeds neither twice the reach nor 1,000.
-pub spec fn widest_at(allowed: Allowance, unit: Step, dm: Dm) -> Int {
+pub spec fn widest_at(allowance: Allowance, unit: Step, dm: Dm) -> Int {
   opaque
-  spec limit = min(2 * allowed.reach_at(dm), 1_000_000_000)
+  spec limit = min(2 * allowance.reach_at(dm), 1_000_000_000)
   claim result % unit.units == 0 and 0 <= result <= limit < result + unit.units
 
-  min(2 * allowed.reach_at(dm), 1_000_000_000) / unit.units * unit.units
+  min(2 * allowance.reach_at(dm), 1_000_000_000) / unit.units * unit.units
 }
 
-spec fn sampling_of(allowed: Allowance, trial: Trial) -> Int {
-  coarsest(allowed.goal, allowed.constant, allowed.band, trial.from, 1)
+spec fn sampling_of(allowance: Allowance, trial: Trial) -> Int {
+  coarsest(allowance.goal, allowance.constant, allowance.band, trial.from, 1)
 }
 
-spec fn is_first(allowed: Allowance, range: Range, unit: Step, trial: Trial, step: Step) -> Bool {
+spec fn is_first(allowance: Allowance, range: Range, unit: Step, trial: Trial, step: Step) -> Bool {
   trial.from == range.min_dm
     and trial.dm == range.min_dm
     and step.units
-      == if range.min_dm == range.max_dm { unit.units } else { widest_at(allowed, unit, trial.dm) }
+      == if range.min_dm == range.max_dm {
+        unit.units
+      } else {
+        widest_at(allowance, unit, trial.dm)
+      }
 }
 
 // The step that a trial takes, after one that took `step`.
-spec fn step_after(allowed: Allowance, unit: Step, before: Trial, step: Step, trial: Trial) -> Int {
-  widest = widest_at(allowed, unit, trial.dm)
+spec fn step_after(
+  allowance: Allowance,
+  unit: Step,
+  before: Trial,
+  step: Step,
+  trial: Trial,
+) -> Int {
+  widest = widest_at(allowance, unit, trial.dm)
   is_kept =
-    sampling_of(allowed, trial) == sampling_of(allowed, before) and 2 * widest < 3 * step.units
+    sampling_of(allowance, trial) == sampling_of(allowance, before) and 2 * widest < 3 * step.units
   if is_kept { step.units } else { widest }
 }
 
 // The trials follow the rules for even steps, though they may stop short of the top of the range.
 spec fn start_evenly(
-  allowed: Allowance,
+  allowance: Allowance,
   range: Range,
   unit: Step,
   trials: [Trial],
@@ -53,7 +63,7 @@ spec fn start_evenly(
 ) -> Bool {
   trials.size > 0
     and steps.size == trials.size
-    and is_first(allowed, range, unit, trials[0], steps[0])
+    and is_first(allowance, range, unit, trials[0], steps[0])
     and (every i, trial in trials {
       trial.to.units == min(trial.dm.units + steps[i].units / 2, range.max_dm.units)
     })
@@ -61,23 +71,23 @@ spec fn start_evenly(
       trials[i - 1].to < range.max_dm
         and trials[i].from == trials[i - 1].to
         and trials[i].dm.units == trials[i - 1].dm.units + steps[i - 1].units
-        and steps[i].units == step_after(allowed, unit, trials[i - 1], steps[i - 1], trials[i])
+        and steps[i].units == step_after(allowance, unit, trials[i - 1], steps[i - 1], trials[i])
     }
 }
 
-pub spec fn Grid.is_even(self, allowed: Allowance, range: Range, unit: Step) -> Bool {
-  start_evenly(allowed, range, unit, @trials, @steps)
+pub spec fn Grid.is_even(self, allowance: Allowance, range: Range, unit: Step) -> Bool {
+  start_evenly(allowance, range, unit, @trials, @steps)
     and @trials[@trials.size - 1].to == range.max_dm
 }
 
-pub spec fn is_unit_too_large(allowed: Allowance, range: Range, unit: Step) -> Bool {
-  range.min_dm < range.max_dm and unit.units > 2 * allowed.reach_at(range.min_dm)
+pub spec fn is_unit_too_large(allowance: Allowance, range: Range, unit: Step) -> Bool {
+  range.min_dm < range.max_dm and unit.units > 2 * allowance.reach_at(range.min_dm)
 }
 
 // The rules for even steps don't get to the top of the range within max_trials.
-pub spec fn needs_too_many(allowed: Allowance, range: Range, unit: Step) -> Bool {
+pub spec fn needs_too_many(allowance: Allowance, range: Range, unit: Step) -> Bool {
   every grid: Grid {
-    if grid.is_even(allowed, range, unit) { grid.trials.size > allowed.goal.max_trials }
+    if grid.is_even(allowance, range, unit) { grid.trials.size > allowance.goal.max_trials }
   }
 }
 

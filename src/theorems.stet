@@ -33,14 +33,14 @@ pub proof fn balancing_only_shares(settings: Settings, other: Settings, band: Ba
   }
 
   if plan_band(settings, band) returns plan {
-    allowed = Allowance(settings.goal, settings.constants.dispersion, band)
+    allowance = Allowance(settings.goal, settings.constants.dispersion, band)
     balancing_keeps_grid(
-      allowed,
+      allowance,
       Allowance(other.goal, other.constants.dispersion, band),
       settings.range,
     )
     balancing_keeps_needs(settings, other, band, plan.trials)
-    if place(allowed, settings.range) returns grid and group(other, band, grid) returns full {
+    if place(allowance, settings.range) returns grid and group(other, band, grid) returns full {
       balancing_keeps_groups(settings, other, band, grid, plan.batches, full)
     }
   }
@@ -55,8 +55,8 @@ pub proof fn only_memory_unbalances(settings: Settings, band: Band, run: Run) {
   }
 
   if plan_band(settings, band) returns plan and plan.unbalanced_runs().has(run) {
-    allowed = Allowance(settings.goal, settings.constants.dispersion, band)
-    if place(allowed, settings.range) returns grid and group(settings, band, grid) returns full {
+    allowance = Allowance(settings.goal, settings.constants.dispersion, band)
+    if place(allowance, settings.range) returns grid and group(settings, band, grid) returns full {
       unequal_run_lacks_room(settings, band, plan.trials, full, plan.batches, run)
     }
   }

@@ -36,17 +36,17 @@ proof fn sampling_and_step_carry_over(
   claim is_coarsest(settings, band, trials, batch) and has_one_step(steps, batch)
 }
 
-proof fn balancing_keeps_grid(allowed: Allowance, other: Allowance, range: Range) {
-  require allowed.is_same_but_for_balancing(other)
-  require allowed.goal.step_unit is none or range.has_room_for_steps()
+proof fn balancing_keeps_grid(allowance: Allowance, other: Allowance, range: Range) {
+  require allowance.is_same_but_for_balancing(other)
+  require allowance.goal.step_unit is none or range.has_room_for_steps()
 
-  claim if place(allowed, range) returns grid {
+  claim if place(allowance, range) returns grid {
     place(other, range) returns other_grid and other_grid == grid
   }
 
-  if place(allowed, range) returns grid {
-    if allowed.goal.step_unit is some(unit) {
-      stepping.balancing_keeps_evenness(allowed, other, range, unit, grid)
+  if place(allowance, range) returns grid {
+    if allowance.goal.step_unit is some(unit) {
+      stepping.balancing_keeps_evenness(allowance, other, range, unit, grid)
       if place(other, range) returns other_grid {
         stepping.even_grid_is_unique(other, range, unit, grid, other_grid)
       }
