@@ -9,11 +9,11 @@ pub type Crossing { spent: Integer, whole: Integer }
 
 pub fn Crossing.new(constant: DispersionConstant, band: Band, dm: Dm) -> Crossing {
   // More than a tenth is just what README.md's formula says, with the times in zeptoseconds.
-  spec tenth = band.observation_s.units * 100_000_000_000_000
+  spec tenth = dispersion.true_observation(band) / 10
   claim result.is_over_a_tenth() == not dispersion.sweeps_within(constant, band, dm.units, tenth)
 
   rate = dispersion.sweep(constant, band)
-  observation = Integer.from_i128(i128(band.observation_s.units) * 1_000_000_000_000_000)
+  observation = Integer.from_i128(dispersion.observation_zeptoseconds(band))
   Crossing { spent: rate.numerator.mul_int(dm.units), whole: rate.denominator.mul(observation) }
 }
 

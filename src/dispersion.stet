@@ -3,12 +3,27 @@
 // This is worked out in whole numbers, so that the rules about it hold exactly. A rate is in
 // femtoseconds for each unit of DM. A Dm counts millionths, so a rate times a Dm's units is a time
 // in zeptoseconds (10⁻²¹ s).
+//
+// The spec functions, here and in the other modules, convert their own units and don't use the
+// code's constants, so that one slip can't change both.
+//
+// Those that multiply or divide unknowns, which is slow to reason about, are `opaque`. The prover
+// then tries their claims and lemmas before it looks inside them. That changes no claim's meaning,
+// and nearly halves the time that proving takes.
 must only panic explicitly
 
 part proofs/dispersion
 
 import big { Integer }
 import ./survey { Band, DispersionConstant, Microseconds }
+
+// A setting's `units` are millionths: picoseconds for a time in µs, and µs for one in seconds.
+const zeptoseconds_per_picosecond = 1_000_000_000
+const zeptoseconds_per_microsecond = 1_000_000_000_000_000
+
+// K's units are millionths of a s·MHz². That's 10⁹ fs for each, times 10¹² Hz² for the MHz².
+const femtosecond_square_hertz_per_unit: i128 = 1_000_000_000_000_000_000_000
+const femtoseconds_per_microsecond = 1_000_000_000
 
 pub type Rate = Int where 0 <= it <= 9_000_000_000_000_000_000
 
@@ -25,11 +40,21 @@ pub spec fn Fraction.rounded_up(self) -> Int {
   if @denominator > 0 { (@numerator + @denominator - 1) / @denominator } else { 0 }
 }
 
+// K in fs·Hz², from millionths of a s·MHz²: 10⁻⁶ · 10¹⁵ · 10¹².
+spec fn true_constant(constant: DispersionConstant) -> Int {
+  constant.units * 1_000_000_000_000_000_000_000
+}
+
+// A time in zeptoseconds, from millionths of a µs: 10⁻¹² · 10²¹.
+pub spec fn true_time(time: Microseconds) -> Int { time.units * 1_000_000_000 }
+
+// The observation in zeptoseconds, from millionths of a second: 10⁻⁶ · 10²¹.
+pub spec fn true_observation(band: Band) -> Int { band.observation_s.units * 1_000_000_000_000_000 }
+
 // K · (1/low² - 1/high²), for frequencies that are counted in 1/`parts` of a hertz.
 spec fn true_lag(constant: DispersionConstant, low: Int, high: Int, parts: Int) -> Fraction {
   Fraction {
-    numerator: constant.units * 1_000_000_000_000_000_000_000 * (parts * parts)
-      * (high * high - low * low),
+    numerator: true_constant(constant) * (parts * parts) * (high * high - low * low),
     denominator: (low * low) * (high * high),
   }
 }
@@ -53,9 +78,11 @@ pub spec fn true_judged_sweep(constant: DispersionConstant, band: Band) -> Fract
   low = band.low_mhz.units
   high = band.high_mhz.units
   if high <= 2 * low { return true_sweep(constant, band) }
+
+  // The middle may not be whole, so 1 / middle³ is written as 2³ / twice_middle³.
   twice_middle = low + high
   Fraction {
-    numerator: 2 * constant.units * 1_000_000_000_000_000_000_000 * (high - low) * 8,
+    numerator: 2 * true_constant(constant) * (high - low) * (2 * 2 * 2),
     denominator: twice_middle * twice_middle * twice_middle,
   }
 }
@@ -89,7 +116,16 @@ pub spec fn Lag.value(self) -> Fraction {
 // One millionth more than the largest Dm.
 pub const beyond_any_dm = 1_000_000_000_001
 
-pub fn zeptoseconds(time: Microseconds) -> i128 { i128(time.units) * 1_000_000_000 }
+pub fn zeptoseconds(time: Microseconds) -> i128 { i128(time.units) * zeptoseconds_per_picosecond }
+
+pub fn observation_zeptoseconds(band: Band) -> i128 {
+  i128(band.observation_s.units) * zeptoseconds_per_microsecond
+}
+
+// K in the units that give a rate, once it's divided by a frequency in hertz, squared.
+fn scaled_constant(constant: DispersionConstant) -> Integer {
+  Integer.from_i128(i128(constant.units) * femtosecond_square_hertz_per_unit)
+}
 
 pub fn squared(n: Integer) -> Integer {
   claim result.value() == n.value() * n.value()
@@ -100,7 +136,7 @@ pub fn squared(n: Integer) -> Integer {
 fn Lag.between(constant: DispersionConstant, low: i128, high: i128, parts: Int) -> Lag {
   claim result.value() == true_lag(constant, low, high, parts)
 
-  scale = Integer.from_i128(i128(constant.units) * 1_000_000_000_000_000_000_000)
+  scale = scaled_constant(constant)
   low_squared = squared(Integer.from_i128(low))
   high_squared = squared(Integer.from_i128(high))
   Lag {
@@ -122,16 +158,19 @@ pub fn judged_sweep(constant: DispersionConstant, band: Band) -> Lag {
   claim result.value() == true_judged_sweep(constant, band)
 
   if not is_wide(band) { return sweep(constant, band) }
-  scale = Integer.from_i128(i128(constant.units) * 1_000_000_000_000_000_000_000)
+
+  // This is 2 · K · width / middle³. Doubling the middle keeps it whole, and 2³ makes up for that.
+  width = band.high_mhz.units - band.low_mhz.units
   twice_middle = Integer.from_i128(band.low_mhz.units + band.high_mhz.units)
   Lag {
-    numerator: scale.mul_int(16 * (band.high_mhz.units - band.low_mhz.units)),
+    numerator: scaled_constant(constant).mul_int(2 * width * (2 * 2 * 2)),
     denominator: squared(twice_middle).mul(twice_middle),
   }
 }
 
 pub fn Lag.microseconds(self) -> F64 {
-  @numerator.divide_to_float(@denominator.mul_int(1_000_000_000)) else panic("a lag is finite")
+  @numerator.divide_to_float(@denominator.mul_int(femtoseconds_per_microsecond))
+    else panic("a lag is finite")
 }
 
 // Whether a DM, in millionths, sweeps across the band within `time`, in zeptoseconds.

@@ -8,7 +8,8 @@ import ./survey { Band, Dm, Downsample, Settings }
 const mebibyte = 1 << 20
 const bytes_per_shift = 8
 
-// README.md's formula for a batch, whose highest trial is at `dm`.
+// README.md's formula for a batch, whose highest trial is at `dm`. It's `opaque` since it
+// multiplies unknowns, which is slow to reason about, and most proofs only compare it with a limit.
 pub spec fn batch_bytes(
   settings: Settings,
   band: Band,

@@ -172,7 +172,7 @@ pub fn plan_band(settings: Settings, band: Band) -> Plan {
 
 // A pulse at max_dm has to cross the band within the observation.
 fn check_observation(settings: Settings, band: Band) {
-  observation = i128(band.observation_s.units) * 1_000_000_000_000_000
+  observation = dispersion.observation_zeptoseconds(band)
   highest_dm = dispersion.highest_dm_within(settings.constants.dispersion, band, observation)
   if settings.range.max_dm.units > highest_dm { fail Refusal.observation_too_short }
 }

@@ -25,7 +25,7 @@ pub fn Refusal.message(self) -> Text {
 }
 
 spec fn is_observation_too_short(settings: Settings, band: Band) -> Bool {
-  observation = band.observation_s.units * 1_000_000_000_000_000
+  observation = dispersion.true_observation(band)
   not sweeps_within(settings.constants.dispersion, band, settings.range.max_dm.units, observation)
 }
 

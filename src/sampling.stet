@@ -5,9 +5,11 @@ part proofs/sampling
 
 import big { Integer }
 import ./dispersion {
-  Fraction, beyond_any_dm, squared, true_judged_sweep, true_sweep, zeptoseconds,
+  Fraction, beyond_any_dm, squared, true_judged_sweep, true_sweep, true_time, zeptoseconds,
 }
 import ./survey { Band, DispersionConstant, Dm, Downsample, Goal }
+
+// The spec functions that multiply unknowns are `opaque`. src/dispersion.stet says why.
 
 // Doubling this many times passes the largest Downsample.
 const doublings = 30
@@ -18,8 +20,8 @@ const doublings = 30
 spec fn width_squared(goal: Goal, sweep: Fraction, band: Band, dm: Int, downsample: Int) -> Int {
   opaque
   scale = sweep.denominator * band.channels
-  pulse = goal.pulse_width_us.units * 1_000_000_000
-  sample = band.sample_us.units * 1_000_000_000 * downsample
+  pulse = true_time(goal.pulse_width_us)
+  sample = true_time(band.sample_us) * downsample
   (pulse * pulse + 2 * (sample * sample)) * (scale * scale)
     + (sweep.numerator * sweep.numerator) * (dm * dm)
 }
@@ -89,8 +91,9 @@ pub fn Coarsener.new(goal: Goal, constant: DispersionConstant, band: Band) -> Co
   Coarsener { goal, constant, band, thresholds }
 }
 
-// Returns the largest power of two that loses no more than the goal allows, for pulsars at `dm`.
-// Those above it are already wider, and so lose less. So do those that anything else has blurred.
+// Returns the largest power of two that's no more than max_downsample, keeps a sample no longer
+// than the observation, and loses no more than the goal allows for pulsars at `dm`. Those above it
+// are already wider, and so lose less. So do those that anything else has blurred.
 pub fn Coarsener.downsample_at(self, dm: Dm) -> Downsample {
   claim result == coarsest(@goal, @constant, @band, dm, 1)
 

@@ -3,7 +3,7 @@ must only panic explicitly
 
 part proofs/shifts
 
-import ./dispersion { Rate, channel_rate, rounded_lag, true_channel_lag, zeptoseconds }
+import ./dispersion { Rate, channel_rate, rounded_lag, true_channel_lag, true_time, zeptoseconds }
 import ./survey { Band, DispersionConstant, Dm, Downsample, Microseconds }
 
 // The number that a table has for one trial and one channel.
@@ -14,8 +14,8 @@ pub spec fn table_shift(
   dm: Dm,
   downsample: Downsample,
 ) -> Int {
-  step = band.sample_us.units * 1_000_000_000 * downsample
-  (2 * rounded_lag(constant, band, channel) * dm.units + step) / (2 * step)
+  sample = true_time(band.sample_us) * downsample
+  (2 * rounded_lag(constant, band, channel) * dm.units + sample) / (2 * sample)
 }
 
 // The lowest channel's shift. No channel has a larger one at this DM or below it, as
@@ -40,9 +40,9 @@ spec fn undoes_delay(
   shift: Int,
 ) -> Bool {
   lag = true_channel_lag(constant, band, channel)
-  step = band.sample_us.units * 1_000_000_000 * downsample
-  excess = shift * step * lag.denominator - dm.units * lag.numerator
-  -step * lag.denominator < 2 * excess <= (step + 2 * dm.units) * lag.denominator
+  sample = true_time(band.sample_us) * downsample
+  excess = shift * sample * lag.denominator - dm.units * lag.numerator
+  -sample * lag.denominator < 2 * excess <= (sample + 2 * dm.units) * lag.denominator
 }
 
 // Every channel's rate, from the highest frequency to the lowest.
@@ -96,12 +96,12 @@ pub fn Shifter.shifts(self, dm: Dm, downsample: Downsample) -> List<Int> {
 }
 
 // A delay of exactly half a sample rounds up.
-pub fn nearest_shift(rate: Rate, dm: Dm, sample: Microseconds, downsample: Downsample) -> Int {
+pub fn nearest_shift(rate: Rate, dm: Dm, sample_us: Microseconds, downsample: Downsample) -> Int {
   // The shift is never more than half a sample from the delay.
-  spec step = sample.units * 1_000_000_000 * downsample
-  claim -step < 2 * (result * step - rate * dm.units) <= step
-  claim result == (2 * rate * dm.units + step) / (2 * step)
+  spec sample = true_time(sample_us) * downsample
+  claim -sample < 2 * (result * sample - rate * dm.units) <= sample
+  claim result == (2 * rate * dm.units + sample) / (2 * sample)
 
-  coarse_sample = zeptoseconds(sample) * downsample
+  coarse_sample = zeptoseconds(sample_us) * downsample
   Int((i128(rate) * dm.units + coarse_sample / 2) / coarse_sample)
 }

@@ -3,7 +3,7 @@ must only panic explicitly
 
 part proofs/spacing
 
-import ./dispersion { beyond_any_dm, sweeps_within, zeptoseconds }
+import ./dispersion { beyond_any_dm, sweeps_within, true_time, zeptoseconds }
 import ./survey { Band, DispersionConstant, Dm, Goal, Range }
 
 // A trial answers for the pulsars whose DM lies from `from` to `to`. That's its part of the range.
@@ -27,7 +27,7 @@ spec fn is_within_fixed_time(
   band: Band,
   error: Int,
 ) -> Bool {
-  sweeps_within(constant, band, error, goal.spacing_blur_us.units * 1_000_000_000)
+  sweeps_within(constant, band, error, true_time(goal.spacing_blur_us))
 }
 
 // A trial that misses by even a millionth of a DM would add too much blur.

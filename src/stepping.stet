@@ -16,6 +16,7 @@ pub data Grid { trials: List<Trial>, steps: List<Step> }
 pub data UnitTooLarge { largest: Dm }
 
 // The largest multiple of the unit, in millionths, that exceeds neither twice the reach nor 1,000.
+// It's `opaque` so that proofs use its claim, and not the division by an unknown.
 pub spec fn widest_at(allowance: Allowance, unit: Step, dm: Dm) -> Int {
   opaque
   spec limit = min(2 * allowance.reach_at(dm), 1_000_000_000)

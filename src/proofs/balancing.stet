@@ -1,3 +1,5 @@
+// Lemmas for src/balancing.stet and src/theorems.stet. They show that shared batches keep the rules
+// of full ones, and that asking for balance changes neither the trials nor the full batches.
 part of planning
 
 proof fn none_is_empty(batches: [Batch]) {

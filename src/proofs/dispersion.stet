@@ -1,3 +1,5 @@
+// Lemmas that put lags in order: lower channels lag more, and a band's middle frequency smears no
+// more than its average channel.
 part of dispersion
 
 pub proof fn lower_channels_lag_more(
@@ -30,11 +32,7 @@ pub spec fn is_at_most(a: Fraction, b: Fraction) -> Bool {
 pub proof fn judged_sweep_is_at_most_average(constant: DispersionConstant, band: Band) {
   claim is_at_most(true_judged_sweep(constant, band), true_sweep(constant, band))
 
-  middle_smears_less(
-    constant.units * 1_000_000_000_000_000_000_000,
-    band.low_mhz.units,
-    band.high_mhz.units,
-  )
+  middle_smears_less(true_constant(constant), band.low_mhz.units, band.high_mhz.units)
 }
 
 // The mean of two frequencies is at least their geometric mean.
@@ -42,7 +40,7 @@ proof fn middle_smears_less(scale: Int, low: Int, high: Int) {
   require 0 <= scale, 0 <= low <= high
 
   spec sum = low + high
-  claim 2 * scale * (high - low) * 8 * ((low * low) * (high * high))
+  claim 2 * scale * (high - low) * (2 * 2 * 2) * ((low * low) * (high * high))
     <= scale * (high * high - low * low) * (sum * sum * sum)
 
   mul_monotonic(
@@ -63,12 +61,7 @@ proof fn lower_frequencies_lag_more(
 
   claim is_at_most(true_lag(constant, middle, high, parts), true_lag(constant, low, high, parts))
 
-  inverse_falls(
-    constant.units * 1_000_000_000_000_000_000_000 * (parts * parts),
-    low * low,
-    middle * middle,
-    high * high,
-  )
+  inverse_falls(true_constant(constant) * (parts * parts), low * low, middle * middle, high * high)
 }
 
 proof fn inverse_falls(scale: Int, low: Int, middle: Int, high: Int) {

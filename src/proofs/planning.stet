@@ -1,3 +1,4 @@
+// Lemmas for plan_band and for batching. They carry what's known of each trial over to its batch.
 part of planning
 
 // The rules of plan_band that follow from what placing and batching claim.

@@ -1,3 +1,6 @@
+// Lemmas that rearrange the limit on coarsening as factor · DM² >= target. That form shows that a
+// higher DM, or a larger smear, never loses more. The `opaque` terms keep its products of unknowns
+// out of the proofs that only pass them on.
 part of sampling
 
 spec fn reaches(factor: Int, dm: Int, target: Int) -> Bool {
@@ -22,8 +25,8 @@ spec fn fourth(share: Int) -> Int {
 // The part of `width_squared` that's the same at every DM.
 spec fn unsmeared(goal: Goal, band: Band, downsample: Int, scale: Int) -> Int {
   opaque
-  pulse = goal.pulse_width_us.units * 1_000_000_000
-  sample = band.sample_us.units * 1_000_000_000 * downsample
+  pulse = true_time(goal.pulse_width_us)
+  sample = true_time(band.sample_us) * downsample
   (pulse * pulse + 2 * (sample * sample)) * (scale * scale)
 }
 

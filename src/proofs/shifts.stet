@@ -1,3 +1,5 @@
+// Lemmas that each shift is the nearest to its delay, and that none in a table is larger than the
+// lowest channel's at the highest DM.
 part of shifts
 
 proof fn table_undoes_delay(

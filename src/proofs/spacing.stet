@@ -1,3 +1,5 @@
+// Lemmas that no other placing of trials gets further up the range, so that a band is only refused
+// for max_trials if it has to be.
 part of spacing
 
 // Trial for trial, no other placing gets further up the range than one that puts every trial

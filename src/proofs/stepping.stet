@@ -1,3 +1,5 @@
+// Lemmas that the rules for even steps give only one grid, whose trials are round and keep the
+// allowance.
 part of stepping
 
 // The rules leave no choice, so any two grids that follow them agree as far as both go.
