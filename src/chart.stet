@@ -7,10 +7,23 @@ import ./sensitivity { Point }
 import ./summary
 import ./title
 
-const slices = 320
-const title_left = 80
-const title_room = plot.page_width - title_left - 10
-const panel_pitch = plot.panel_height + 66
+const slices = 320  // A point for every two pixels of a panel's width.
+
+// The page's layout in pixels, from the top down. Text is placed by its baseline.
+const title_margin = 10  // Above the title, and to its right.
+const title_room = plot.page_width - plot.left_margin - title_margin
+const title_to_subtitle = 21
+const above_panel = 66  // Room for its heading, and for the subtitle or ticks that come before it.
+const panel_pitch = above_panel + plot.panel_height
+const above_strip = 32  // Room for the last panel's ticks.
+const strip_height = 20
+const strip_to_number = 14
+const strip_to_caption = 44
+const below_caption = 20
+
+// A batch is only numbered if its block is wider than its digits and this padding.
+const digit_width = 8.0
+const number_padding = 2.0
 
 // Each cause has the same color in every panel.
 table Cause  | color: Str {
@@ -87,30 +100,31 @@ fn blur_panel(profile: [Widths], fixed_allowance: F64, has_scattering: Bool) -> 
 
 // A strip with a block for each batch, which is numbered if there's room.
 fn batch_strip(plan: Plan, span: Span, top: Int) -> Html {
+  baseline = top + strip_to_number
   var blocks = List<Html>()
   for index, batch in plan.batches {
     (from, to) = span.edges(F64(plan.bottom_of(batch)), F64(plan.top_of(batch)))
     if from == to { continue }  // It's too thin to see.
     color = if index % 2 == 0 { "#cfd8e3" } else { "#eef2f6" }
-    blocks.push("<path d='M{from} {top}H{to}v20H{from}z' fill='{color}'/>")
+    blocks.push("<path d='M{from} {top}H{to}v{strip_height}H{from}z' fill='{color}'/>")
 
     number = "{index + 1}"
-    if to - from > 8.0 * F64(number.size) + 2.0 {
+    if to - from > digit_width * F64(number.size) + number_padding {
       middle = ((from + to) / 2.0).round_to(1)
-      blocks.push("<text x='{middle}' y='{top + 14}' text-anchor='middle'>{number}</text>")
+      blocks.push("<text x='{middle}' y='{baseline}' text-anchor='middle'>{number}</text>")
     }
   }
 
-  "<text x='72' y='{top + 14}' text-anchor='end'>batch</text>{blocks}"
+  "<text x='{plot.labels_right}' y='{baseline}' text-anchor='end'>batch</text>{blocks}"
 }
 
 // Returns the title's lines, and the baseline of the last.
 fn draw_title(headline: Str) -> (List<Html>, Int) {
-  var drawn = List<Html>(), y = 10
+  var drawn = List<Html>(), y = title_margin
   for line in title.wrap(headline, title_room) {
     y += title.line_height
     drawn.push("""
-      <text x="{title_left}" y="{y}" font-size="{title.font_size}" font-weight="bold">{line}</text>
+      <text x="{plot.left_margin}" y="{y}" font-size="{title.font_size}" font-weight="bold">{line}</text>
       """)
   }
 
@@ -130,23 +144,23 @@ pub fn svg(plan: Plan) -> Text {
 
   // Everything below the title moves down to make room for it.
   (heading, baseline) = draw_title(summary.headline(plan))
-  first_panel_top = baseline + 66
   var drawn = List<Html>()
   for i, panel in panels {
-    drawn.push(panel.draw(span, first_panel_top + i * panel_pitch))
+    drawn.push(panel.draw(span, baseline + above_panel + i * panel_pitch))
   }
 
-  strip_top = first_panel_top + panels.size * panel_pitch - 34
-  height = strip_top + 64
+  strip_top = baseline + panels.size * panel_pitch + above_strip
+  caption_baseline = strip_top + strip_to_caption
+  height = caption_baseline + below_caption
   pulse = plan.settings.goal.pulse_width_us.text().without_trailing_zeros()
   page: Html = """
     <svg xmlns="http://www.w3.org/2000/svg" viewBox="0 0 {plot.page_width} {height}" width="{plot.page_width}" font-family="sans-serif" font-size="12" fill="#222">
     <rect width="100%" height="100%" fill="#fff"/>
     {heading}
-    <text x="{title_left}" y="{baseline + 21}" font-size="13" fill="#555">For a {pulse} µs pulse, from the pulsar near each DM that the plan serves worst</text>
+    <text x="{plot.left_margin}" y="{baseline + title_to_subtitle}" font-size="13" fill="#555">For a {pulse} µs pulse, from the pulsar near each DM that the plan serves worst</text>
     {drawn}
     {batch_strip(plan, span, strip_top)}
-    <text x="400" y="{strip_top + 44}" font-size="13" text-anchor="middle">Dispersion measure (pc/cm³)</text>
+    <text x="{plot.center}" y="{caption_baseline}" font-size="13" text-anchor="middle">Dispersion measure (pc/cm³)</text>
     </svg>
 
     """

@@ -1,10 +1,14 @@
 // Draws stacked panels that share a horizontal axis, as SVG.
 import markup
 
+// In pixels. The axis's labels are in the left margin, and the legend is to the right of the panel.
 pub const page_width = 960
-const left = 80.0
-const right = 720.0
+pub const left_margin = 80
 pub const panel_height = 190
+const left = F64(left_margin)
+const right = 720.0
+pub const center = (left + right) / 2.0
+pub const labels_right = left - 8.0  // Labels in the margin end just short of the panel.
 
 // A logarithmic axis has its ends as powers of ten.
 pub type Axis = percent(top: F64) | logarithmic(low: Int, high: Int)
@@ -132,7 +136,7 @@ pub fn Panel.draw(self, span: Span, top: Int) -> Html {
     y = height_of(tick.position)
     marks.push("""
       <path d="M{left} {y}H{right}" stroke="#000" stroke-opacity="0.1"/>
-      <text x="{left - 8.0}" y="{y + 4.0}" text-anchor="end">{tick.label}</text>
+      <text x="{labels_right}" y="{y + 4.0}" text-anchor="end">{tick.label}</text>
       """)
   }
 
