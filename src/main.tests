@@ -3,16 +3,20 @@ import server/scenarios {
   CommandResult, check_all_or_nothing, check_concurrent, main_host, read_file, run_command,
   set_disk_fault, start_command, wait, write_file,
 }
+import json
 import system { FakeDisk }
 import unix { SignalKind }
+import ./survey { Survey }
 
 const example: Str = embed "../examples/survey.json"
 
-fn with_settings(settings: Str, scene: fn()) {
+pub fn with_settings(settings: Str, scene: fn()) {
   scenarios.run(main, autostart: false, files: [("survey.json", settings)], scene)
 }
 
-fn refusal(exit_code: u8, message: Str) -> CommandResult {
+pub fn with_survey(settings: Survey, scene: fn()) { with_settings(json.encode(settings), scene) }
+
+pub fn refusal(exit_code: u8, message: Str) -> CommandResult {
   CommandResult { exit_code, stderr: "trialgrid: {message}\n" }
 }
 
@@ -40,13 +44,6 @@ const small_summary: Str = """
 test "the plan is summarized" with scenarios {
   with_settings(small, () => {
     expect run_command("survey.json") == CommandResult { stdout: small_summary }
-  })
-}
-
-test "a band that can't be planned exits with 1" with scenarios {
-  with_settings(small.replace(`"batch_mib": 12`, `"batch_mib": 3`), () => {
-    expect run_command("survey.json")
-      == refusal(1, "band octave: batch_mib must be at least 4 to hold a single trial")
   })
 }
 
@@ -106,23 +103,6 @@ test "input that's wider than a float is summed at its own size" with scenarios 
       """
     expect run_command("survey.json") == CommandResult { stdout }
   })
-}
-
-test "a refusal for memory counts the series at its own size" with scenarios {
-  with_settings(l_band(200, `"batch_mib": 16, "bytes_per_sample": 1`), () => {
-    expect run_command("survey.json")
-      == refusal(1, "band l-band: batch_mib must be at least 19 to hold a single trial")
-  })
-}
-
-test "a size for the series that's out of range exits with 2" with scenarios {
-  with_settings(
-    l_band(200, `"batch_mib": 4096, "series_bytes_per_sample": ` + each("0", "17")),
-    () => {
-      expect run_command("survey.json")
-        == refusal(2, `"memory.series_bytes_per_sample": must be 1 to 16`)
-    },
-  )
 }
 
 const drift_scan: Str = """
@@ -211,41 +191,10 @@ test "a band that needs exactly max_trials is planned" with scenarios {
   })
 }
 
-test "a band that needs one more is refused for that, though it lacks memory too" with scenarios {
-  with_settings(l_band(10, `"batch_mib": 1`, `, "max_trials": 44`), () => {
-    expect run_command("survey.json")
-      == refusal(1, "band l-band: max_trials is 44, but this range and allowance need more")
-  })
-}
-
-test "a mistyped allowance is stopped at a million trials" with scenarios {
-  with_settings(l_band(1000, `"batch_mib": 4096`).replace(": 150,", ": 0.004,"), () => {
-    expect run_command("survey.json")
-      == refusal(1, "band l-band: max_trials is 1000000, but this range and allowance need more")
-  })
-}
-
 test "each band has the limit to itself" with scenarios {
   limited = three_crossings.replace(`"goal": {`, `"goal": { "max_trials": 501,`)
   with_settings(limited, () => {
     expect run_command("survey.json") == CommandResult { stdout: three_crossings_summary }
-  })
-}
-
-test "a limit on trials that's out of range exits with 2" with scenarios {
-  goal = `, "max_trials": ` + each("0", "1000000001")
-  with_settings(l_band(10, `"batch_mib": 4096`, goal), () => {
-    expect run_command("survey.json") == refusal(2, `"goal.max_trials": must be 1 to 1000000000`)
-  })
-}
-
-test "an allowance that's too fine is refused for the real reason" with scenarios {
-  // An error of 0.000001 blurs by 3 ns. Trials that far apart would only blur by half of that.
-  with_settings(small.replace(`"spacing_blur_us": 300`, `"spacing_blur_us": 0.002`), () => {
-    expect run_command("survey.json") == refusal(
-      1,
-      "band octave: spacing_blur_us must be at least the blur from missing a DM by 0.000001",
-    )
   })
 }
 
@@ -397,35 +346,6 @@ test "a range of one DM takes any unit as its step" with scenarios {
 
       """
     expect run_command("survey.json") == CommandResult { stdout }
-  })
-}
-
-test "too large a unit is refused with the largest that would do" with scenarios {
-  with_settings(low_band("3.513", `"step_unit": 0.020001, "max_trials": 1`), () => {
-    expect run_command("survey.json")
-      == refusal(1, "band low: step_unit must be at most 0.020000 to keep the allowance at min_dm")
-  })
-}
-
-test "where no unit would do, the refusal says what to raise" with scenarios {
-  goal = `"spacing_blur_us": 0.002, "spacing_blur_percent": 400, "step_unit": 0.000001`
-  with_settings(small.replace(`"spacing_blur_us": 300`, goal), () => {
-    advice = "spacing_blur_us must be at least the blur from missing a DM by 0.000001"
-    expect run_command("survey.json")
-      == refusal(1, "band octave: step_unit would have to be 0.000000, so {advice}")
-  })
-}
-
-test "max_trials counts the even trials" with scenarios {
-  with_settings(even_l_band(3720), () => {
-    expect run_command("survey.json")
-      == refusal(1, "band l-band: max_trials is 3720, but this range and allowance need more")
-  })
-}
-
-test "a range that's too high for a unit exits with 2" with scenarios {
-  with_settings(low_band("999000.000001", `"step_unit": 0.02`), () => {
-    expect run_command("survey.json") == refusal(2, "with step_unit, max_dm must be at most 999000")
   })
 }
 
@@ -748,12 +668,6 @@ test "an unbalanced run's numbers have no commas, as in the table" with scenario
   })
 }
 
-test "any other value for balance_batches exits with 2" with scenarios {
-  with_settings(with_balance(few_trials("0.19", 8), `"yes"`), () => {
-    expect run_command("survey.json") == refusal(2, `"goal.balance_batches": must be true or false`)
-  })
-}
-
 // The example's goal, for one band of two and a half octaves. `goal` says what coarsening may lose.
 fn wide_band(goal: Str) -> Text {
   """
@@ -841,16 +755,6 @@ test "a band is wide from just over an octave" with scenarios {
   })
 }
 
-test "if a later band is refused, nothing is printed or written for the others" with scenarios {
-  with_settings(example.replace(`"observation_s": 300`, `"observation_s": 3`), () => {
-    expect run_command("survey.json --out plan") == refusal(
-      1,
-      "band uhf: at max_dm, a pulse takes longer than observation_s to cross the band",
-    )
-    expect read_file("plan/summary.txt") is none
-  })
-}
-
 // If it did, memory would grow as the square of the number of bands.
 test "a band's plan holds nothing of the other bands"
     with Fs, Disk, FileInfo, FileControl = FakeDisk.new() {
@@ -859,34 +763,10 @@ test "a band's plan holds nothing of the other bands"
   expect plan_survey("one.json")[0] == plan_survey("other.json")[0]
 }
 
-test "settings that are missing or wrong exit with 2" with scenarios {
-  with_settings(example.replace("1024", "0"), () => {
-    expect run_command("x") == refusal(2, `"x": no such file or folder`)
-    expect run_command("survey.json") == refusal(2, `"bands[0].channels": must be 1 to 1000000000`)
-  })
-}
-
 // The example's first band, observed for 5 s.
 fn sampled_every(sample_us: Str) -> Text {
   l_band(1000, `"batch_mib": 4096`, `, "spacing_blur_percent": 30`)
     .replace(`64, "observation_s": 540`, sample_us + `, "observation_s": 5`)
-}
-
-const sample_too_long = "sample_us must be no longer than observation_s"
-
-test "a sample that's longer than the observation exits with 2" with scenarios {
-  with_settings(sampled_every(each("64000000", "5000000.000001")), () => {
-    expect run_command("survey.json --out plan") == refusal(2, `"bands[0]": ` + sample_too_long)
-    expect read_file("plan/summary.txt") is none
-  })
-}
-
-test "too long a sample is reported before an earlier band's refusal" with scenarios {
-  too_short = `"bands": [{ "name": "short", "low_mhz": 1182, "high_mhz": 1582, "channels": 1024,`
-    + `"sample_us": 64, "observation_s": 1 },`
-  with_settings(sampled_every("5000000.000001").replace(`"bands": [`, too_short), () => {
-    expect run_command("survey.json") == refusal(2, `"bands[1]": ` + sample_too_long)
-  })
 }
 
 test "a sample that's exactly as long as the observation is planned" with scenarios {

@@ -12,8 +12,21 @@ test "the example is read exactly" {
   expect survey.bands.map(band => "{band.name}") == ["l-band", "uhf"]
   expect survey.bands[1].sample_us == 81.92
   expect survey.constants.dispersion == 4148.808
-  expect survey.memory.bytes_per_sample == 4
+}
+
+test "a setting that's left out takes its default" {
+  var tree = json.decode<json.Tree>(example)
+  expect tree.remove_at(["goal", "spacing_blur_percent"]) is not none
+  expect tree.remove_at(["constants", "scattering"]) is not none
+  survey = parse(tree.json())
+  expect survey.goal.spacing_blur_percent == 0
+  expect survey.goal.max_downsample == 1_000_000_000
   expect survey.goal.max_trials == 1_000_000
+  expect survey.goal.step_unit is none
+  expect not survey.goal.balance_batches
+  expect survey.constants.scattering is none
+  expect survey.memory.bytes_per_sample == 4
+  expect survey.memory.series_bytes_per_sample is none
 }
 
 test "a number that's out of range is refused by name" {
