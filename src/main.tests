@@ -16,6 +16,12 @@ pub fn with_settings(settings: Str, scene: fn()) {
 
 pub fn with_survey(settings: Survey, scene: fn()) { with_settings(json.encode(settings), scene) }
 
+pub fn expect_summary(settings: Survey, stdout: Str) {
+  with_survey(settings, () => {
+    expect run_command("survey.json") == CommandResult { stdout }
+  })
+}
+
 pub fn refusal(exit_code: u8, message: Str) -> CommandResult {
   CommandResult { exit_code, stderr: "trialgrid: {message}\n" }
 }
@@ -32,7 +38,7 @@ const small: Str = """
   }
   """
 
-const small_summary: Str = """
+pub const small_summary: Str = """
   octave: 7 trials in 3 batches, over 1000 to 2000 MHz
   batch   from DM     to DM  trials  widest step  downsample  MiB  worst loss
       1  0.000000  0.500000       3     0.200000           1   12        2.1%
@@ -40,12 +46,6 @@ const small_summary: Str = """
       3  0.900000  1.200000       2     0.200000           2    4        2.4%
 
   """
-
-test "the plan is summarized" with scenarios {
-  with_settings(small, () => {
-    expect run_command("survey.json") == CommandResult { stdout: small_summary }
-  })
-}
 
 // A survey of one band from DM 0. `goal` is added to the goal, and `memory` is the whole section.
 fn l_band(max_dm: Int, memory: Str, goal: Str = "") -> Text {
@@ -61,50 +61,6 @@ fn l_band(max_dm: Int, memory: Str, goal: Str = "") -> Text {
     """
 }
 
-test "8-bit data is planned as if it's summed into floats" with scenarios {
-  with_settings(l_band(200, `"batch_mib": 4096, "bytes_per_sample": 1`), () => {
-    stdout = """
-      l-band: 876 trials in 4 batches, over 1182 to 1582 MHz
-      batch     from DM       to DM  trials  widest step  downsample   MiB  worst loss
-          1    0.000000   57.972915     254     0.228690           2  4091        4.1%
-          2   57.972915  116.060175     254     0.228690           2  4091        4.0%
-          3  116.060175  174.147435     254     0.228690           2  4092        3.8%
-          4  174.147435  200.000000     114     0.228690           2  1838        3.5%
-
-      """
-    expect run_command("survey.json") == CommandResult { stdout }
-  })
-}
-
-test "a search that sums into fewer bytes gets larger batches" with scenarios {
-  memory = `"batch_mib": 4096, "bytes_per_sample": 1, "series_bytes_per_sample": 2`
-  with_settings(l_band(200, memory), () => {
-    stdout = """
-      l-band: 876 trials in 2 batches, over 1182 to 1582 MHz
-      batch     from DM       to DM  trials  widest step  downsample   MiB  worst loss
-          1    0.000000  116.060175     508     0.228690           2  4093        4.1%
-          2  116.060175  200.000000     368     0.228690           2  2967        3.8%
-
-      """
-    expect run_command("survey.json") == CommandResult { stdout }
-  })
-}
-
-test "input that's wider than a float is summed at its own size" with scenarios {
-  with_settings(l_band(100, `"batch_mib": 4096, "bytes_per_sample": 8`), () => {
-    stdout = """
-      l-band: 438 trials in 4 batches, over 1182 to 1582 MHz
-      batch    from DM       to DM  trials  widest step  downsample   MiB  worst loss
-          1   0.000000   28.929285     127     0.228690           2  4091        4.1%
-          2  28.929285   57.972915     127     0.228690           2  4094        4.1%
-          3  57.972915   87.016545     127     0.228690           2  4096        4.0%
-          4  87.016545  100.000000      57     0.228690           2  1844        3.9%
-
-      """
-    expect run_command("survey.json") == CommandResult { stdout }
-  })
-}
-
 const drift_scan: Str = """
   \{
     "range": \{ "min_dm": 0, "max_dm": 3000 },
@@ -116,87 +72,6 @@ const drift_scan: Str = """
       "sample_us": 81.92, "observation_s": 120 }]
   }
   """
-
-const drift_summary: Str = """
-  drift: 8,983 trials in 6 batches, over 300 to 400 MHz
-  batch      from DM        to DM  trials  widest step  downsample   MiB  worst loss
-      1     0.000000    44.202353     892     0.049582           1  5183       15.4%
-      2    44.202353   230.793960    2838     0.112636           2  8462       15.2%
-      3   230.793960   508.299664    1617     0.248072           4  2799       15.8%
-      4   508.299664  1038.894950    1464     0.507024           8  1568       16.8%
-      5  1038.894950  2088.401207    1430     1.019228          16  1046       17.1%
-      6  2088.401207  3000.000000     742     1.464260          32   514       17.2%
-  At max_dm, crossing the band takes 50.4% of the observation and costs 29.6% of the signal.
-
-  """
-
-test "the summary says what crossing the band costs a short observation" with scenarios {
-  with_settings(drift_scan, () => {
-    expect run_command("survey.json") == CommandResult { stdout: drift_summary }
-  })
-}
-
-// At max_dm, a pulse takes exactly 3 s to cross each of these bands.
-const three_crossings: Str = """
-  \{
-    "range": \{ "min_dm": 0, "max_dm": 10 },
-    "goal": \{ "pulse_width_us": 500, "spacing_blur_us": 3000, "sampling_loss_percent": 0 },
-    "constants": \{ "dispersion": 4000 },
-    "memory": \{ "batch_mib": 4096 },
-    "bands": [
-      \{ "name": "tenth", "low_mhz": 100, "high_mhz": 200, "channels": 256, "sample_us": 500,
-        "observation_s": 30 },
-      \{ "name": "over", "low_mhz": 100, "high_mhz": 200, "channels": 256, "sample_us": 500,
-        "observation_s": 29.999999 },
-      \{ "name": "whole", "low_mhz": 100, "high_mhz": 200, "channels": 256, "sample_us": 500,
-        "observation_s": 3 }
-    ]
-  }
-  """
-
-const three_crossings_summary: Str = """
-  tenth: 501 trials in 1 batch, over 100 to 200 MHz
-  batch   from DM      to DM  trials  widest step  downsample  MiB  worst loss
-      1  0.000000  10.000000     501     0.020000           1  122       47.3%
-
-  over: 501 trials in 1 batch, over 100 to 200 MHz
-  batch   from DM      to DM  trials  widest step  downsample  MiB  worst loss
-      1  0.000000  10.000000     501     0.020000           1  122       47.3%
-  At max_dm, crossing the band takes 10.0% of the observation and costs 5.1% of the signal.
-
-  whole: 501 trials in 1 batch, over 100 to 200 MHz
-  batch   from DM      to DM  trials  widest step  downsample  MiB  worst loss
-      1  0.000000  10.000000     501     0.020000           1   19       47.3%
-  At max_dm, crossing the band takes 100.0% of the observation and costs 100.0% of the signal.
-
-  """
-
-test "crossing is mentioned from just over a tenth of the observation to all of it" with scenarios {
-  with_settings(three_crossings, () => {
-    expect run_command("survey.json --out plan")
-      == CommandResult { stdout: three_crossings_summary }
-    expect read_file("plan/summary.txt") == three_crossings_summary
-  })
-}
-
-test "a band that needs exactly max_trials is planned" with scenarios {
-  with_settings(l_band(10, `"batch_mib": 4096`, `, "max_trials": 45`), () => {
-    stdout = """
-      l-band: 45 trials in 1 batch, over 1182 to 1582 MHz
-      batch   from DM      to DM  trials  widest step  downsample  MiB  worst loss
-          1  0.000000  10.000000      45     0.228690           2  725        4.1%
-
-      """
-    expect run_command("survey.json") == CommandResult { stdout }
-  })
-}
-
-test "each band has the limit to itself" with scenarios {
-  limited = three_crossings.replace(`"goal": {`, `"goal": { "max_trials": 501,`)
-  with_settings(limited, () => {
-    expect run_command("survey.json") == CommandResult { stdout: three_crossings_summary }
-  })
-}
 
 // A survey of one band from DM 2.503, where a step may be 0.02 at most. `goal` is added to the
 // goal.
@@ -682,23 +557,6 @@ fn wide_band(goal: Str) -> Text {
     """
 }
 
-test "a wide band is only coarsened as far as the smear at its middle allows" with scenarios {
-  with_settings(wide_band(`"sampling_loss_percent": 3`), () => {
-    stdout = """
-      wide: 18,182 trials in 6 batches, over 704 to 4032 MHz
-      batch      from DM        to DM  trials  widest step  downsample    MiB  worst loss
-          1     0.000000   135.011010    3653     0.036964           2  65523        4.1%
-          2   135.011010   281.223532    3647     0.050692           2  65533        3.5%
-          3   281.223532   541.579042    3635     0.097622           2  65527        3.5%
-          4   541.579042  1038.846550    3613     0.187258           2  65533        3.4%
-          5  1038.846550  1329.661965    1369     0.239678           2  25584        2.9%
-          6  1329.661965  2000.000000    2265     0.360492           4  21112        5.0%
-
-      """
-    expect run_command("survey.json") == CommandResult { stdout }
-  })
-}
-
 test "a wide band's even steps follow that sampling" with scenarios {
   with_settings(wide_band(`"sampling_loss_percent": 10, "step_unit": 0.01`), () => {
     stdout = """
@@ -719,67 +577,12 @@ test "a wide band's even steps follow that sampling" with scenarios {
   })
 }
 
-const around_an_octave: Str = """
-  \{
-    "range": \{ "min_dm": 0, "max_dm": 100 },
-    "goal": \{ "pulse_width_us": 500, "spacing_blur_us": 150, "spacing_blur_percent": 30,
-      "sampling_loss_percent": 3 },
-    "constants": \{ "dispersion": 4148.808 },
-    "memory": \{ "batch_mib": 131072 },
-    "bands": [
-      \{ "name": "octave", "low_mhz": 400, "high_mhz": 800, "channels": 1024, "sample_us": 81.92,
-        "observation_s": 600 },
-      \{ "name": "just-over", "low_mhz": 400, "high_mhz": 800.000001, "channels": 1024,
-        "sample_us": 81.92, "observation_s": 600 }
-    ]
-  }
-  """
-
-test "a band is wide from just over an octave" with scenarios {
-  with_settings(around_an_octave, () => {
-    stdout = """
-      octave: 3,985 trials in 3 batches, over 400 to 800 MHz
-      batch    from DM       to DM  trials  widest step  downsample    MiB  worst loss
-          1   0.000000   11.469231     744     0.015426           1  20804        2.0%
-          2  11.469231   59.821275    2364     0.035030           2  33071        4.5%
-          3  59.821275  100.000000     877     0.058562           4   6156        4.5%
-
-      just-over: 3,985 trials in 3 batches, over 400 to 800.000001 MHz
-      batch    from DM       to DM  trials  widest step  downsample    MiB  worst loss
-          1   0.000000   14.508153     941     0.015426           1  26313        2.0%
-          2  14.508153   75.709392    2569     0.044334           2  35944        4.4%
-          3  75.709392  100.000000     475     0.058562           4   3345        4.7%
-
-      """
-    expect run_command("survey.json") == CommandResult { stdout }
-  })
-}
-
 // If it did, memory would grow as the square of the number of bands.
 test "a band's plan holds nothing of the other bands"
     with Fs, Disk, FileInfo, FileControl = FakeDisk.new() {
   io.save("one.json", example)
   io.save("other.json", example.replace("uhf", "vhf"))
   expect plan_survey("one.json")[0] == plan_survey("other.json")[0]
-}
-
-// The example's first band, observed for 5 s.
-fn sampled_every(sample_us: Str) -> Text {
-  l_band(1000, `"batch_mib": 4096`, `, "spacing_blur_percent": 30`)
-    .replace(`64, "observation_s": 540`, sample_us + `, "observation_s": 5`)
-}
-
-test "a sample that's exactly as long as the observation is planned" with scenarios {
-  with_settings(sampled_every("5000000"), () => {
-    stdout = """
-      l-band: 3,313 trials in 1 batch, over 1182 to 1582 MHz
-      batch   from DM        to DM  trials  widest step  downsample  MiB  worst loss
-          1  0.000000  1000.000000    3313     0.585634           1   26        0.0%
-      At max_dm, crossing the band takes 26.2% of the observation and costs 14.1% of the signal.
-
-      """
-    expect run_command("survey.json") == CommandResult { stdout }
-  })
 }
 
 const last_job: Str = """

@@ -95,3 +95,34 @@ pub fn few_trials(max_dm: Dm, batch_mib: Mebibytes) -> Survey {
   band = Band { ..low_band(), channels: 16, sample_us: 100, observation_s: 60 }
   survey_of(max_dm, Goal { ..low_goal(), pulse_width_us: 5000 }, [band], batch_mib)
 }
+
+// A short observation, half of which is spent crossing the band at max_dm.
+pub fn drift_scan() -> Survey {
+  band = Band {
+    name: "drift",
+    low_mhz: 300,
+    high_mhz: 400,
+    channels: 4096,
+    sample_us: 81.92,
+    observation_s: 120,
+  }
+
+  var settings = like_example(3000, [band], batch_mib: 16_384)
+  settings.goal.spacing_blur_us = 500
+  settings.goal.spacing_blur_percent = 100
+  settings
+}
+
+// The example's goal, for one band of two and a half octaves.
+pub fn wide_band() -> Survey {
+  band = Band {
+    name: "wide",
+    low_mhz: 704,
+    high_mhz: 4032,
+    channels: 3328,
+    sample_us: 64,
+    observation_s: 600,
+  }
+
+  like_example(2000, [band], batch_mib: 65_536)
+}
