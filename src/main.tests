@@ -1,14 +1,9 @@
-// These tests run the real main on a simulated machine.
-import server/scenarios {
-  CommandResult, check_all_or_nothing, check_concurrent, main_host, read_file, run_command,
-  set_disk_fault, start_command, wait, write_file,
-}
+// Runs the real main on a simulated machine. The tests that do so are in src/command, by subject.
 import json
 import system { FakeDisk }
-import unix { SignalKind }
+import server/scenarios { CommandResult, run_command }
+import ./command/surveys { example }
 import ./survey { Survey }
-
-const example: Str = embed "../examples/survey.json"
 
 pub fn with_settings(settings: Str, scene: fn()) {
   scenarios.run(main, autostart: false, files: [("survey.json", settings)], scene)
@@ -26,143 +21,12 @@ pub fn refusal(exit_code: u8, message: Str) -> CommandResult {
   CommandResult { exit_code, stderr: "trialgrid: {message}\n" }
 }
 
-// One unit of DM sweeps across this band in 3 ms, so the trials are 0.2 apart.
-const small: Str = """
-  \{
-    "range": \{ "min_dm": 0, "max_dm": 1.2 },
-    "goal": \{ "pulse_width_us": 1000, "spacing_blur_us": 300, "sampling_loss_percent": 1 },
-    "constants": \{ "dispersion": 4000 },
-    "memory": \{ "batch_mib": 12 },
-    "bands": [\{ "name": "octave", "low_mhz": 1000, "high_mhz": 2000, "channels": 4,
-      "sample_us": 100, "observation_s": 100 }]
-  }
-  """
-
-pub const small_summary: Str = """
-  octave: 7 trials in 3 batches, over 1000 to 2000 MHz
-  batch   from DM     to DM  trials  widest step  downsample  MiB  worst loss
-      1  0.000000  0.500000       3     0.200000           1   12        2.1%
-      2  0.500000  0.900000       2     0.200000           1    8        1.8%
-      3  0.900000  1.200000       2     0.200000           2    4        2.4%
-
-  """
-
-fn with_unit(settings: Str) -> Text {
-  settings.replace(`"goal": {`, `"goal": { "step_unit": 0.01,`)
-}
-
 // If it did, memory would grow as the square of the number of bands.
 test "a band's plan holds nothing of the other bands"
     with Fs, Disk, FileInfo, FileControl = FakeDisk.new() {
-  io.save("one.json", example)
-  io.save("other.json", example.replace("uhf", "vhf"))
+  var other = example()
+  other.bands[1].name = "vhf"
+  io.save("one.json", json.encode(example()))
+  io.save("other.json", json.encode(other))
   expect plan_survey("one.json")[0] == plan_survey("other.json")[0]
-}
-
-const last_job: Str = """
-  \{
-    "band": \{
-      "name": "octave",
-      "low_mhz": 1000.000000,
-      "high_mhz": 2000.000000,
-      "channels": 4,
-      "sample_us": 100.000000,
-      "observation_s": 100.000000
-    },
-    "dispersion_constant": 4000.000000,
-    "batch": 3,
-    "batch_count": 3,
-    "from_dm": 0.900000,
-    "to_dm": 1.200000,
-    "downsample": 2,
-    "series_samples": 500000,
-    "memory_bytes": 4000272,
-    "shift_table": "batch-003.shifts.csv",
-    "trial_dms": [
-      1.000000,
-      1.200000
-    ]
-  }
-
-  """
-
-test "each batch gets a job and a table of shifts" with scenarios {
-  with_settings(small, () => {
-    expect run_command("survey.json --out plan") == CommandResult { stdout: small_summary }
-    expect read_file("plan/summary.txt") == small_summary
-    expect read_file("plan/octave/batch-003.job.json") == last_job
-    expect read_file("plan/octave/batch-003.shifts.csv")
-      == "dm,ch0,ch1,ch2,ch3\n1.000000,0,2,5,10\n1.200000,0,2,6,12\n"
-    expect read_file("plan/octave/batch-004.job.json") is none
-    expect read_file("plan/octave/steps.csv") is none
-  })
-}
-
-test "with a unit, each job has its first DM, step and count" with scenarios {
-  with_settings(with_unit(small.replace("1.2", "1.15")), () => {
-    expect run_command("survey.json --out plan").exit_code == 0
-    steps = """
-      "to_dm": 1.150000,
-        "first_dm": 1.000000,
-        "step": 0.200000,
-        "count": 2,
-      """
-    expect read_file("plan/octave/batch-003.job.json")
-      == last_job.replace(`"to_dm": 1.200000,`, steps)
-
-    // The last trial is above the range, and its shifts are for its own DM.
-    expect read_file("plan/octave/batch-003.shifts.csv")
-      == "dm,ch0,ch1,ch2,ch3\n1.000000,0,2,5,10\n1.200000,0,2,6,12\n"
-  })
-}
-
-test "each band gets a chart" with scenarios {
-  with_settings(small, () => {
-    expect run_command("survey.json --out plan").exit_code == 0
-    expect read_file("plan/octave/sensitivity.svg") is some(svg) and svg.contains("7 trials")
-  })
-}
-
-test "a folder that has anything in it is left alone" with scenarios {
-  with_settings(small, () => {
-    write_file("plan/notes.txt", "mine")
-    expect run_command("survey.json --out plan")
-      == refusal(3, "can't create the folder plan: it already exists")
-    expect read_file("plan/notes.txt") == "mine"
-    expect read_file("plan/summary.txt") is none
-  })
-}
-
-test "whatever fails, the folder is whole or absent" with scenarios {
-  with_settings(small, () => check_all_or_nothing("survey.json --out plan"))
-}
-
-// Every file and folder on the machine, including hidden ones.
-fn disk_contents() -> (Map<Text, List<u8>>, Map<Text, Bool>) {
-  main_host().edit_disk(disk => (disk.files, disk.folders))
-}
-
-test "whenever a run is asked to stop, it leaves a whole plan or nothing at all" with scenarios {
-  with_settings(small, () => {
-    signal = each(SignalKind.int, SignalKind.term, SignalKind.hup)
-    before = disk_contents()
-    set_disk_fault(:slow(100ms), optional: true)
-    stopped = start_command("survey.json --out plan")
-    wait(50ms + 100ms * each(0..15))
-    exit_code = stopped.exit_code() else signal.exit_code()
-    stopped.signal(signal)
-    expect stopped.wait_for_exit(1m) == exit_code
-    left = disk_contents()
-
-    // If it left nothing, a second run writes the plan. If it left the plan, that changes nothing.
-    _ = run_command("survey.json --out plan")
-    expect left == before or left == disk_contents()
-  })
-}
-
-test "two runs never mix their plans in one folder" with scenarios {
-  with_settings(small, () => {
-    write_file("other.json", small.replace("1.2", "0.3"))
-    check_concurrent("survey.json --out plan", "other.json --out plan", busy: ["in progress"])
-  })
 }

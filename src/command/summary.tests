@@ -1,9 +1,10 @@
 // What the command prints for a plan that has neither a step_unit nor balancing.
 import server/scenarios { CommandResult, read_file, run_command }
-import ../main { expect_summary, small_summary, with_survey }
+import ../main { expect_summary, with_survey }
 import ../survey { Band, Survey }
 import ./surveys {
-  drift_scan, fixed_l_band, l_band, like_example, low_band, low_goal, small, survey_of, wide_band,
+  drift_scan, fixed_l_band, l_band, like_example, low_band, low_goal, small, small_summary,
+  survey_of, wide_band,
 }
 
 test "the plan is summarized" with scenarios { expect_summary(small(), small_summary) }

@@ -39,6 +39,15 @@ pub fn small() -> Survey {
   survey_of(1.2, Goal { ..plain_goal(), sampling_loss_percent: 1 }, [octave()], batch_mib: 12)
 }
 
+pub const small_summary: Str = """
+  octave: 7 trials in 3 batches, over 1000 to 2000 MHz
+  batch   from DM     to DM  trials  widest step  downsample  MiB  worst loss
+      1  0.000000  0.500000       3     0.200000           1   12        2.1%
+      2  0.500000  0.900000       2     0.200000           1    8        1.8%
+      3  0.900000  1.200000       2     0.200000           2    4        2.4%
+
+  """
+
 // The example's goal and dispersion, without its scattering.
 pub fn like_example(max_dm: Dm, bands: [Band], batch_mib: Mebibytes) -> Survey {
   survey_of(max_dm, example().goal, bands, batch_mib, example().constants.dispersion)
