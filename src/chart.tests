@@ -1,3 +1,4 @@
+import ./command/surveys { drift_scan }
 import ./helpers { high_octave, octave, octave_settings, plain_goal, whole_widths }
 import ./survey { Band, Constants, Dm, Goal, Memory, Microseconds, Range, Scattering, Settings }
 
@@ -33,27 +34,8 @@ test "scattering is drawn only if its constants are given" {
 }
 
 test "crossing the band leaves a drift scan 0.704 of its signal at DM 3000" {
-  goal = Goal {
-    pulse_width_us: 500,
-    spacing_blur_us: 500,
-    spacing_blur_percent: 100,
-    sampling_loss_percent: 3,
-  }
-
-  settings = Settings {
-    ..octave_settings(goal, 3000, 16_384),
-    constants: Constants { dispersion: 4148.808 },
-  }
-
-  band = Band {
-    name: "drift",
-    low_mhz: 300,
-    high_mhz: 400,
-    channels: 4096,
-    sample_us: 81.92,
-    observation_s: 120,
-  }
-
+  settings = drift_scan().settings()
+  band = drift_scan().bands[0]
   at_top = Settings { ..settings, range: Range { min_dm: 3000, max_dm: 3000 } }
   expect last_factor(planning.plan_band(at_top, band)) == "0.704"
 

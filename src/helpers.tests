@@ -1,5 +1,11 @@
+// The bands, goals and generated types that several modules' tests share.
 import ./blur { Widths }
 import ./survey { Band, Constants, Dm, Goal, Mebibytes, Memory, Range, Settings }
+
+// Generated inputs that keep a search of octave() short.
+pub type SmallDm = Dm where it <= 30
+pub type Nanoseconds = Int where 3 <= it <= 60
+pub type WholePercent = Int where 0 <= it <= 500
 
 // With a dispersion constant of 4000, each unit of DM sweeps across this band in exactly 3 ms.
 pub fn octave() -> Band {

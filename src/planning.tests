@@ -1,4 +1,4 @@
-import ./helpers { high_octave, octave, octave_settings, plain_goal }
+import ./helpers { SmallDm, high_octave, octave, octave_settings, plain_goal }
 import ./survey { BlurPercent, Goal, LossPercent }
 
 // Each batch as its first trial, its number of trials and its downsampling.
@@ -80,7 +80,6 @@ test "too many trials comes after too fine an allowance, and before too little m
   ) fails :needs_memory(4)
 }
 
-type SmallDm = Dm where it <= 30
 type SmallMemory = Int where 4 <= it <= 40
 
 test "every trial is in one batch, with its own sampling, and no batch has room for the next" (

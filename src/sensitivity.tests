@@ -1,4 +1,4 @@
-import ./helpers { octave, octave_settings, plain_goal }
+import ./helpers { SmallDm, octave, octave_settings, plain_goal }
 import ./survey { BlurPercent, Dm, Goal, LossPercent, Megahertz }
 
 const bhat = Scattering { a: -6.46, b: 0.154, c: 1.07, frequency_index: 3.86 }
@@ -14,8 +14,6 @@ test "each slice shows the pulsar that's furthest from its trial" {
   plan = planning.plan_band(octave_settings(plain_goal(), 0.2, 100), octave())
   expect profile(plan, 4).map(point => point.widths.spacing.round()) == [150.0, 300.0, 300.0, 150.0]
 }
-
-type SmallDm = Dm where it <= 30
 
 test "the profile hides no batch's worst loss" (
   max_dm: SmallDm,

@@ -31,9 +31,9 @@ test "the centers aren't rounded, even where that would move a shift" {
   expect Shifter(4000, band).shifts(100, 1) == [0, 5_876_951_331, 17_486_928_656]
 }
 
-type FewChannels = Int where 1 <= it <= 40
+type SomeChannels = Int where 1 <= it <= 40
 
-test "matches the textbook formula" (a: Megahertz, b: Megahertz, channels: FewChannels, dm: Dm) {
+test "matches the textbook formula" (a: Megahertz, b: Megahertz, channels: SomeChannels, dm: Dm) {
   if a == b { return }
   band = Band { ..octave(), low_mhz: min(a, b), high_mhz: max(a, b), channels }
   width = F64(band.high_mhz - band.low_mhz) / F64(channels)

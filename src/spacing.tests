@@ -1,4 +1,4 @@
-import ./helpers { high_octave, octave, plain_goal }
+import ./helpers { Nanoseconds, WholePercent, high_octave, octave, plain_goal }
 import ./survey { BlurPercent, Microseconds }
 
 fn trial_dms(goal: Goal, min_dm: Dm, max_dm: Dm) -> Text {
@@ -42,9 +42,6 @@ test "the limit refuses a range that needs one trial more, and changes no other"
   expect trial_dms(Goal { ..goal, max_trials: 1 }, 0, 0.1) == "0"
   expect trial_dms(Goal { ..goal, max_trials: 1 }, 0, 0.100001) fails TooMany {}
 }
-
-type Nanoseconds = Int where 3 <= it <= 60
-type WholePercent = Int where 0 <= it <= 500
 
 // The model walks up the range a millionth at a time. In octave(), a millionth blurs by 3 ns.
 test "matches a walk through every DM" (fixed: Nanoseconds, percent: WholePercent, a: u8, b: u8) {

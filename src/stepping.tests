@@ -1,4 +1,4 @@
-import ./helpers { octave, plain_goal }
+import ./helpers { Nanoseconds, WholePercent, octave, plain_goal }
 import ./survey { BlurPercent, Goal, LossPercent, Microseconds }
 
 fn grid(goal: Goal, min_dm: Dm, max_dm: Dm, unit: Step) -> Grid {
@@ -73,9 +73,6 @@ test "the limit refuses a range that needs one trial more" {
   expect outline(goal, 0, 0.375, 0.15) == "0+0.15 0.15+0.15 0.3+0.15"
   expect grid(goal, 0, 0.375001, 0.15) fails TooMany {}
 }
-
-type Nanoseconds = Int where 3 <= it <= 60
-type WholePercent = Int where 0 <= it <= 500
 
 // In octave(), a millionth blurs by 3 ns, and smears a channel by a quarter of that.
 test "every DM is found by its own trial, which is a whole number of units up" (
