@@ -1,8 +1,9 @@
 // A band that can't be planned is named, with the reason, and the command exits with 1.
 import server/scenarios { read_file, run_command }
+import ../helpers { plain_goal }
 import ../main { refusal, with_survey }
-import ../survey { Survey }
-import ./surveys { even_l_band, example, fixed_l_band, offset_range, small }
+import ../survey { Band, Goal, Survey }
+import ./surveys { even_l_band, example, fixed_l_band, long_window, offset_range, small }
 
 fn expect_refusal(settings: Survey, message: Str) {
   with_survey(settings, () => { expect run_command("survey.json") == refusal(1, message) })
@@ -70,14 +71,39 @@ test "where no unit would do, the refusal says what to raise" with scenarios {
   expect_refusal(settings, "band octave: step_unit would have to be 0.000000, so {too_fine}")
 }
 
+const too_short = "at max_dm, a pulse takes longer than observation_s to cross the band"
+
 test "if a later band is refused, nothing is printed or written for the others" with scenarios {
   var settings = example()
   settings.bands[1].observation_s = 3
   with_survey(settings, () => {
-    expect run_command("survey.json --out plan") == refusal(
-      1,
-      "band uhf: at max_dm, a pulse takes longer than observation_s to cross the band",
-    )
+    expect run_command("survey.json --out plan") == refusal(1, "band uhf: {too_short}")
     expect read_file("plan/summary.txt") is none
   })
+}
+
+test "a refusal for memory names what the highest trial needs, and not the first" with scenarios {
+  expect_refusal(
+    long_window(batch_mib: 3),
+    "band octave: batch_mib must be at least 16 to hold a single trial",
+  )
+}
+
+test "too fine an allowance is named before too many trials or too little memory" with scenarios {
+  var settings = small()
+  settings.range.max_dm = 1
+  settings.goal = Goal { ..plain_goal(), spacing_blur_us: 0.002, max_trials: 1 }
+  settings.memory.batch_mib = 1
+  expect_refusal(settings, "band octave: {too_fine}")
+}
+
+test "of two bands that can't be planned, only the first is named" with scenarios {
+  var settings = fixed_l_band(max_dm: 1000, batch_mib: 4096)
+  uhf = Band { ..example().bands[1], observation_s: 3 }
+  settings.bands = [
+    settings.bands[0],
+    uhf,
+    Band { ..uhf, name: "vhf", low_mhz: 110, high_mhz: 190 },
+  ]
+  expect_refusal(settings, "band uhf: {too_short}")
 }

@@ -6,7 +6,8 @@ import server/scenarios {
 }
 import unix { SignalKind }
 import ../main { refusal, with_survey }
-import ./surveys { small, small_summary }
+import ../survey { Band }
+import ./surveys { example, like_example, small, small_summary, with_values }
 
 // The last job of small(), which has `to_dm` and any steps between its from_dm and downsample.
 fn last_job(to_dm_and_steps: Str) -> Text {
@@ -94,6 +95,41 @@ test "whatever fails, the folder is whole or absent" with scenarios {
 // Every file and folder on the machine, including hidden ones.
 fn disk_contents() -> (Map<Text, List<u8>>, Map<Text, Bool>) {
   main_host().edit_disk(disk => (disk.files, disk.folders))
+}
+
+test "null settings write the files that leaving them out does, and a rerun leaves those alone"
+    with scenarios {
+  var settings = like_example(200, [Band { ..example().bands[1], channels: 64 }], batch_mib: 4096)
+  settings.goal.max_downsample = 6
+  nullable = ["goal.step_unit", "constants.scattering", "memory.series_bytes_per_sample"]
+  stdout = """
+    uhf: 424 trials in 3 batches, over 720 to 920 MHz
+    batch    from DM       to DM  trials  widest step  downsample   MiB  worst loss
+        1   0.000000    4.497945      47     0.096730           1   657        2.0%
+        2   4.497945   23.507545     148     0.218326           2  1034        4.5%
+        3  23.507545  200.000000     229     1.851042           4   801        4.5%
+
+    """
+  with_survey(settings, () => {
+    write_file("nulls.json", with_values(settings, nullable, "null"))
+    expect run_command("survey.json --out plain") == CommandResult { stdout }
+    expect run_command("nulls.json --out plan") == CommandResult { stdout }
+    expect files_in("plan/").size == 8 and files_in("plan/") == files_in("plain/")
+
+    before = disk_contents()
+    expect run_command("nulls.json --out plan")
+      == refusal(3, "can't create the folder plan: it already exists")
+    expect disk_contents() == before
+  })
+}
+
+fn files_in(folder: Str) -> Map<Text, List<u8>> {
+  var files = Map<Text, List<u8>>()
+  for path, contents in disk_contents().0 {
+    if path.strip_prefix(folder) is some(name) { files[name] = contents }
+  }
+
+  files
 }
 
 test "whenever a run is asked to stop, it leaves a whole plan or nothing at all" with scenarios {

@@ -55,3 +55,14 @@ test "too long a sample is reported before an earlier band's refusal" with scena
   text = with_value(settings, "bands.1.sample_us", "5000000.000001")
   expect_complaint(text, `"bands[1]": ` + sample_too_long)
 }
+
+test "a misspelled setting exits with 2" with scenarios {
+  with_settings(with_value(fixed_l_band(1000, 4096), "goal.spacing_blur_pct", "30"), () => {
+    run = run_command("survey.json")
+    expect run.exit_code == 2 and run.stdout == ""
+
+    // The name's line and column come between these.
+    expect run.stderr.starts_with(`trialgrid: "goal": line `)
+    expect run.stderr.ends_with(" isn't allowed here. Did you mean spacing_blur_us?\n")
+  })
+}

@@ -1,10 +1,10 @@
 // What the command prints for a plan that has neither a step_unit nor balancing.
 import server/scenarios { CommandResult, read_file, run_command }
 import ../main { expect_summary, with_survey }
-import ../survey { Band, Survey }
+import ../survey { Band, Goal, Survey }
 import ./surveys {
-  drift_scan, fixed_l_band, l_band, like_example, low_band, low_goal, small, small_summary,
-  survey_of, wide_band,
+  drift_scan, fixed_l_band, l_band, like_example, long_window, low_band, low_goal, small,
+  small_summary, survey_of, wide_band,
 }
 
 test "the plan is summarized" with scenarios { expect_summary(small(), small_summary) }
@@ -167,6 +167,29 @@ test "a band is wide from just over an octave" with scenarios {
         1   0.000000   14.508153     941     0.015426           1  26313        2.0%
         2  14.508153   75.709392    2569     0.044334           2  35944        4.4%
         3  75.709392  100.000000     475     0.058562           4   3345        4.7%
+
+    """)
+}
+
+test "a wide band's worst loss may be inside its only trial's part" with scenarios {
+  goal = Goal { pulse_width_us: 500, spacing_blur_us: 20_000, sampling_loss_percent: 10 }
+  band = Band { ..wide_band().bands[0], name: "one-channel", channels: 1, observation_s: 100 }
+  expect_summary(survey_of(2, goal, [band], batch_mib: 64), """
+    one-channel: 1 trial in 1 batch, over 704 to 4032 MHz
+    batch   from DM     to DM  trials  widest step  downsample  MiB  worst loss
+        1  0.000000  2.000000       1            -           4    2       19.8%
+
+    """)
+}
+
+test "batches hold fewer trials as the window on the input grows" with scenarios {
+  expect_summary(long_window(batch_mib: 16), """
+    octave: 6 trials in 4 batches, over 1000 to 2000 MHz
+    batch    from DM       to DM  trials  widest step  downsample  MiB  worst loss
+        1   0.000000   30.000000       2    20.000000           1   10       81.7%
+        2  30.000000   70.000000       2    20.000000           1   15       81.6%
+        3  70.000000   90.000000       1    20.000000           1   13       81.5%
+        4  90.000000  100.000000       1    20.000000           1   16       81.3%
 
     """)
 }

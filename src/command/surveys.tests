@@ -12,8 +12,15 @@ pub fn example() -> Survey { survey.parse(example_text) }
 // The survey as a settings file, with any JSON `value` at a path such as "bands.0.channels". This
 // is for the values that a Survey can't hold.
 pub fn with_value(settings: Survey, path: Str, value: Str) -> Text {
+  with_values(settings, [path], value)
+}
+
+pub fn with_values(settings: Survey, paths: [Str], value: Str) -> Text {
   var tree = json.decode<Tree>(json.encode(settings))
-  expect tree.put_at(path.split('.').list(), json.decode<Tree>(value))
+  for path in paths {
+    expect tree.put_at(path.split('.').list(), json.decode<Tree>(value))
+  }
+
   tree.json()
 }
 
@@ -134,4 +141,10 @@ pub fn wide_band() -> Survey {
   }
 
   like_example(2000, [band], batch_mib: 65_536)
+}
+
+// Its trials are 20 apart, and the window on the input takes most of the memory at high DMs.
+pub fn long_window(batch_mib: Mebibytes) -> Survey {
+  goal = Goal { ..plain_goal(), spacing_blur_us: 30_000 }
+  survey_of(100, goal, [Band { ..octave(), channels: 1000 }], batch_mib)
 }
