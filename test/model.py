@@ -1,8 +1,9 @@
-"""A slow model of a band's plan, for audit.py.
+"""A slow model of a band's plan, for checker.py.
 
 It works from README.md's formulas, in exact fractions, and shares nothing with the program. It finds
 trials by searching, where the program solves for them. Times are in µs.
 """
+import enum
 import functools
 import itertools
 import math
@@ -12,8 +13,26 @@ from fractions import Fraction
 MILLIONTH = Fraction(1, 10**6)
 MEBIBYTE = 2**20
 
-# A trial at `dm` is responsible for the pulsars from `bottom` to `top`. Only even ones have a step.
+# A trial at `dm` answers for the pulsars from `bottom` to `top`. Only even ones have a step.
 Trial = namedtuple("Trial", "bottom dm top downsample step", defaults=[None])
+
+Refusal = namedtuple("Refusal", "reason message")
+
+
+class Ending(enum.Enum):
+    """What came of a survey, or of balancing one of its runs."""
+
+    PLANNED = enum.auto()
+
+    OBSERVATION_TOO_SHORT = enum.auto()
+    ALLOWANCE_TOO_FINE = enum.auto()
+    UNIT_TOO_LARGE = enum.auto()
+    TOO_MANY_TRIALS = enum.auto()
+    NEEDS_MEMORY = enum.auto()
+
+    RUN_SHARED = enum.auto()
+    RUN_ALREADY_EQUAL = enum.auto()
+    RUN_LACKS_ROOM = enum.auto()
 
 
 def highest(start, limit, holds):
@@ -192,29 +211,37 @@ class Model:
             shares = [list(itertools.islice(waiting, count)) for count in counts]
             fits = all(self.memory(len(share), share[-1]) <= self.batch_bytes for share in shares)
             self.batches += shares if fits else run
-            self.run_endings.append("no room" if not fits else "unchanged" if shares == run else "shared")
+            if fits:
+                self.run_endings.append(Ending.RUN_ALREADY_EQUAL if shares == run else Ending.RUN_SHARED)
+            else:
+                self.run_endings.append(Ending.RUN_LACKS_ROOM)
 
     def plan(self):
-        """Sets `trials` and `batches`, or returns why the band is refused."""
+        """Sets `trials` and `batches`, or returns a Refusal."""
         if self.max_dm * self.sweep > self.band["observation_s"] * 10**6:
-            return "at max_dm, a pulse takes longer than observation_s to cross the band"
+            message = "at max_dm, a pulse takes longer than observation_s to cross the band"
+            return Refusal(Ending.OBSERVATION_TOO_SHORT, message)
         too_fine = "spacing_blur_us must be at least the blur from missing a DM by 0.000001"
         if self.min_dm < self.max_dm and not self.finds(self.min_dm, self.min_dm + MILLIONTH):
-            return too_fine
+            return Refusal(Ending.ALLOWANCE_TOO_FINE, too_fine)
         if self.unit and self.min_dm < self.max_dm and self.widest_step(self.min_dm) == 0:
             if largest := 2 * self.reach(self.min_dm):
-                return f"step_unit must be at most {float(largest):.6f} to keep the allowance at min_dm"
-            return f"step_unit would have to be 0.000000, so {too_fine}"
+                message = f"step_unit must be at most {float(largest):.6f} to keep the allowance at min_dm"
+                return Refusal(Ending.UNIT_TOO_LARGE, message)
+            message = f"step_unit would have to be 0.000000, so {too_fine}"
+            return Refusal(Ending.UNIT_TOO_LARGE, message)
         self.place_trials()
         if self.unit:
             self.uneven_count = len(self.trials)
             self.place_even_trials()
         if len(self.trials) > (limit := self.goal.get("max_trials", 10**6)):
-            return f"max_trials is {limit}, but this range and allowance need more"
+            message = f"max_trials is {limit}, but this range and allowance need more"
+            return Refusal(Ending.TOO_MANY_TRIALS, message)
         least = max(self.memory(1, trial) for trial in self.trials)
         if least > self.batch_bytes:
             mebibytes = math.ceil(Fraction(least, MEBIBYTE))
-            return f"batch_mib must be at least {mebibytes} to hold a single trial"
+            message = f"batch_mib must be at least {mebibytes} to hold a single trial"
+            return Refusal(Ending.NEEDS_MEMORY, message)
         self.group()
         if self.goal.get("balance_batches"):
             self.balance()

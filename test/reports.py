@@ -1,4 +1,4 @@
-"""Checks the numbers that a person reads, in the summary and the chart, for audit.py."""
+"""Checks the numbers that a person reads, in the summary and the chart, for checker.py."""
 import bisect
 import itertools
 import math
@@ -6,7 +6,7 @@ import re
 import xml.etree.ElementTree
 from fractions import Fraction
 
-from model import MEBIBYTE, MILLIONTH
+from model import MEBIBYTE, MILLIONTH, Ending
 
 SVG = "{http://www.w3.org/2000/svg}"
 UNITS = {"": 1, "%": 1, "µs": 1, "ms": 10**3, "s": 10**6}
@@ -55,7 +55,7 @@ def audit_summary(model, text):
         assert rows.pop() == crossing_line(crossing)
     rows, named = rows[: len(model.batches)], rows[len(model.batches) :]
     assert named == (unbalanced_lines(model, rows) if model.goal.get("balance_batches") else []), named
-    assert len(named) == model.run_endings.count("no room"), "memory isn't the reason"
+    assert len(named) == model.run_endings.count(Ending.RUN_LACKS_ROOM), "memory isn't the reason"
     assert title == headline(model) and len(rows) == len(model.batches)
     last_dm = []
     for number, (row, batch) in enumerate(zip(rows, model.batches), 1):

@@ -6,7 +6,8 @@ import string
 import xml.etree.ElementTree
 from pathlib import Path
 
-from audit import audit
+from checker import audit
+from model import Ending
 from reports import SVG, title_lines
 
 # The font's own measures, in 2048ths of its size. Kerning that narrows a pair is left out.
@@ -47,7 +48,7 @@ def check_title(label, name, low_mhz, high_mhz):
     }
     settings, folder = Path(f"{label}.json"), Path(f"plan-{label}")
     settings.write_text(json.dumps(survey))
-    assert audit(settings, folder) == ["planned"]
+    assert audit(settings, folder) == [Ending.PLANNED]
 
     root = xml.etree.ElementTree.parse(folder / name / "sensitivity.svg").getroot()
     title = title_lines(root)
