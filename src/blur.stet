@@ -106,9 +106,9 @@ fn Smearing.spacing(self, error: F64) -> F64 { error * @sweep }
 // A quicker `@widths(dm, error, downsample).shares().plan_loss()`, since every trial needs it.
 // src/blur.tests checks that the two agree.
 //
-// They only differ in how they round, but that picks the chart's pulsar where two nearly tie, and
-// its axis where a loss is a round number. So using one form in another's place changes some
-// charts.
+// Neither can stand in for the other without changing some charts. They round differently, and that
+// picks the pulsar where two nearly tie, and the axis where a loss is a round number. For the same
+// reason, the wide band's form isn't used for the rest.
 pub fn Smearing.plan_loss(self, dm: F64, error: F64, downsample: Downsample) -> F64 {
   if @is_wide {
     return 1.0 - @kept_by_coarsening(dm, downsample) * @kept_by_spacing(dm, error, downsample)

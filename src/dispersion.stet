@@ -4,12 +4,12 @@
 // femtoseconds for each unit of DM. A Dm counts millionths, so a rate times a Dm's units is a time
 // in zeptoseconds (10⁻²¹ s).
 //
-// The spec functions, here and in the other modules, convert their own units and don't use the
-// code's constants, so that one slip can't change both.
+// The spec functions, here and in the other modules, don't share the code's conversions of units,
+// so that one slip can't change both.
 //
-// Those that multiply or divide unknowns, which is slow to reason about, are `opaque`. The prover
-// then tries their claims and lemmas before it looks inside them. That changes no claim's meaning,
-// and nearly halves the time that proving takes.
+// Many of them multiply or divide unknowns, which is slow to reason about, and so are `opaque`. The
+// prover then tries their claims and lemmas before it looks inside them. That changes no claim's
+// meaning, and nearly halves the time that proving takes.
 must only panic explicitly
 
 part proofs/dispersion

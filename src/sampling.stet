@@ -167,8 +167,10 @@ fn lowest_dm_reaching(factor: Integer, target: Integer) -> Int {
   while low < high {
     invariant 0 <= low <= high <= beyond_any_dm
 
-    // The answer is always from `low` to `high`.
+    // The answer is never below `low`.
     invariant low == 0 or not reaches(factor.value(), low - 1, target.value())
+
+    // Nor is it above `high`.
     invariant high == beyond_any_dm or reaches(factor.value(), high, target.value())
 
     middle = (low + high) / 2

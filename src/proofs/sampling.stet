@@ -74,7 +74,11 @@ pub proof fn higher_pulsars_keep_signal(
   factor = gathered_factor(goal, sweep)
   target = gathered_target(goal, sweep, band, downsample)
   rule_rearranged(goal, sweep, band, dm.units, downsample)
+
+  // The pulsar has the same factor and target as `dm`, and only its DM is higher.
   rule_rearranged(goal, sweep, band, pulsar, downsample)
+
+  // With no coarsening, even DM 0 reaches the target. With some, `dm` does.
   if downsample == 1 {
     scale = sweep.denominator * band.channels
     prove unsmeared(goal, band, 1, scale) >= 0
@@ -107,6 +111,8 @@ pub proof fn average_channel_keeps_signal(
   // Once their denominators are cleared, the two rules only differ in the size of the smear.
   dispersion.judged_sweep_is_at_most_average(constant, band)
   rule_rearranged(goal, judged, band, dm, downsample)
+
+  // The average's rule is rearranged in the same way.
   rule_rearranged(goal, average, band, dm, downsample)
   target_scales(goal, judged, band, downsample)
   target_scales(goal, average, band, downsample)
