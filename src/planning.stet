@@ -166,8 +166,10 @@ pub fn plan_band(settings: Settings, band: Band) -> Plan {
   batches = make_batches(settings, band, grid)
   proof batches_keep_rules(settings, band, grid, batches)
 
+  // Counting places a second list of trials, so the grid's steps are freed before it.
+  Grid { trials, steps: _ } = take grid
   uneven_count = count_uneven(allowance, settings.range)
-  Plan { settings, band, trials: grid.trials, batches, uneven_count }
+  Plan { settings, band, trials, batches, uneven_count }
 }
 
 // A pulse at max_dm has to cross the band within the observation.
